@@ -1,0 +1,17 @@
+# Notes
+
+## Open questions
+
+1. **Should the hand check after the latest cleaning adjust the readings since?** The spec says both that a correction stays between its two visits, and that a cleaning never shows as a change in the sea. If a clean sensor still reads 3 too low, leaving the new readings raw would show a drop at the cleaning. So the check after a cleaning belongs to the period that it opens: its error is held steady over the provisional readings. The drift that a visit finds is never applied past that visit.
+2. **What opens a buoy's first period?** Its launch counts as a visit at which the sensor was clean and right.
+3. **Is drift an offset or a factor?** It's taken as an offset that grows evenly with time. If growth really scales the readings, water that's much fresher than at the checks is reported a little too salty.
+4. **Are there hand checks without a cleaning?** None are taken. A visit is a cleaning with a check on each side.
+
+## Rules that always hold
+
+1. A reading that the server has stored is never changed or lost.
+2. Reporting or withdrawing a visit changes no reading outside the period between the visits on either side of it.
+3. The jump from a cleaning is never reported as a change in the sea. Across a cleaning, salinity moves only as the hand checks did, and what the sensor read while it was being cleaned is never used.
+4. Every reading since a buoy's last check is marked provisional, and so is every spell that has one.
+5. No low reading is left out of a plot's spells, and time without readings is never counted as known.
+6. Only the gateway adds readings, and no family can change what another reported.
