@@ -1,0 +1,5 @@
+# Fouled Sensor Corrector
+
+Collects salinity readings from buoys, and corrects them for the growth on their sensors.
+
+    BUOY name launched

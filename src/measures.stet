@@ -1,0 +1,24 @@
+// The values that come from outside. Each one's range is part of its type, so it's checked once,
+// where it's read.
+import time
+import ./rejection { Rejection }
+
+// How far ahead of the server's clock a reported time may be, since no two clocks agree.
+const clock_tolerance = 10m
+
+// The name of a buoy or a plot.
+pub type Name = Text where is_name(it)
+
+fn is_name(text: Str) -> Bool {
+  1 <= text.size <= 32 and text.bytes.all(c => c is 'a'..='z' | '0'..='9' | '-')
+}
+
+pub fn parse_name(word: Str) -> Name { Name.of(word) else fail Rejection.bad }
+
+pub fn parse_time(word: Str) -> Moment { time.parse(word) else fail Rejection.bad }
+
+pub fn format_time(at: Moment) -> Text { time.Timestamp.of(at).text() }
+
+pub fn check_not_future(at: Moment, now: Moment) {
+  if at > now + clock_tolerance { fail Rejection.future }
+}
