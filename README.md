@@ -2,4 +2,5 @@
 
 Collects salinity readings from buoys, and corrects them for the growth on their sensors.
 
+    LOGIN token
     BUOY name launched

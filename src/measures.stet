@@ -9,6 +9,9 @@ const clock_tolerance = 10m
 // The name of a buoy or a plot.
 pub type Name = Text where is_name(it)
 
+// Who signed in, as named in the TOKENS setting.
+pub type Family = distinct Text
+
 fn is_name(text: Str) -> Bool {
   1 <= text.size <= 32 and text.bytes.all(c => c is 'a'..='z' | '0'..='9' | '-')
 }

@@ -6,6 +6,9 @@ pub type Request = command(Command)
 
 pub type Command = launch(buoy: Name, at: Moment)
 
+// Returns the token.
+pub fn parse_login(line: [u8]) -> Str? { (try line.utf8()).trim().strip_prefix("LOGIN ") }
+
 pub fn parse(line: [u8]) -> Request {
   text = line.utf8() else fail Rejection.unknown
   match text.words().list() {

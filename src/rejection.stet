@@ -1,7 +1,10 @@
 // Why a request was rejected. The client is sent the case's name.
 pub type Rejection =
   | unknown  // There's no such command.
+  | denied   // The first line wasn't a LOGIN with a valid token.
+  | busy     // The server can't take this client just now.
   | args     // It has the wrong number of arguments.
   | bad      // An argument is malformed or out of range.
   | future   // A time hasn't come yet.
+  | owner    // It belongs to another family.
   | full     // A quota is used up.

@@ -2,7 +2,7 @@
 import server/saved_state
 import server/store
 import ./buoys { Buoy }
-import ./measures { Name }
+import ./measures { Family, Name }
 import ./rejection { Rejection }
 
 const max_buoys = 1_000
@@ -19,7 +19,8 @@ pub State is saved_state.Stored {
   fn rules(_before: State, _after: State, edit _tx: saved_state.Tx) {}
 }
 
-pub fn State.launch_buoy(edit self, name: Name, launched: Moment) {
-  if not @buoys.has(name) and @buoys.size() >= max_buoys { fail Rejection.full }
-  @buoys.put(name, Buoy(launched))
+pub fn State.launch_buoy(edit self, family: Family, name: Name, launched: Moment) {
+  if @buoys.update(name, buoy => buoy.set_launch(family, launched)) { return }
+  if @buoys.size() >= max_buoys { fail Rejection.full }
+  @buoys.insert(name, Buoy(family, launched))
 }

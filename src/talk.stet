@@ -1,9 +1,12 @@
 // Handles one family's connection. A write gets its reply only once it's on disk.
 import error
 import net
+import server/auth_throttle
+import server/config
 import server/listener
 import server/rules
 import ./commands
+import ./measures { Family }
 import ./protocol
 import ./rejection { Rejection }
 import ./state { database }
@@ -16,11 +19,18 @@ pub const options: listener.Options = listener.Options {
   shutdown_timeout: 4s,
 }
 
-pub fn handle_connection(edit connection: listener.Connection) {
+pub fn handle_connection(edit connection: listener.Connection, tokens: config.Tokens) {
+  connection.mark_idle()
+  greeting = connection.read_line(max_line_size)
+  family = sign_in(connection.socket, greeting, tokens) catch reason {
+    return connection.send("ERR {reason.name}\n")
+  }
+
+  connection.send("OK\n")
   loop {
     connection.mark_idle()  // A shutdown doesn't wait for a connection that is between requests.
     line = connection.read_line(max_line_size)
-    reply = respond(line) catch e {
+    reply = respond(family, line) catch e {
       match e {
         // The client may be speaking another protocol, so its later lines mustn't run as commands.
         Rejection(:unknown) => return connection.send("ERR unknown\n")
@@ -36,10 +46,21 @@ pub fn handle_connection(edit connection: listener.Connection) {
   }
 }
 
-fn respond(line: [u8]) -> Text {
+fn sign_in(socket: net.Conn, line: [u8], tokens: config.Tokens) -> Family {
+  token = protocol.parse_login(line) else fail Rejection.denied
+  match auth_throttle.verify_token_text(socket, token, tokens) {
+    :valid(name) => Family(name)
+    :invalid => fail Rejection.denied
+    :try_later => fail Rejection.busy
+  }
+}
+
+fn respond(family: Family, line: [u8]) -> Text {
   match protocol.parse(line) {
-    :command(command) =>
-      database.change(rules.no_caller(), (state, tx) => commands.run(edit state, command, tx.now))
+    :command(command) => database.change(
+      rules.no_caller(),
+      (state, tx) => commands.run(edit state, family, command, tx.now),
+    )
   }
 }
 
