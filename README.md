@@ -4,3 +4,4 @@ Collects salinity readings from buoys, and corrects them for the growth on their
 
     LOGIN token
     BUOY name launched
+    READINGS buoy from to

@@ -1,24 +1,38 @@
-// corrector --listen HOST:PORT [--data DIR]
+// corrector --listen HOST:PORT --gateway HOST:PORT [--data DIR]
 //
 // Collects salinity readings from buoys, and corrects them for sensor drift. README.md has the
-// protocols.
+// protocols and the settings.
 import cli
+import keys { Key, Keys }
 import net
 import system
 import tasks
 import server/config
 import server/listener
 import server/saved_state
+import server/saved_state_disk
+import ./gateway
 import ./state { database }
 import ./talk
 
+const min_key_size = 16
+
 data Options is cli.Cli {
-  listen: net.Address,  // where families connect, over TCP
-  data: cli.File?,      // the folder that holds the data (data by default)
+  listen: net.Address,   // where families connect, over TCP
+  gateway: net.Address,  // where the shore gateway sends readings, over UDP
+  data: cli.File?,       // the folder that holds the data (data by default)
 }
 
-fn serve_families(address: net.Address, tokens: config.Tokens) {
-  has_listened = listener.serve(
+fn read_gateway_key() -> Key {
+  if Keys.get_signing_key("GATEWAY_KEY") is some(key) and keys.has_min_size(key, min_key_size) {
+    return key
+  }
+
+  fail config.exit_error(2, "set GATEWAY_KEY to a secret of at least {min_key_size} bytes")
+}
+
+fn serve_families(address: net.Address, tokens: config.Tokens) -> Bool {
+  listener.serve(
     address.host,
     address.port,
     talk.options,
@@ -26,15 +40,28 @@ fn serve_families(address: net.Address, tokens: config.Tokens) {
     connection => talk.handle_connection(edit connection, tokens),
     talk.send_goodbye,
   )
-  if not has_listened { tasks.quit(1) }
 }
 
+// Serves families and the gateway until SIGTERM. If either socket fails, both stop.
+fn serve(options: Options, tokens: config.Tokens, key: Key) {
+  socket = net.listen_udp(options.gateway.host, options.gateway.port)
+  has_listened = tasks.cancel_when(
+    () => serve_families(options.listen, tokens),
+    () => gateway.serve(socket, key),
+  )
+  if not has_listened { tasks.quit(1) }
+  if not listener.is_stopping() { fail config.exit_error(1, "a socket failed") }
+}
+
+// The exit code is 2 for a bad setting, 3 if the data is in use, 4 if it's damaged, and 1 for any
+// other failure.
 fn main() {
   system.private_file_modes()  // so that this machine's other users can't read what it saves
   options = cli.read<Options>("corrector")
   tokens = config.tokens_from_env("TOKENS")
+  key = read_gateway_key()
   data: Path = options.data?.path() else "data"
-  with saved_state.Store = database.open_in(data, saved_state.Options {}) {
-    database.upkeep().run(() => serve_families(options.listen, tokens))
+  with saved_state.Store = saved_state_disk.open_in(database, data) {
+    database.upkeep().run(() => serve(options, tokens, key))
   }
 }

@@ -2,12 +2,17 @@
 import server/saved_state
 import server/store
 import ./buoys { Buoy }
-import ./measures { Family, Name }
+import ./measures { Family, Name, Reading, Salinity, Window }
 import ./rejection { Rejection }
 
 const max_buoys = 1_000
 
-pub type State { pub readonly buoys: store.Table<Name, Buoy> = store.Table(max_rows: max_buoys) }
+data StoredReading { raw: Salinity }
+
+pub type State {
+  pub readonly buoys: store.Table<Name, Buoy> = store.Table(max_rows: max_buoys),
+  readings: store.Table<(Name, Moment), StoredReading, store.OnDisk> = store.Table(),
+}
 
 pub State is store.Tables
 
@@ -16,11 +21,42 @@ pub const database = saved_state.Database<State>.new()
 pub fn State.new() -> State { State {} }
 
 pub State is saved_state.Stored {
-  fn rules(_before: State, _after: State, edit _tx: saved_state.Tx) {}
+  // This runs after every change, and nothing is saved if a rule is broken.
+  fn rules(before: State, after: State, edit tx: saved_state.Tx) {
+    readings_are_fixed = after.readings.all_old_rows(before.readings, _ => false)
+    kept_readings = tx.keeps_rule("a raw reading is never changed or removed", readings_are_fixed)
+    proved require kept_readings
+  }
 }
+
+// ## Buoys
+
+pub fn State.buoy(self, name: Name) -> Buoy { @buoys.get(name) else fail Rejection.missing }
 
 pub fn State.launch_buoy(edit self, family: Family, name: Name, launched: Moment) {
   if @buoys.update(name, buoy => buoy.set_launch(family, launched)) { return }
   if @buoys.size() >= max_buoys { fail Rejection.full }
   @buoys.insert(name, Buoy(family, launched))
+}
+
+// ## Readings
+
+// A datagram may arrive twice, so a reading that's already there is accepted.
+pub fn State.add_reading(edit self, buoy: Name, reading: Reading) {
+  if not @buoys.has(buoy) { fail Rejection.missing }
+  match @readings.get((buoy, reading.at)) {
+    some(stored) => if stored.raw != reading.raw { fail Rejection.conflict }
+    none => @readings.insert((buoy, reading.at), StoredReading { raw: reading.raw })
+  }
+}
+
+// Returns the readings in order of time. Fails if there are more than `limit`.
+pub fn State.readings_in(self, buoy: Name, window: Window, limit: Size) -> List<Reading> {
+  var found = List<Reading>()
+  for row in @readings.all().from((buoy, window.from)).before((buoy, window.to)) {
+    if found.size == limit { fail Rejection.long }
+    found.push(Reading { at: row.key().1, raw: row.value().raw })
+  }
+
+  found
 }

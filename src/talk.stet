@@ -5,13 +5,18 @@ import server/auth_throttle
 import server/config
 import server/listener
 import server/rules
+import server/store
 import ./commands
 import ./measures { Family }
 import ./protocol
+import ./queries
 import ./rejection { Rejection }
 import ./state { database }
 
 const max_line_size = 1_024
+
+// What it takes to answer a query of the largest size.
+const query_memory = 320 * queries.max_readings
 
 pub const options: listener.Options = listener.Options {
   idle_timeout: 5m,
@@ -30,8 +35,9 @@ pub fn handle_connection(edit connection: listener.Connection, tokens: config.To
   loop {
     connection.mark_idle()  // A shutdown doesn't wait for a connection that is between requests.
     line = connection.read_line(max_line_size)
-    reply = respond(family, line) catch e {
+    reply = respond(edit connection, family, line) catch e {
       match e {
+        listener.EndReason(reason) => fail reason
         // The client may be speaking another protocol, so its later lines mustn't run as commands.
         Rejection(:unknown) => return connection.send("ERR unknown\n")
         Rejection(reason) => "ERR {reason.name}"
@@ -55,8 +61,12 @@ fn sign_in(socket: net.Conn, line: [u8], tokens: config.Tokens) -> Family {
   }
 }
 
-fn respond(family: Family, line: [u8]) -> Text {
+fn respond(edit connection: listener.Connection, family: Family, line: [u8]) -> Text {
   match protocol.parse(line) {
+    :query(query) => {
+      connection.reserve_memory(query_memory)
+      store.read_state(database.state(), state => queries.run(state, query))
+    }
     :command(command) => database.change(
       rules.no_caller(),
       (state, tx) => commands.run(edit state, family, command, tx.now),

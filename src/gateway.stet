@@ -1,0 +1,87 @@
+// Takes readings from the shore gateway, over UDP. README.md has the format.
+//
+// A stored reading can never be changed, and a sender's address can be forged, so each datagram is
+// signed. One that's replayed only repeats readings that are already there.
+import codec
+import keys { Key }
+import net
+import tasks
+import server/rules
+import ./measures { check_not_future, Name, parse_name, parse_salinity, parse_time, Reading }
+import ./rejection { Rejection }
+import ./state { database, State }
+
+const max_datagram_size = 8_192
+const max_datagrams_at_once = 64
+
+data Datagram { sender: net.Peer, bytes: List<u8> }
+
+// Returns once it's canceled, or the socket has failed.
+pub fn serve(socket: net.Socket, key: Key) {
+  tasks.workers<Datagram>(
+    max_tasks: max_datagrams_at_once,
+    limits: tasks.request_limits,
+    () => next_datagram(socket),
+    // Without an acknowledgment, the gateway sends the datagram again.
+    datagram => handle_datagram(socket, key, datagram) catch e {
+      Log.line("can't take a datagram: {e}")
+    },
+  )
+}
+
+fn next_datagram(socket: net.Socket) -> tasks.Next<Datagram> {
+  var bytes = List<u8>()
+
+  // A longer datagram is dropped.
+  match Udp.receive(socket, edit bytes, max_datagram_size) {
+    :ok(_, sender) => :ok(Datagram { sender, bytes })
+    :refused | :timed_out => :not_yet
+    :closed | :canceled | :malformed => :done
+  }
+}
+
+fn handle_datagram(socket: net.Socket, key: Key, datagram: Datagram) {
+  // Nothing is stored unless the signature is right, or acknowledged before it's stored.
+  claim before save_lines(lines) { last keys.verify(_, lines, _) returned some(_) }
+  claim before Udp.reply(_, _, _) { save_lines returned _ }
+
+  // A stranger gets no reply, so the server can't be used to flood someone else.
+  (first_line, rest) = datagram.bytes.cut('\n')
+  body = rest else return
+  signature = codec.from_hex(first_line.trim()) else return
+  if keys.verify(key, body, signature) is none { return }
+
+  outcomes = save_lines(body)
+  _ = Udp.reply(socket, datagram.sender, "{codec.hex(signature)}\n{outcomes.join(" ")}\n")
+}
+
+// Returns a word for each line that isn't blank, once the readings are on disk.
+fn save_lines(body: [u8]) -> List<Text> {
+  text = body.utf8_lossy()
+  database.change(rules.no_caller(), (state, tx) => {
+    var outcomes = List<Text>()
+    for line in text.lines() {
+      if not line.is_blank() { outcomes.push(store_line(edit state, line, tx.now)) }
+    }
+
+    outcomes
+  })
+}
+
+// A line that's rejected doesn't hold back the others, which may be from other buoys.
+fn store_line(edit state: State, line: Str, now: Moment) -> Text {
+  {
+    (buoy, reading) = parse_line(line)
+    check_not_future(reading.at, now)
+    state.add_reading(buoy, reading)
+  } catch reason {
+    return reason.name
+  }
+
+  "ok"
+}
+
+fn parse_line(line: Str) -> (Name, Reading) {
+  [buoy, at, raw] = line.words().list()[..] else fail Rejection.bad
+  (parse_name(buoy), Reading { at: parse_time(at), raw: parse_salinity(raw) })
+}
