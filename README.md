@@ -4,4 +4,7 @@ Collects salinity readings from buoys, and corrects them for the growth on their
 
     LOGIN token
     BUOY name launched
+    VISIT buoy time salinity time salinity
+    WITHDRAW buoy time
+    VISITS buoy
     READINGS buoy from to

@@ -1,9 +1,35 @@
-// One buoy.
+// One buoy and its cleaning visits, which cut its time in the sea into spans.
 import server/store
-import ./measures { Family }
+import ./measures { Family, Salinity }
 import ./rejection { Rejection }
 
-pub type Buoy { pub readonly owner: Family, pub readonly launched: Moment }
+const max_visits = 10_000
+
+// The sea's salinity beside the buoy, measured by hand.
+pub data HandCheck { at: Moment, salinity: Salinity }
+
+// The sensor is cleaned between the two checks, and may be out of the water then.
+pub data Visit { reporter: Family, before: HandCheck, after: HandCheck } where before.at < after.at
+
+// The time from one visit to the next, including both ends.
+pub data Span {
+  start: Moment,
+  opening: Salinity?,   // The hand check at `start`. The launch has none.
+  closing: HandCheck?,  // The hand check before the next cleaning, once that's reported.
+}
+
+pub fn Span.contains(self, at: Moment) -> Bool {
+  @start <= at and if @closing is some(check) { at <= check.at } else { true }
+}
+
+pub type Buoy {
+  pub readonly owner: Family,
+  pub readonly launched: Moment,
+  pub readonly visits: List<Visit> = [],
+}
+  // Visits come after the launch, in order of time, and never overlap.
+  claim every visit in @visits { @launched < visit.before.at }
+  claim every i in 1..@visits.size { @visits[i - 1].after.at < @visits[i].before.at }
 
 pub Buoy is store.Row
 
@@ -14,5 +40,51 @@ pub fn Buoy.set_launch(edit self, family: Family, launched: Moment) {
   claim if succeeds { family == old @owner }
 
   if family != @owner { fail Rejection.owner }
+  if @visits.first() is some(first) and first.before.at <= launched { fail Rejection.order }
   @launched = launched
+}
+
+// Visits may be reported in any order. A report that's sent again is accepted, and changes nothing.
+pub fn Buoy.add_visit(edit self, visit: Visit) {
+  claim if succeeds { @visits.has(visit) }
+  claim every earlier in old @visits { @visits.has(earlier) }
+
+  if @visits.has(visit) { return }
+  if visit.before.at <= @launched { fail Rejection.order }
+  index = @visits_begun_before(visit.before.at)
+  if index > 0 and @visits[index - 1].after.at >= visit.before.at { fail Rejection.overlap }
+  if index < @visits.size and @visits[index].before.at <= visit.after.at { fail Rejection.overlap }
+  if @visits.size >= max_visits { fail Rejection.full }
+  @visits.insert(index, visit)
+}
+
+// Takes back a visit that was reported wrongly. It's named by the time of its first check.
+pub fn Buoy.withdraw_visit(edit self, family: Family, begun: Moment) {
+  claim every visit in old @visits {
+    if visit.reporter != family or visit.before.at != begun { @visits.has(visit) }
+  }
+
+  index = @visits.find_where(visit => visit.before.at == begun) else fail Rejection.missing
+  if @visits[index].reporter != family { fail Rejection.owner }
+  _ = @visits.remove(index)
+}
+
+fn Buoy.visits_begun_before(self, at: Moment) -> Int {
+  @visits.partition_point(visit => visit.before.at < at)
+}
+
+// Returns the span that follows this many visits.
+pub fn Buoy.span(self, index: Int) -> Span {
+  require 0 <= index <= @visits.size
+
+  closing = @visits.get(index)?.before
+  if index == 0 { return Span { start: @launched, opening: none, closing } }
+  opening = @visits[index - 1].after
+  Span { start: opening.at, opening: opening.salinity, closing }
+}
+
+// Returns none if the sensor was out of the water, before its launch or while it was being cleaned.
+pub fn Buoy.span_at(self, at: Moment) -> Span? {
+  span = @span(@visits_begun_before(at))
+  if span.start <= at { span } else { none }
 }

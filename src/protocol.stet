@@ -1,12 +1,16 @@
 // Parses a family's line into a request. README.md lists the commands.
-import ./measures { Name, parse_name, parse_time, Window }
+import ./buoys { HandCheck }
+import ./measures { Name, parse_name, parse_salinity, parse_time, Window }
 import ./rejection { Rejection }
 
 pub type Request = query(Query) | command(Command)
 
-pub type Query = readings(buoy: Name, window: Window)
+pub type Query = readings(buoy: Name, window: Window) | visits(buoy: Name)
 
-pub type Command = launch(buoy: Name, at: Moment)
+pub type Command =
+  | launch(buoy: Name, at: Moment)
+  | visit(buoy: Name, before: HandCheck, after: HandCheck)
+  | withdraw(buoy: Name, begun: Moment)
 
 // Returns the token.
 pub fn parse_login(line: [u8]) -> Str? { (try line.utf8()).trim().strip_prefix("LOGIN ") }
@@ -15,8 +19,12 @@ pub fn parse(line: [u8]) -> Request {
   text = line.utf8() else fail Rejection.unknown
   match text.words().list() {
     ["BUOY", buoy, at] => :command(:launch(parse_name(buoy), parse_time(at)))
+    ["VISIT", buoy, begun, before, ended, after] =>
+      :command(:visit(parse_name(buoy), parse_check(begun, before), parse_check(ended, after)))
+    ["WITHDRAW", buoy, begun] => :command(:withdraw(parse_name(buoy), parse_time(begun)))
+    ["VISITS", buoy] => :query(:visits(parse_name(buoy)))
     ["READINGS", buoy, from, to] => :query(:readings(parse_name(buoy), parse_window(from, to)))
-    ["BUOY" | "READINGS", ..] => fail Rejection.args
+    ["BUOY" | "VISIT" | "WITHDRAW" | "VISITS" | "READINGS", ..] => fail Rejection.args
     else => fail Rejection.unknown
   }
 }
@@ -25,4 +33,8 @@ fn parse_window(from_word: Str, to_word: Str) -> Window {
   (from, to) = (parse_time(from_word), parse_time(to_word))
   if from >= to { fail Rejection.order }
   Window { from, to }
+}
+
+fn parse_check(at: Str, salinity: Str) -> HandCheck {
+  HandCheck { at: parse_time(at), salinity: parse_salinity(salinity) }
 }

@@ -1,4 +1,5 @@
 // The requests that only read.
+import ./buoys { HandCheck, Visit }
 import ./measures { format_time }
 import ./protocol { Query }
 import ./state { State }
@@ -9,6 +10,7 @@ pub const max_readings = 100_000
 // Returns the reply.
 pub fn run(state: State, query: Query) -> Text {
   match query {
+    :visits(buoy) => listing(state.buoy(buoy).visits.map(visit => visit_line(visit)))
     :readings(buoy, window) => {
       _ = state.buoy(buoy)
       readings = state.readings_in(buoy, window, max_readings)
@@ -22,3 +24,9 @@ fn listing(lines: [Text]) -> Text {
   for line in lines { reply.add("\n{line}") }
   reply
 }
+
+fn visit_line(visit: Visit) -> Text {
+  "{check_words(visit.before)} {check_words(visit.after)} {visit.reporter}"
+}
+
+fn check_words(check: HandCheck) -> Text { "{format_time(check.at)} {check.salinity}" }

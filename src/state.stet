@@ -39,6 +39,10 @@ pub fn State.launch_buoy(edit self, family: Family, name: Name, launched: Moment
   @buoys.insert(name, Buoy(family, launched))
 }
 
+pub fn State.edit_buoy(edit self, name: Name, make_edit: fn(edit Buoy) fails Rejection) {
+  if not @buoys.update(name, buoy => make_edit(edit buoy)) { fail Rejection.missing }
+}
+
 // ## Readings
 
 // A datagram may arrive twice, so a reading that's already there is accepted.

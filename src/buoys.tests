@@ -1,0 +1,51 @@
+import ./helpers { at, hour, send, with_reef }
+
+test "visits are kept in order, however they're reported" {
+  var state = with_reef()
+  for start in [30, 10, 20, 10] {
+    expect send(edit state, "VISIT reef {at(start)} 32 {at(start + 1)} 31.5").starts_with("OK")
+  }
+
+  expect state.buoy("reef").visits.map(visit => visit.before.at) == [hour(10), hour(20), hour(30)]
+}
+
+test "a visit that can't have happened is rejected" {
+  var state = with_reef()
+  expect send(edit state, "VISIT reef {at(10)} 32 {at(13)} 32").starts_with("OK")
+  for (start, end, rejection) in [
+    (5, 5, "order"),
+    (6, 5, "order"),
+    (0, 1, "order"),
+    (9, 10, "overlap"),
+    (13, 14, "overlap"),
+    (11, 12, "overlap"),
+    (9, 14, "overlap"),
+    (10_000, 10_001, "future"),
+  ] {
+    expect send(edit state, "VISIT reef {at(start)} 32 {at(end)} 32") == "ERR {rejection}"
+  }
+
+  expect send(edit state, "VISIT reef {at(10)} 30 {at(13)} 32") == "ERR overlap"
+  expect send(edit state, "VISIT reef {at(20)} 320 {at(21)} 32") == "ERR bad"
+  expect send(edit state, "VISIT bay {at(20)} 32 {at(21)} 32") == "ERR missing"
+  expect send(edit state, "BUOY reef {at(10)}") == "ERR order"
+}
+
+test "any family may report a visit, and only that family may withdraw it" {
+  var state = with_reef()
+  expect send(edit state, "VISIT reef {at(10)} 32 {at(11)} 32", "budi").starts_with("OK")
+  expect send(edit state, "WITHDRAW reef {at(10)}", "sari") == "ERR owner"
+  expect send(edit state, "WITHDRAW reef {at(11)}", "budi") == "ERR missing"
+  expect send(edit state, "WITHDRAW reef {at(10)}", "budi") == "OK"
+  expect send(edit state, "VISITS reef") == "OK 0"
+}
+
+test "the sensor is in the sea at each hand check, and out of it between the two" {
+  var state = with_reef()
+  expect send(edit state, "VISIT reef {at(10)} 30 {at(12)} 31").starts_with("OK")
+  buoy = state.buoy("reef")
+  first = Span { start: hour(0), opening: none, closing: HandCheck { at: hour(10), salinity: 30 } }
+  second = Span { start: hour(12), opening: 31, closing: none }
+  expect [-1, 0, 10, 11, 12, 99].map(hours => buoy.span_at(hour(hours)))
+    == [none, first, first, none, second, second]
+}

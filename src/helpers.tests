@@ -1,0 +1,44 @@
+// Runs requests against a State as the server does, but with no network and no disk.
+import ./commands
+import ./measures { Family, parse_name, parse_salinity, parse_time, Reading }
+import ./protocol
+import ./queries
+import ./state { State }
+
+// Tests count time in hours from the start of December 2026.
+pub fn hour(hours: Int) -> Moment { parse_time("2026-12-01T00:00:00Z") + 1h * hours }
+
+// The same, as it's written in a request or a reply.
+pub fn at(hours: Int) -> Text { measures.format_time(hour(hours)) }
+
+// A rejected request's draft is discarded.
+pub fn send(edit state: State, line: Str, family: Str = "sari", now: Int = 10_000) -> Text {
+  var draft = copy state
+  reply = {
+    match protocol.parse(line) {
+      :query(query) => queries.run(draft, query)
+      :command(command) => commands.run(edit draft, Family(family), command, hour(now))
+    }
+  } catch reason {
+    return "ERR {reason.name}"
+  }
+
+  state = draft
+  reply
+}
+
+// Returns a State with the buoy "reef", which was launched at hour 0.
+pub fn with_reef() -> State {
+  var state = State.new()
+  expect send(edit state, "BUOY reef {at(0)}") == "OK"
+  state
+}
+
+// Stores a reading for each hour from `first` on. A dash stands for one that was lost.
+pub fn record(edit state: State, first: Int, values: Str, buoy: Str = "reef") {
+  for index, value in values.words().list() {
+    if value == "-" { continue }
+    reading = Reading { at: hour(first + index), raw: parse_salinity(value) }
+    state.add_reading(parse_name(buoy), reading)
+  }
+}
