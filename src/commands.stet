@@ -1,7 +1,8 @@
 // The requests that write. Each edits a draft of the State, which is discarded if it's rejected.
 import ./buoys { Visit }
-import ./measures { check_not_future, Family }
+import ./measures { check_not_future, Family, Name }
 import ./protocol { Command }
+import ./queries
 import ./rejection { Rejection }
 import ./state { State }
 
@@ -16,12 +17,19 @@ pub fn run(edit state: State, family: Family, command: Command, now: Moment) -> 
     :visit(name, before, after) => {
       if before.at >= after.at { fail Rejection.order }
       check_not_future(after.at, now)
-      state.edit_buoy(name, buoy => buoy.add_visit(Visit { reporter: family, before, after }))
-      "OK"
+      report_visit(edit state, name, Visit { reporter: family, before, after })
     }
     :withdraw(name, begun) => {
       state.edit_buoy(name, buoy => buoy.withdraw_visit(family, begun))
       "OK"
     }
   }
+}
+
+// The reply has the errors that the visit found, so that a mistyped number stands out.
+fn report_visit(edit state: State, name: Name, visit: Visit) -> Text {
+  state.edit_buoy(name, buoy => buoy.add_visit(visit))
+  buoy = state.buoy(name)
+  index = buoy.visits.find(visit) else panic("the visit was just added")
+  "OK {queries.errors_found(state, name, buoy, index)}"
 }

@@ -42,3 +42,8 @@ pub fn record(edit state: State, first: Int, values: Str, buoy: Str = "reef") {
     state.add_reading(parse_name(buoy), reading)
   }
 }
+
+// Reports that "reef" was cleaned between two hand checks.
+pub fn visit(edit state: State, begun: Int, before: Str, ended: Int, after: Str) -> Text {
+  send(edit state, "VISIT reef {at(begun)} {before} {at(ended)} {after}")
+}

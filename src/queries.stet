@@ -1,6 +1,7 @@
 // The requests that only read.
-import ./buoys { HandCheck, Visit }
-import ./measures { format_time }
+import ./buoys { Buoy, HandCheck }
+import ./drift { Anchor, Sample }
+import ./measures { format_time, Name, Window }
 import ./protocol { Query }
 import ./state { State }
 
@@ -10,12 +11,9 @@ pub const max_readings = 100_000
 // Returns the reply.
 pub fn run(state: State, query: Query) -> Text {
   match query {
-    :visits(buoy) => listing(state.buoy(buoy).visits.map(visit => visit_line(visit)))
-    :readings(buoy, window) => {
-      _ = state.buoy(buoy)
-      readings = state.readings_in(buoy, window, max_readings)
-      listing(readings.map(reading => "{format_time(reading.at)} {reading.raw}"))
-    }
+    :visits(buoy) => listing(visit_lines(state, buoy))
+    :readings(buoy, window) =>
+      listing(samples_in(state, buoy, window).map(sample => sample_line(sample)))
   }
 }
 
@@ -25,8 +23,46 @@ fn listing(lines: [Text]) -> Text {
   reply
 }
 
-fn visit_line(visit: Visit) -> Text {
-  "{check_words(visit.before)} {check_words(visit.after)} {visit.reporter}"
+// ## Readings
+
+// Corrections aren't stored. They're worked out afresh, so the order in which readings and visits
+// arrived never matters.
+fn samples_in(state: State, name: Name, window: Window) -> List<Sample> {
+  buoy = state.buoy(name)
+  readings = state.readings_in(name, window, max_readings)
+  drift.correct(buoy, readings, span => state.ends_of(name, span))
+}
+
+fn sample_line(sample: Sample) -> Text {
+  raw = "{format_time(sample.reading.at)} {sample.reading.raw}"
+  match sample.estimate {
+    some(estimate) => "{raw} {estimate.salinity} {estimate.status.name}"
+    none => "{raw} - out-of-water"
+  }
+}
+
+// ## Visits
+
+fn visit_lines(state: State, name: Name) -> List<Text> {
+  buoy = state.buoy(name)
+  var lines = List<Text>()
+  for index, visit in buoy.visits {
+    checks = "{check_words(visit.before)} {check_words(visit.after)}"
+    lines.push("{checks} {errors_found(state, name, buoy, index)} {visit.reporter}")
+  }
+
+  lines
 }
 
 fn check_words(check: HandCheck) -> Text { "{format_time(check.at)} {check.salinity}" }
+
+// Returns the sensor's error before and after one of the buoy's cleanings.
+pub fn errors_found(state: State, name: Name, buoy: Buoy, visit_index: Int) -> Text {
+  before = state.period(name, buoy.span(visit_index)).closing
+  after = state.period(name, buoy.span(visit_index + 1)).opening
+  "{error_word(before)} {error_word(after)}"
+}
+
+fn error_word(anchor: Anchor?) -> Text {
+  if anchor is some(it) { "{it.error}" } else { "-" }
+}

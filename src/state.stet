@@ -1,13 +1,15 @@
 // The stored data, and the rules that every change to it has to follow.
 import server/saved_state
 import server/store
-import ./buoys { Buoy }
+import ./buoys { Buoy, Span }
+import ./drift { Ends, Period }
 import ./measures { Family, Name, Reading, Salinity, Window }
 import ./rejection { Rejection }
 
 const max_buoys = 1_000
 
 data StoredReading { raw: Salinity }
+type ReadingWalk = store.Iter<(Name, Moment), StoredReading, store.OnDisk>
 
 pub type State {
   pub readonly buoys: store.Table<Name, Buoy> = store.Table(max_rows: max_buoys),
@@ -63,4 +65,23 @@ pub fn State.readings_in(self, buoy: Name, window: Window, limit: Size) -> List<
   }
 
   found
+}
+
+// Returns none if the buoy has no readings in the span.
+pub fn State.ends_of(self, buoy: Name, span: Span) -> Ends? {
+  first = try first_reading(@readings_during(buoy, span))
+  last = try first_reading(@readings_during(buoy, span).reversed())
+  Ends { first, last }
+}
+
+pub fn State.period(self, buoy: Name, span: Span) -> Period { Period(span, @ends_of(buoy, span)) }
+
+fn State.readings_during(self, buoy: Name, span: Span) -> ReadingWalk {
+  since_start = @readings.all().under(buoy).from((buoy, span.start))
+  if span.closing is some(check) { since_start.through((buoy, check.at)) } else { since_start }
+}
+
+fn first_reading(take walk: ReadingWalk) -> Reading? {
+  row = try walk.next()
+  Reading { at: row.key().1, raw: row.value().raw }
 }
