@@ -1,6 +1,7 @@
 // The requests that write. Each edits a draft of the State, which is discarded if it's rejected.
 import ./buoys { Visit }
 import ./measures { check_not_future, Family, Name }
+import ./plots { Plot }
 import ./protocol { Command }
 import ./queries
 import ./rejection { Rejection }
@@ -18,6 +19,10 @@ pub fn run(edit state: State, family: Family, command: Command, now: Moment) -> 
       if before.at >= after.at { fail Rejection.order }
       check_not_future(after.at, now)
       report_visit(edit state, name, Visit { reporter: family, before, after })
+    }
+    :plot(name, buoy, threshold) => {
+      state.set_plot(name, Plot { owner: family, buoy, threshold })
+      "OK"
     }
     :withdraw(name, begun) => {
       state.edit_buoy(name, buoy => buoy.withdraw_visit(family, begun))

@@ -1,16 +1,18 @@
 // Parses a family's line into a request. README.md lists the commands.
 import ./buoys { HandCheck }
-import ./measures { Name, parse_name, parse_salinity, parse_time, Window }
+import ./measures { Name, parse_name, parse_salinity, parse_time, Salinity, Window }
+import ./plots { usual_threshold }
 import ./rejection { Rejection }
 
 pub type Request = query(Query) | command(Command)
 
-pub type Query = readings(buoy: Name, window: Window) | visits(buoy: Name)
+pub type Query = readings(buoy: Name, window: Window) | visits(buoy: Name) | plots
 
 pub type Command =
   | launch(buoy: Name, at: Moment)
   | visit(buoy: Name, before: HandCheck, after: HandCheck)
   | withdraw(buoy: Name, begun: Moment)
+  | plot(name: Name, buoy: Name, threshold: Salinity)
 
 // Returns the token.
 pub fn parse_login(line: [u8]) -> Str? { (try line.utf8()).trim().strip_prefix("LOGIN ") }
@@ -22,9 +24,14 @@ pub fn parse(line: [u8]) -> Request {
     ["VISIT", buoy, begun, before, ended, after] =>
       :command(:visit(parse_name(buoy), parse_check(begun, before), parse_check(ended, after)))
     ["WITHDRAW", buoy, begun] => :command(:withdraw(parse_name(buoy), parse_time(begun)))
+    ["PLOT", name, buoy] => :command(:plot(parse_name(name), parse_name(buoy), usual_threshold))
+    ["PLOT", name, buoy, threshold] =>
+      :command(:plot(parse_name(name), parse_name(buoy), parse_salinity(threshold)))
+    ["PLOTS"] => :query(:plots)
     ["VISITS", buoy] => :query(:visits(parse_name(buoy)))
     ["READINGS", buoy, from, to] => :query(:readings(parse_name(buoy), parse_window(from, to)))
-    ["BUOY" | "VISIT" | "WITHDRAW" | "VISITS" | "READINGS", ..] => fail Rejection.args
+    ["BUOY" | "VISIT" | "WITHDRAW" | "PLOT" | "PLOTS" | "VISITS" | "READINGS", ..] =>
+      fail Rejection.args
     else => fail Rejection.unknown
   }
 }

@@ -11,6 +11,7 @@ pub const max_readings = 100_000
 // Returns the reply.
 pub fn run(state: State, query: Query) -> Text {
   match query {
+    :plots => listing(plot_lines(state))
     :visits(buoy) => listing(visit_lines(state, buoy))
     :readings(buoy, window) =>
       listing(samples_in(state, buoy, window).map(sample => sample_line(sample)))
@@ -65,4 +66,12 @@ pub fn errors_found(state: State, name: Name, buoy: Buoy, visit_index: Int) -> T
 
 fn error_word(anchor: Anchor?) -> Text {
   if anchor is some(it) { "{it.error}" } else { "-" }
+}
+
+// ## Plots
+
+fn plot_lines(state: State) -> List<Text> {
+  state.plots.all()
+    .to_list()
+    .map(((name, plot)) => "{name} {plot.buoy} {plot.threshold} {plot.owner}")
 }

@@ -7,7 +7,7 @@ pub type Rejection =
   | bad       // An argument is malformed or out of range.
   | future    // A time hasn't come yet.
   | order     // Times are in the wrong order.
-  | missing   // There's no such buoy or visit.
+  | missing   // There's no such buoy, visit or plot.
   | overlap   // The buoy has another visit during that time.
   | conflict  // The buoy has a different reading for that time.
   | long      // The window has too many readings.

@@ -4,15 +4,18 @@ import server/store
 import ./buoys { Buoy, Span }
 import ./drift { Ends, Period }
 import ./measures { Family, Name, Reading, Salinity, Window }
+import ./plots { Plot }
 import ./rejection { Rejection }
 
 const max_buoys = 1_000
+const max_plots = 50_000
 
 data StoredReading { raw: Salinity }
 type ReadingWalk = store.Iter<(Name, Moment), StoredReading, store.OnDisk>
 
 pub type State {
   pub readonly buoys: store.Table<Name, Buoy> = store.Table(max_rows: max_buoys),
+  pub readonly plots: store.Table<Name, Plot> = store.Table(max_rows: max_plots),
   readings: store.Table<(Name, Moment), StoredReading, store.OnDisk> = store.Table(),
 }
 
@@ -43,6 +46,20 @@ pub fn State.launch_buoy(edit self, family: Family, name: Name, launched: Moment
 
 pub fn State.edit_buoy(edit self, name: Name, make_edit: fn(edit Buoy) fails Rejection) {
   if not @buoys.update(name, buoy => make_edit(edit buoy)) { fail Rejection.missing }
+}
+
+// ## Plots
+
+pub fn State.set_plot(edit self, name: Name, plot: Plot) {
+  claim if succeeds and (old @plots).get(name) is some(earlier) { earlier.owner == plot.owner }
+
+  if not @buoys.has(plot.buoy) { fail Rejection.missing }
+  match @plots.get(name) {
+    some(earlier) => if earlier.owner != plot.owner { fail Rejection.owner }
+    none => if @plots.size() >= max_plots { fail Rejection.full }
+  }
+
+  @plots.put(name, plot)
 }
 
 // ## Readings
