@@ -10,3 +10,4 @@ Collects salinity readings from buoys, and corrects them for the growth on their
     PLOTS
     VISITS buoy
     READINGS buoy from to
+    SPELLS plot from to

@@ -6,7 +6,11 @@ import ./rejection { Rejection }
 
 pub type Request = query(Query) | command(Command)
 
-pub type Query = readings(buoy: Name, window: Window) | visits(buoy: Name) | plots
+pub type Query =
+  | plots
+  | visits(buoy: Name)
+  | readings(buoy: Name, window: Window)
+  | spells(plot: Name, window: Window)
 
 pub type Command =
   | launch(buoy: Name, at: Moment)
@@ -30,10 +34,14 @@ pub fn parse(line: [u8]) -> Request {
     ["PLOTS"] => :query(:plots)
     ["VISITS", buoy] => :query(:visits(parse_name(buoy)))
     ["READINGS", buoy, from, to] => :query(:readings(parse_name(buoy), parse_window(from, to)))
-    ["BUOY" | "VISIT" | "WITHDRAW" | "PLOT" | "PLOTS" | "VISITS" | "READINGS", ..] =>
-      fail Rejection.args
+    ["SPELLS", plot, from, to] => :query(:spells(parse_name(plot), parse_window(from, to)))
+    [word, ..] if is_command(word) => fail Rejection.args
     else => fail Rejection.unknown
   }
+}
+
+fn is_command(word: Str) -> Bool {
+  word is "BUOY" | "VISIT" | "WITHDRAW" | "PLOT" | "PLOTS" | "VISITS" | "READINGS" | "SPELLS"
 }
 
 fn parse_window(from_word: Str, to_word: Str) -> Window {

@@ -1,8 +1,9 @@
 // The requests that only read.
 import ./buoys { Buoy, HandCheck }
-import ./drift { Anchor, Sample }
+import ./drift { Anchor, Sample, Status }
 import ./measures { format_time, Name, Window }
 import ./protocol { Query }
+import ./spells { Spell }
 import ./state { State }
 
 // The most readings that one request may cover. That's nearly two years of one every ten minutes.
@@ -15,6 +16,7 @@ pub fn run(state: State, query: Query) -> Text {
     :visits(buoy) => listing(visit_lines(state, buoy))
     :readings(buoy, window) =>
       listing(samples_in(state, buoy, window).map(sample => sample_line(sample)))
+    :spells(plot, window) => listing(exposure_lines(state, plot, window))
   }
 }
 
@@ -74,4 +76,20 @@ fn plot_lines(state: State) -> List<Text> {
   state.plots.all()
     .to_list()
     .map(((name, plot)) => "{name} {plot.buoy} {plot.threshold} {plot.owner}")
+}
+
+fn exposure_lines(state: State, name: Name, window: Window) -> List<Text> {
+  plot = state.plot(name)
+  points = spells.points_of(samples_in(state, plot.buoy, window))
+  totals: List<Text> = Status.all.map(status => {
+    exposure = spells.exposure(points, plot.threshold, status)
+    "{status.name} watched {exposure.watched / 1m} low {exposure.low / 1m}"
+  })
+
+  totals + spells.find(points, plot.threshold).map(spell => spell_line(spell))
+}
+
+fn spell_line(spell: Spell) -> Text {
+  times = "{format_time(spell.start)} {format_time(spell.end)} {(spell.end - spell.start) / 1m}"
+  "spell {times} {spell.lowest} {spell.status.name} {spell.onset.name} {spell.ending.name}"
 }

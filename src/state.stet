@@ -50,6 +50,8 @@ pub fn State.edit_buoy(edit self, name: Name, make_edit: fn(edit Buoy) fails Rej
 
 // ## Plots
 
+pub fn State.plot(self, name: Name) -> Plot { @plots.get(name) else fail Rejection.missing }
+
 pub fn State.set_plot(edit self, name: Name, plot: Plot) {
   claim if succeeds and (old @plots).get(name) is some(earlier) { earlier.owner == plot.owner }
 

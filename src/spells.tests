@@ -1,0 +1,94 @@
+import ./helpers { at, record, send, visit, with_reef }
+import ./state { State }
+
+fn with_plot(readings: Str) -> State {
+  var state = with_reef()
+  expect send(edit state, "PLOT north reef") == "OK"
+  record(edit state, 0, readings)
+  state
+}
+
+// Returns just the spells of the plot "north".
+fn spells_of(edit state: State, from: Int = 0, to: Int = 99) -> List<Text> {
+  send(edit state, "SPELLS north {at(from)} {at(to)}").lines()[3..].map(line => Text(line))
+}
+
+test "a visit clears the spell that growth made up, and keeps the one that rain caused" {
+  var state = with_plot("32 31 22 23 28 27 26 32")
+  expect send(edit state, "SPELLS north {at(0)} {at(99)}") == """
+    OK 4
+    corrected watched 0 low 0
+    provisional watched 420 low 240
+    spell {at(2)} {at(4)} 120 22.00 provisional unconfirmed unconfirmed
+    spell {at(5)} {at(7)} 120 26.00 provisional unconfirmed unconfirmed
+    """
+
+  _ = visit(edit state, 6, "32", 7, "32")
+  expect send(edit state, "SPELLS north {at(0)} {at(99)}") == """
+    OK 3
+    corrected watched 360 low 120
+    provisional watched 60 low 0
+    spell {at(2)} {at(4)} 120 24.00 corrected sea sea
+    """
+}
+
+test "a visit uncovers a spell that a sensor reading high had hidden" {
+  var state = with_plot("32 33 29 35")
+  expect spells_of(edit state).is_empty()
+  _ = visit(edit state, 3, "32", 4, "32")
+  expect spells_of(edit state) == ["spell {at(2)} {at(3)} 60 27.00 corrected sea sea"]
+}
+
+test "a cleaning during a spell doesn't end it" {
+  var state = with_plot("32 25 24 26 26 32")
+  _ = visit(edit state, 2, "26", 3, "26")
+  expect spells_of(edit state) == ["spell {at(1)} {at(5)} 240 26.00 provisional sea unconfirmed"]
+  _ = visit(edit state, 5, "32", 6, "32")
+  expect spells_of(edit state) == ["spell {at(1)} {at(5)} 240 26.00 corrected sea sea"]
+}
+
+test "a sensor that's lifted out to be cleaned starts no spell" {
+  var state = with_plot("32 32 0.3 32")
+  _ = visit(edit state, 1, "32", 3, "32")
+  expect spells_of(edit state).is_empty()
+}
+
+test "a cleaning that can't be corrected for isn't called a change in the sea" {
+  var state = with_plot("32 27 26 - - 32 32")
+  expect visit(edit state, 4, "32", 5, "32") == "OK - 0.00"
+  expect spells_of(edit state) == ["spell {at(1)} {at(2)} 60 26.00 provisional unconfirmed gap"]
+}
+
+test "a gap splits a spell, and isn't counted as watched" {
+  var state = with_plot("20 21 - 22 28 27.99")
+  expect send(edit state, "SPELLS north {at(0)} {at(99)}") == """
+    OK 5
+    corrected watched 0 low 0
+    provisional watched 180 low 120
+    spell {at(0)} {at(1)} 60 20.00 provisional open gap
+    spell {at(3)} {at(4)} 60 22.00 provisional gap unconfirmed
+    spell {at(5)} {at(5)} 0 27.99 provisional unconfirmed open
+    """
+}
+
+test "a window cuts a spell, and says so" {
+  var state = with_plot("32 20 21 22 23 32")
+  expect spells_of(edit state, from: 2, to: 4)
+    == ["spell {at(2)} {at(3)} 60 21.00 provisional open open"]
+}
+
+test "each plot has its own threshold" {
+  var state = with_plot("32 29 32")
+  expect spells_of(edit state).is_empty()
+  expect send(edit state, "PLOT north reef 30") == "OK"
+  expect spells_of(edit state).size == 1
+}
+
+test "a request for spells needs a plot and a window" {
+  var state = with_plot("")
+  expect send(edit state, "SPELLS north {at(0)} {at(9)}")
+    == "OK 2\ncorrected watched 0 low 0\nprovisional watched 0 low 0"
+  expect send(edit state, "SPELLS south {at(0)} {at(9)}") == "ERR missing"
+  expect send(edit state, "SPELLS north {at(9)} {at(9)}") == "ERR order"
+  expect send(edit state, "SPELLS north") == "ERR args"
+}
