@@ -11,3 +11,4 @@ Collects salinity readings from buoys, and corrects them for the growth on their
     VISITS buoy
     READINGS buoy from to
     SPELLS plot from to
+    CLEANING

@@ -16,7 +16,7 @@ pub fn send(edit state: State, line: Str, family: Str = "sari", now: Int = 10_00
   var draft = copy state
   reply = {
     match protocol.parse(line) {
-      :query(query) => queries.run(draft, query)
+      :query(query) => queries.run(draft, query, hour(now))
       :command(command) => commands.run(edit draft, Family(family), command, hour(now))
     }
   } catch reason {

@@ -8,6 +8,7 @@ pub type Request = query(Query) | command(Command)
 
 pub type Query =
   | plots
+  | cleaning
   | visits(buoy: Name)
   | readings(buoy: Name, window: Window)
   | spells(plot: Name, window: Window)
@@ -32,6 +33,7 @@ pub fn parse(line: [u8]) -> Request {
     ["PLOT", name, buoy, threshold] =>
       :command(:plot(parse_name(name), parse_name(buoy), parse_salinity(threshold)))
     ["PLOTS"] => :query(:plots)
+    ["CLEANING"] => :query(:cleaning)
     ["VISITS", buoy] => :query(:visits(parse_name(buoy)))
     ["READINGS", buoy, from, to] => :query(:readings(parse_name(buoy), parse_window(from, to)))
     ["SPELLS", plot, from, to] => :query(:spells(parse_name(plot), parse_window(from, to)))
@@ -42,6 +44,7 @@ pub fn parse(line: [u8]) -> Request {
 
 fn is_command(word: Str) -> Bool {
   word is "BUOY" | "VISIT" | "WITHDRAW" | "PLOT" | "PLOTS" | "VISITS" | "READINGS" | "SPELLS"
+    | "CLEANING"
 }
 
 fn parse_window(from_word: Str, to_word: Str) -> Window {

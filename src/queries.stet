@@ -1,5 +1,6 @@
 // The requests that only read.
 import ./buoys { Buoy, HandCheck }
+import ./cleaning { Forecast }
 import ./drift { Anchor, Sample, Status }
 import ./measures { format_time, Name, Window }
 import ./protocol { Query }
@@ -10,9 +11,10 @@ import ./state { State }
 pub const max_readings = 100_000
 
 // Returns the reply.
-pub fn run(state: State, query: Query) -> Text {
+pub fn run(state: State, query: Query, now: Moment) -> Text {
   match query {
     :plots => listing(plot_lines(state))
+    :cleaning => listing(cleaning_lines(state, now))
     :visits(buoy) => listing(visit_lines(state, buoy))
     :readings(buoy, window) =>
       listing(samples_in(state, buoy, window).map(sample => sample_line(sample)))
@@ -92,4 +94,25 @@ fn exposure_lines(state: State, name: Name, window: Window) -> List<Text> {
 fn spell_line(spell: Spell) -> Text {
   times = "{format_time(spell.start)} {format_time(spell.end)} {(spell.end - spell.start) / 1m}"
   "spell {times} {spell.lowest} {spell.status.name} {spell.onset.name} {spell.ending.name}"
+}
+
+// ## Cleaning
+
+// The buoy that's due first comes first. Those that tie stay in order of name.
+fn cleaning_lines(state: State, now: Moment) -> List<Text> {
+  var forecasts = List<(Name, Forecast)>()
+  for row in state.buoys.all() {
+    name = row.key()
+    forecasts.push((name, cleaning.forecast(row.value(), span => state.ends_of(name, span))))
+  }
+
+  forecasts.sort_by(((_, forecast)) => forecast.due)
+  forecasts.map(((name, forecast)) => cleaning_line(state, name, forecast, now))
+}
+
+fn cleaning_line(state: State, name: Name, forecast: Forecast, now: Moment) -> Text {
+  urgency = if forecast.due <= now { "due" } else { "later" }
+  rate = forecast.rate.map(rate => rate.per_day().text()) else "-"
+  heard = state.latest_reading(name).map(reading => format_time(reading.at)) else "-"
+  "{name} {urgency} {format_time(forecast.due)} {format_time(forecast.cleaned)} {rate} {heard}"
 }

@@ -104,3 +104,7 @@ fn first_reading(take walk: ReadingWalk) -> Reading? {
   row = try walk.next()
   Reading { at: row.key().1, raw: row.value().raw }
 }
+
+pub fn State.latest_reading(self, buoy: Name) -> Reading? {
+  first_reading(@readings.all().under(buoy).reversed())
+}

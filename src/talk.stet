@@ -65,7 +65,8 @@ fn respond(edit connection: listener.Connection, family: Family, line: [u8]) -> 
   match protocol.parse(line) {
     :query(query) => {
       connection.reserve_memory(query_memory)
-      store.read_state(database.state(), state => queries.run(state, query))
+      now = Clock.now()
+      store.read_state(database.state(), state => queries.run(state, query, now))
     }
     :command(command) => database.change(
       rules.no_caller(),
