@@ -1,6 +1,6 @@
 // One buoy and its cleaning visits, which cut its time in the sea into spans.
 import server/store
-import ./measures { Family, Salinity }
+import ./measures { Family, Salinity, Window }
 import ./rejection { Rejection }
 
 const max_visits = 10_000
@@ -33,12 +33,24 @@ pub type Buoy {
 
 pub Buoy is store.Row
 
+// Any two visits are in order, and not just those that are next to each other.
+proof fn in_order(visits: [Visit]) {
+  require every i in 1..visits.size { visits[i - 1].after.at < visits[i].before.at }
+
+  claim every i in 0..visits.size {
+    every j in 0..i { visits[j].after.at < visits[i].before.at }
+  }
+
+  if visits.size > 1 { in_order(visits[..visits.size - 1]) }
+}
+
 pub fn Buoy.new(owner: Family, launched: Moment) -> Buoy { Buoy { owner, launched } }
 
 // Mends a launch time that was reported wrongly.
 pub fn Buoy.set_launch(edit self, family: Family, launched: Moment) {
   claim if succeeds { family == old @owner }
 
+  proof in_order(@visits)
   if family != @owner { fail Rejection.owner }
   if @visits.first() is some(first) and first.before.at <= launched { fail Rejection.order }
   @launched = launched
@@ -48,6 +60,7 @@ pub fn Buoy.set_launch(edit self, family: Family, launched: Moment) {
 pub fn Buoy.add_visit(edit self, visit: Visit) {
   claim if succeeds { @visits.has(visit) }
   claim every earlier in old @visits { @visits.has(earlier) }
+  claim every other in @visits { other == visit or (old @visits).has(other) }
 
   if @visits.has(visit) { return }
   if visit.before.at <= @launched { fail Rejection.order }
@@ -64,6 +77,7 @@ pub fn Buoy.withdraw_visit(edit self, family: Family, begun: Moment) {
     if visit.reporter != family or visit.before.at != begun { @visits.has(visit) }
   }
 
+  proof in_order(@visits)
   index = @visits.find_where(visit => visit.before.at == begun) else fail Rejection.missing
   if @visits[index].reporter != family { fail Rejection.owner }
   _ = @visits.remove(index)
@@ -77,14 +91,46 @@ fn Buoy.visits_begun_before(self, at: Moment) -> Int {
 pub fn Buoy.span(self, index: Int) -> Span {
   require 0 <= index <= @visits.size
 
+  claim result.closing == if index < @visits.size { some(@visits[index].before) } else { none }
+  claim if index == 0 {
+    result.start == @launched and result.opening is none
+  } else {
+    result.start == @visits[index - 1].after.at
+      and result.opening == @visits[index - 1].after.salinity
+  }
+
   closing = @visits.get(index)?.before
   if index == 0 { return Span { start: @launched, opening: none, closing } }
   opening = @visits[index - 1].after
   Span { start: opening.at, opening: opening.salinity, closing }
 }
 
+// Returns every span that has some of the window's time, and perhaps one more.
+pub fn Buoy.spans_during(self, window: Window) -> List<Span> {
+  var spans = List<Span>()
+  for index in @visits_begun_before(window.from)..=@visits_begun_before(window.to) {
+    spans.push(@span(index))
+  }
+
+  spans
+}
+
+pub spec fn Buoy.is_unchecked_since(self, at: Moment) -> Bool {
+  every visit in @visits { visit.before.at < at }
+}
+
 // Returns none if the sensor was out of the water, before its launch or while it was being cleaned.
 pub fn Buoy.span_at(self, at: Moment) -> Span? {
+  claim (result is none)
+    == (at < @launched or any visit in @visits { visit.before.at < at < visit.after.at })
+  claim if result is some(span) { (span.closing is none) == @is_unchecked_since(at) }
+
+  // Only the visits on either side of a time have any say in its span.
+  claim every index in 0..=@visits.size {
+    if @span(index).contains(at) { result == @span(index) }
+  }
+
+  proof in_order(@visits)
   span = @span(@visits_begun_before(at))
   if span.start <= at { span } else { none }
 }

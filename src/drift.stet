@@ -42,6 +42,9 @@ fn compare(reading: Reading, checked_at: Moment, hand: Salinity) -> Anchor? {
 pub fn Period.baseline(self) -> Anchor { @opening else Anchor { at: @span.start, error: 0 } }
 
 pub fn Period.estimate(self, reading: Reading) -> Estimate {
+  claim result.salinity >= 0
+  claim (result.status is :corrected) == (@closing is not none)
+
   (error, status) = match @closing {
     some(closing) => (error_between(@baseline(), closing, reading.at), Status.corrected)
     none => (@baseline().error, Status.provisional)
@@ -52,6 +55,17 @@ pub fn Period.estimate(self, reading: Reading) -> Estimate {
 }
 
 fn error_between(first: Anchor, last: Anchor, at: Moment) -> SensorError {
+  // A correction is never larger than what the hand checks found.
+  claim min(first.error, last.error) <= result <= max(first.error, last.error)
+
+  // It's on the straight line from one to the other, to the nearest hundredth.
+  spec length = last.at.micros() - first.at.micros()
+  spec exact = (last.error.units - first.error.units) * (at.micros() - first.at.micros())
+
+  claim if first.at <= at < last.at {
+    -length <= 2 * ((result.units - first.error.units) * length - exact) <= length
+  }
+
   if at >= last.at { return last.error }
   if at <= first.at { return first.error }
 
@@ -61,25 +75,50 @@ fn error_between(first: Anchor, last: Anchor, at: Moment) -> SensorError {
   Ppt.units(first.error.units + drift)
 }
 
-// Returns a sample for each of the buoy's readings. `find_ends` looks in all that it has sent,
-// since a span may run past the readings that are asked about.
-pub fn correct(buoy: Buoy, readings: [Reading], find_ends: fn(Span) -> Ends?) -> List<Sample> {
-  var samples = List<Sample>(), latest: Period? = none
-  for reading in readings {
-    span = buoy.span_at(reading.at) else {
-      samples.push(Sample { reading, estimate: none })
-      continue
-    }
+// `ends` has the first and last readings of the buoy's spans, by the time that each span starts.
+pub fn correct(buoy: Buoy, ends: Map<Moment, Ends>, reading: Reading) -> Sample {
+  claim result.reading == reading
 
-    period = if latest is some(known) and known.span == span {
-      known
-    } else {
-      Period(span, find_ends(span))
-    }
+  // What the sensor read out of the water is never used, and all else is.
+  claim (result.estimate is none)
+    == (reading.at < buoy.launched
+      or any visit in buoy.visits { visit.before.at < reading.at < visit.after.at })
 
-    samples.push(Sample { reading, estimate: period.estimate(reading) })
-    latest = period
+  // Readings since the last check are provisional.
+  claim if result.estimate is some(estimate) and buoy.is_unchecked_since(reading.at) {
+    estimate.status is :provisional
   }
 
-  samples
+  // A reading's correction depends on its own span, and on nothing else.
+  claim every index in 0..=buoy.visits.size {
+    if buoy.span(index).contains(reading.at) {
+      result.estimate
+        == Period(buoy.span(index), ends.get(buoy.span(index).start)).estimate(reading)
+    }
+  }
+
+  span = buoy.span_at(reading.at) else return Sample { reading, estimate: none }
+  Sample { reading, estimate: Period(span, ends.get(span.start)).estimate(reading) }
+}
+
+// Where the readings on the two sides of a cleaning are close enough to be compared, they're
+// reported as the hand checks, whatever the sensor read. So the sensor's jump can't show.
+pub proof fn cleaning_makes_no_jump(buoy: Buoy, index: Size, earlier: Ends, later: Ends) {
+  require index < buoy.visits.size
+  require earlier.last.at <= buoy.visits[index].before.at
+  require buoy.visits[index].after.at <= later.first.at
+  require later.first.at - earlier.last.at <= max_gap
+
+  spec visit = buoy.visits[index]
+  spec before = Period(buoy.span(index), earlier).estimate(earlier.last)
+  spec after = Period(buoy.span(index + 1), later).estimate(later.first)
+
+  claim before.salinity == visit.before.salinity
+
+  // A period's only reading may take the next visit's check instead.
+  claim after.salinity == visit.after.salinity
+    or (later.last.at <= later.first.at and index + 1 < buoy.visits.size)
+  claim if later.last == later.first and after.salinity != visit.after.salinity {
+    after.salinity == buoy.visits[index + 1].before.salinity
+  }
 }

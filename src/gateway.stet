@@ -60,7 +60,10 @@ fn save_lines(body: [u8]) -> List<Text> {
   text = body.utf8_lossy()
   database.change(rules.no_caller(), (state, tx) => {
     var outcomes = List<Text>()
+    spec before = state
     for line in text.lines() {
+      invariant state.keeps_readings_of(before)
+
       if not line.is_blank() { outcomes.push(store_line(edit state, line, tx.now)) }
     }
 
@@ -70,6 +73,8 @@ fn save_lines(body: [u8]) -> List<Text> {
 
 // A line that's rejected doesn't hold back the others, which may be from other buoys.
 fn store_line(edit state: State, line: Str, now: Moment) -> Text {
+  claim state.keeps_readings_of(old state)
+
   {
     (buoy, reading) = parse_line(line)
     check_not_future(reading.at, now)

@@ -1,7 +1,7 @@
 // The requests that only read.
 import ./buoys { Buoy, HandCheck }
 import ./cleaning { Forecast }
-import ./drift { Anchor, Sample, Status }
+import ./drift { Anchor, Ends, Sample, Status }
 import ./measures { format_time, Name, Window }
 import ./protocol { Query }
 import ./spells { Spell }
@@ -34,8 +34,12 @@ fn listing(lines: [Text]) -> Text {
 // arrived never matters.
 fn samples_in(state: State, name: Name, window: Window) -> List<Sample> {
   buoy = state.buoy(name)
-  readings = state.readings_in(name, window, max_readings)
-  drift.correct(buoy, readings, span => state.ends_of(name, span))
+  var ends = Map<Moment, Ends>()
+  for span in buoy.spans_during(window) {
+    if state.ends_of(name, span) is some(found) { ends[span.start] = found }
+  }
+
+  state.readings_in(name, window, max_readings).map(reading => drift.correct(buoy, ends, reading))
 }
 
 fn sample_line(sample: Sample) -> Text {

@@ -66,8 +66,16 @@ pub fn State.set_plot(edit self, name: Name, plot: Plot) {
 
 // ## Readings
 
+pub spec fn State.keeps_readings_of(self, before: State) -> Bool {
+  every key: (Name, Moment) {
+    if before.readings.row(key) is some(stored) { @readings.row(key) == stored }
+  }
+}
+
 // A datagram may arrive twice, so a reading that's already there is accepted.
 pub fn State.add_reading(edit self, buoy: Name, reading: Reading) {
+  claim @keeps_readings_of(old self)
+
   if not @buoys.has(buoy) { fail Rejection.missing }
   match @readings.get((buoy, reading.at)) {
     some(stored) => if stored.raw != reading.raw { fail Rejection.conflict }
