@@ -23,9 +23,6 @@ pub data Spell {
   ending: Edge,
 }
 
-// The positions of a spell's first and last low points.
-data Run { first: Size, last: Size }
-
 // How long the sea was watched, and how much of that it was low.
 pub data Exposure { watched: Duration = 0s, low: Duration = 0s }
 
@@ -39,7 +36,85 @@ pub fn points_of(samples: [Sample]) -> List<Point> {
 
 // The points have to be in order of time.
 pub fn find(points: [Point], threshold: Ppt) -> List<Spell> {
-  low_runs(points, threshold).map(run => spell_of(points, run))
+  // No low reading is left out.
+  claim if is_in_order(points) {
+    every point in points {
+      if point.salinity < threshold {
+        any spell in result { spell.start <= point.at <= spell.end }
+      }
+    }
+  }
+
+  claim if is_in_order(points) {
+    every spell in result { is_fair(spell, points, threshold) }
+  }
+
+  claim every spell in result { has_honest_edges(spell, points, threshold) }
+
+  var spells = List<Spell>(), next = 0
+  while next < points.size {
+    invariant 0 <= next <= points.size and not continues_spell(points, next, threshold)
+    invariant every spell in spells { has_honest_edges(spell, points, threshold) }
+    invariant if is_in_order(points) {
+      every spell in spells { is_fair(spell, points, threshold) }
+    }
+
+    invariant if is_in_order(points) {
+      every i in 0..next {
+        if points[i].salinity < threshold {
+          any spell in spells { spell.start <= points[i].at <= spell.end }
+        }
+      }
+    }
+
+    if points[next].salinity >= threshold {
+      next += 1
+      continue
+    }
+
+    last = last_of_spell(points, next, threshold)
+    spells.push(spell_of(points, next, last, threshold))
+    next = last + 1
+  }
+
+  spells
+}
+
+spec fn is_in_order(points: [Point]) -> Bool {
+  every i in 0..points.size {
+    every j in 0..i { points[j].at < points[i].at }
+  }
+}
+
+// Every reading during the spell is low, and the spell is provisional if any of them is.
+spec fn is_fair(spell: Spell, points: [Point], threshold: Ppt) -> Bool {
+  every point in points {
+    if spell.start <= point.at < spell.end
+        or (point.at == spell.end and point.salinity < threshold) {
+      spell.lowest <= point.salinity < threshold
+        and (point.status is :corrected or spell.status is :provisional)
+    }
+  }
+}
+
+// The sea is only said to have changed where two corrected readings show it.
+spec fn has_honest_edges(spell: Spell, points: [Point], threshold: Ppt) -> Bool {
+  fell = any i in 1..points.size {
+    points[i].at == spell.start and shows_crossing(points[i], points[i - 1], threshold)
+  }
+
+  rose = any i in 1..points.size {
+    points[i].at == spell.end and shows_crossing(points[i - 1], points[i], threshold)
+  }
+
+  (spell.onset is not :sea or fell) and (spell.ending is not :sea or rose)
+}
+
+spec fn shows_crossing(low: Point, high: Point, threshold: Ppt) -> Bool {
+  low.salinity < threshold <= high.salinity
+    and low.status is :corrected
+    and high.status is :corrected
+    and -1h <= high.at - low.at <= 1h
 }
 
 fn adjoin(a: Point, b: Point) -> Bool { (b.at - a.at).abs() <= max_gap }
@@ -48,29 +123,45 @@ fn joint_status(a: Point, b: Point) -> Status {
   if a.status is :corrected and b.status is :corrected { :corrected } else { :provisional }
 }
 
-fn low_runs(points: [Point], threshold: Ppt) -> List<Run> {
-  var runs = List<Run>()
-  for index, point in points {
-    if point.salinity >= threshold { continue }
-    if runs.last() is some(run) and run.last == index - 1 and adjoin(points[run.last], point) {
-      runs[runs.size - 1].last = index
-    } else {
-      runs.push(Run { first: index, last: index })
-    }
-  }
-
-  runs
+// Whether the point at this position is low, and in the same spell as the one before it.
+fn continues_spell(points: [Point], index: Int, threshold: Ppt) -> Bool {
+  0 < index < points.size
+    and points[index - 1].salinity < threshold
+    and points[index].salinity < threshold
+    and adjoin(points[index - 1], points[index])
 }
 
-fn spell_of(points: [Point], run: Run) -> Spell {
-  lows = points[run.first..run.last + 1]
-  (first, last, next) = (points[run.first], points[run.last], points.get(run.last + 1))
+// Returns the position of the last point of the spell that starts at `first`.
+fn last_of_spell(points: [Point], first: Size, threshold: Ppt) -> Size {
+  proved require first < points.size and points[first].salinity < threshold
+
+  claim first <= result < points.size and not continues_spell(points, result + 1, threshold)
+  claim every i in first..=result { points[i].salinity < threshold }
+
+  var last = first
+  while continues_spell(points, last + 1, threshold) { last += 1 }
+  last
+}
+
+fn spell_of(points: [Point], from: Size, through: Size, threshold: Ppt) -> Spell {
+  proved require from <= through < points.size
+  proved require every i in from..=through { points[i].salinity < threshold }
+  proved require not continues_spell(points, from, threshold)
+  proved require not continues_spell(points, through + 1, threshold)
+
+  claim result.start == points[from].at
+  claim if is_in_order(points) { points[through].at <= result.end }
+  claim if is_in_order(points) { is_fair(result, points, threshold) }
+  claim has_honest_edges(result, points, threshold)
+
+  lows = points[from..through + 1]
+  (first, last, next) = (points[from], points[through], points.get(through + 1))
   Spell {
     start: first.at,
     end: if next is some(point) and adjoin(last, point) { point.at } else { last.at },
     lowest: lows.map(point => point.salinity).min() else panic("a run isn't empty"),
     status: if lows.all(point => point.status is :corrected) { :corrected } else { :provisional },
-    onset: edge_between(first, points.get(run.first - 1)),
+    onset: edge_between(first, points.get(from - 1)),
     ending: edge_between(last, next),
   }
 }
