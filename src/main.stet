@@ -15,20 +15,10 @@ import ./gateway
 import ./state { database }
 import ./talk
 
-const min_key_size = 16
-
 data Options is cli.Cli {
   listen: net.Address,   // where families connect, over TCP
   gateway: net.Address,  // where the shore gateway sends readings, over UDP
   data: cli.File?,       // the folder that holds the data (data by default)
-}
-
-fn read_gateway_key() -> Key {
-  if Keys.get_signing_key("GATEWAY_KEY") is some(key) and keys.has_min_size(key, min_key_size) {
-    return key
-  }
-
-  fail config.exit_error(2, "set GATEWAY_KEY to a secret of at least {min_key_size} bytes")
 }
 
 fn serve_families(address: net.Address, tokens: config.Tokens) -> Bool {
@@ -59,7 +49,8 @@ fn main() {
   system.private_file_modes()  // so that this machine's other users can't read what it saves
   options = cli.read<Options>("corrector")
   tokens = config.tokens_from_env("TOKENS")
-  key = read_gateway_key()
+  key = Keys.get_signing_key("GATEWAY_KEY")
+    else fail config.exit_error(2, "set GATEWAY_KEY to a secret of at least 16 bytes")
   data: Path = options.data?.path() else "data"
   with saved_state.Store = saved_state_disk.open_in(database, data) {
     database.upkeep().run(() => serve(options, tokens, key))

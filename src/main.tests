@@ -1,6 +1,7 @@
 // These tests run the real main on a simulated network, disk and clock.
 import codec
 import sha256
+import tasks
 import server/scenarios { checkpoint, move_clock, power_loss, send_sigterm, start, write_bytes }
 import ./measures
 
@@ -150,5 +151,110 @@ test "an acknowledged reading survives a power failure" {
     start([])
     sign_in("later", "budi")
     expect raw_readings("later") == ["32.00"]
+  })
+}
+
+// ## Everything together
+
+const reef_visit = "VISIT reef 2026-12-01T02:00:00Z 32 2026-12-01T02:30:00Z 32"
+
+// The sensor loses 3 an hour, so that its last reading looks low.
+fn set_up_reef() {
+  expect send("sari", "BUOY reef 2026-12-01T00:00:00Z") == "OK"
+  expect send("sari", "PLOT north reef") == "OK"
+  expect forward([
+    "reef 2026-12-01T00:00:00Z 32",
+    "reef 2026-12-01T01:00:00Z 29",
+    "reef 2026-12-01T02:00:00Z 26",
+  ]) == "ok ok ok"
+}
+
+const before_visit = """
+  OK 3
+  corrected watched 0 low 0
+  provisional watched 120 low 0
+  spell 2026-12-01T02:00:00Z 2026-12-01T02:00:00Z 0 26.00 provisional unconfirmed open
+  """
+
+const after_visit = "OK 2\ncorrected watched 120 low 0\nprovisional watched 0 low 0"
+
+test "one family's visit reassesses another's plot" {
+  with_server(() => {
+    set_up_reef()
+    expect send("sari", "SPELLS north {december}") == before_visit
+    sign_in("budi", "budi")
+    expect send("budi", reef_visit) == "OK -6.00 -"
+    expect send("sari", "SPELLS north {december}") == after_visit
+    expect send("sari", "CLEANING")
+      == "OK 1\nreef due 2026-12-15T02:30:00Z 2026-12-01T02:30:00Z - 2026-12-01T02:00:00Z"
+  })
+}
+
+test "when two families report the same cleaning at once, it counts once" {
+  with_server(() => {
+    set_up_reef()
+    sign_in("budi", "budi")
+    replies = simulate(only: [], () => tasks.map(["sari", "budi"], name => send(name, reef_visit)))
+    expect replies.sorted() == ["ERR overlap", "OK -6.00 -"]
+    expect send("sari", "SPELLS north {december}") == after_visit
+  })
+}
+
+test "when two readings for one time arrive at once, the one that's acknowledged is kept" {
+  with_server(() => {
+    expect send("sari", "BUOY reef 2026-12-01T00:00:00Z") == "OK"
+    values = ["31.00", "32.00"]
+    replies = simulate(only: [], () => tasks.map(values[..], value => {
+      forward(["reef 2026-12-01T00:10:00Z {value}"], gateway: "gateway-{value}")
+    }))
+
+    expect replies.sorted() == ["conflict", "ok"]
+    expect raw_readings("sari") == [if replies[0] == "ok" { "31.00" } else { "32.00" }]
+  })
+}
+
+// These run many times, each with a different fault inside `simulate`: a crash, a power loss, a
+// full disk or a failed sync, at each write and sync in turn.
+test "whatever fails, acknowledged readings are kept, and the rest can be sent again" {
+  with_server(() => {
+    expect send("sari", "BUOY reef 2026-12-01T00:00:00Z") == "OK"
+    lines = ["reef 2026-12-01T00:10:00Z 32", "reef 2026-12-01T00:20:00Z 31"]
+    reply = simulate(() => forward(lines))
+
+    sign_in("reader", "budi")
+    stored = raw_readings("reader")
+    expect stored == ["32.00", "31.00"] or (stored.is_empty() and reply == "")
+    expect forward(lines, gateway: "again") == "ok ok"
+    expect raw_readings("reader") == ["32.00", "31.00"]
+  })
+}
+
+test "whatever fails, a confirmed visit is kept" {
+  with_server(() => {
+    set_up_reef()
+    reply = simulate(() => send("sari", reef_visit))
+
+    sign_in("reader", "budi")
+    spells = send("reader", "SPELLS north {december}")
+    expect spells == after_visit or (spells == before_visit and not reply.starts_with("OK"))
+  })
+}
+
+test "readings that can't be saved aren't acknowledged" {
+  with_server(() => {
+    expect send("sari", "BUOY reef 2026-12-01T00:00:00Z") == "OK"
+    scenarios.set_disk_fault(:full)
+    expect forward(["reef 2026-12-01T00:10:00Z 32"]) == ""
+    expect send("sari", "PLOT north reef") == "ERR down"
+
+    sign_in("reader", "budi")
+    expect raw_readings("reader").is_empty()
+  })
+}
+
+test "the server won't start without the gateway's key" {
+  scenarios.run(main, autostart: false, settings: [tokens], () => {
+    ended = scenarios.run_command("--listen 127.0.0.1:8090 --gateway 127.0.0.1:8091")
+    expect ended.exit_code == 2 and ended.stderr.contains("GATEWAY_KEY")
   })
 }
