@@ -1,0 +1,129 @@
+#!/usr/bin/env python3
+"""Runs the built server on real sockets, with the largest datagrams and the largest window."""
+import hmac
+import os
+import socket
+import subprocess
+import time
+from concurrent.futures import ThreadPoolExecutor
+from datetime import datetime, timedelta, timezone
+
+ADDRESS = ("127.0.0.1", int(os.environ["PORT"]))
+KEY = "the-key-of-the-shore-gateway"
+TOKEN = "token-of-the-sari-family"
+MAX_DATAGRAM = 8192
+MAX_READINGS = 100_000
+READINGS_PER_VISIT = 1_000
+LAUNCH = datetime(2020, 1, 1, tzinfo=timezone.utc)
+
+
+def start(key=KEY):
+    address = "%s:%d" % ADDRESS
+    return subprocess.Popen(
+        [os.environ["PROGRAM"], "--listen", address, "--gateway", address],
+        env={**os.environ, "GATEWAY_KEY": key, "TOKENS": f"sari:{TOKEN}"},
+        stdout=subprocess.PIPE,
+    )
+
+
+def at(index):
+    """The time of a reading. There's one every ten minutes."""
+    return (LAUNCH + timedelta(minutes=10 * index)).strftime("%Y-%m-%dT%H:%M:%SZ")
+
+
+def sea(index):
+    """In hundredths. Every other reading is low, which makes as many spells as there can be."""
+    return 3200 if index % 2 == 0 else 2500
+
+
+def sensor(index):
+    """It loses a hundredth with each reading, until it's cleaned."""
+    return sea(index) - index % READINGS_PER_VISIT
+
+
+def ppt(hundredths):
+    return "%d.%02d" % divmod(hundredths, 100)
+
+
+class Family:
+    def __init__(self):
+        self.stream = socket.create_connection(ADDRESS, timeout=60).makefile("rw")
+        assert self.send(f"LOGIN {TOKEN}") == "OK"
+
+    def send(self, request):
+        self.stream.write(request + "\n")
+        self.stream.flush()
+        return self.stream.readline().rstrip("\n")
+
+    def listing(self, request):
+        reply = self.send(request)
+        assert reply.startswith("OK "), reply
+        return [self.stream.readline().rstrip("\n") for _ in range(int(reply[3:]))]
+
+
+def forward(lines):
+    body = "\n".join(lines).ljust(MAX_DATAGRAM - 65).encode()
+    signature = hmac.new(KEY.encode(), body, "sha256").hexdigest()
+    with socket.socket(socket.AF_INET, socket.SOCK_DGRAM) as gateway:
+        gateway.settimeout(30)
+        gateway.sendto(signature.encode() + b"\n" + body, ADDRESS)
+        assert gateway.recv(65536).decode().split() == [signature] + ["ok"] * len(lines)
+
+
+def fill():
+    family = Family()
+    assert family.send(f"BUOY reef {at(0)}") == "OK"
+    assert family.send("PLOT north reef") == "OK"
+    lines = [f"reef {at(i)} {ppt(sensor(i))}" for i in range(MAX_READINGS + 1)]
+    with ThreadPoolExecutor(4) as pool:
+        list(pool.map(forward, [lines[i : i + 250] for i in range(0, len(lines), 250)]))
+
+    for i in range(READINGS_PER_VISIT, MAX_READINGS + 1, READINGS_PER_VISIT):
+        checks = f"{at(i - 1)} {ppt(sea(i - 1))} {at(i)} {ppt(sea(i))}"
+        assert family.send(f"VISIT reef {checks}") == "OK -9.99 0.00"
+
+
+def check_spells(_):
+    lines = Family().listing(f"SPELLS north {at(0)} {at(MAX_READINGS)}")
+    assert lines[:2] == ["corrected watched 999990 low 499990", "provisional watched 0 low 0"]
+    assert len(lines) == 2 + MAX_READINGS // 2
+    assert all(line.endswith(" 10 25.00 corrected sea sea") for line in lines[2:-1])
+
+
+def check():
+    family = Family()
+    assert family.listing(f"READINGS reef {at(0)} {at(MAX_READINGS)}") == [
+        f"{at(i)} {ppt(sensor(i))} {ppt(sea(i))} corrected" for i in range(MAX_READINGS)
+    ]
+    assert family.send(f"READINGS reef {at(0)} {at(MAX_READINGS + 1)}") == "ERR long"
+    assert len(family.listing("VISITS reef")) == MAX_READINGS // READINGS_PER_VISIT
+    assert family.listing("CLEANING")[0].split()[4] == "-1.44"
+    with ThreadPoolExecutor(20) as pool:
+        list(pool.map(check_spells, range(20)))
+
+
+def with_server(work):
+    """Returns the server's exit code, once `work` has stopped it."""
+    server, began = start(), time.monotonic()
+    try:
+        assert server.stdout.readline().startswith(b"listening")
+        work(server)
+        return server.wait(20)
+    finally:
+        server.kill()
+        print(f"{work.__name__}: {time.monotonic() - began:.1f} s")
+
+
+def fill_and_crash(server):
+    fill()
+    server.kill()
+
+
+def check_and_stop(server):
+    check()
+    server.terminate()
+
+
+assert start(key="short").wait(20) == 2
+with_server(fill_and_crash)
+assert with_server(check_and_stop) == 0
