@@ -15,3 +15,16 @@
 4. Every reading since a buoy's last check is marked provisional, and so is every spell that has one.
 5. No low reading is left out of a plot's spells, and time without readings is never counted as known.
 6. Only the gateway adds readings, and no family can change what another reported.
+
+## Other rules
+
+- The server knows of a cleaning only by its report. One that's never reported, between two that are, is corrected as if it were drift, and its jump can then pass for the sea's. Reporting it late mends that.
+- Corrections are worked out when they're read, so a late reading or visit can still change a corrected period.
+- A hand check is believed however far it is from the sensor. A mistaken one has to be withdrawn.
+- If a period has just one reading, and both of its checks are near that, the closing check wins.
+- A corrected salinity is never below 0.
+- A reading or a check may be up to ten minutes ahead of the server's clock.
+- Every family that's signed in can read everything, and report a visit to any buoy.
+- A plot that's moved to another buoy, or given another threshold, has its whole past judged that way.
+- Buoys and plots are never removed. There's room for 1,000 buoys, 10,000 visits to each, and 50,000 plots.
+- A connection is closed after five idle minutes, or a line of over 1,024 bytes.

@@ -1,14 +1,104 @@
 # Fouled Sensor Corrector
 
-Collects salinity readings from buoys, and corrects them for the growth on their sensors.
+A server for seaweed farmers who share salinity buoys. A shore gateway forwards the buoys' readings over UDP. Growth on a sensor slowly bends them, so whoever cleans a buoy measures the sea by hand before and after, and reports that over TCP. The server spreads the error back over the time since the last visit. Families then read each plot's spells of low salinity, and which buoy to clean next.
 
-    LOGIN token
-    BUOY name launched
-    VISIT buoy time salinity time salinity
-    WITHDRAW buoy time
-    PLOT name buoy [threshold]
-    PLOTS
-    VISITS buoy
-    READINGS buoy from to
-    SPELLS plot from to
-    CLEANING
+## Running it
+
+    stet build
+    export GATEWAY_KEY=$(openssl rand -hex 16) SARI=$(openssl rand -hex 16)
+    TOKENS=sari:$SARI tmp/main --listen 127.0.0.1:7000 --gateway 127.0.0.1:7001 --data data &
+
+`TOKENS` has a `name:token` for each family, separated by commas. `GATEWAY_KEY` is shared with the gateway, and has at least 16 bytes. Nothing is encrypted, so beyond a network that you trust, put the TCP port behind a VPN or a TLS tunnel.
+
+Once it says that it's listening, try this in bash. The sensor sinks from 32 to 26 as it fouls, with a real dip at 01:00, and then reads 0.4 while it's lifted out.
+
+    exec 3<>/dev/tcp/127.0.0.1/7000
+    ask() { echo "$1" >&3; timeout 0.5 cat <&3; }
+    ask "LOGIN $SARI"
+    ask "BUOY reef 2026-12-01T00:00:00Z"
+    ask "PLOT north reef"
+
+    body="reef 2026-12-01T00:00:00Z 32
+    reef 2026-12-01T01:00:00Z 22
+    reef 2026-12-01T02:00:00Z 28
+    reef 2026-12-01T03:00:00Z 26
+    reef 2026-12-01T03:10:00Z 0.4
+    reef 2026-12-01T03:30:00Z 32"
+    signature=$(printf %s "$body" | openssl dgst -sha256 -hmac "$GATEWAY_KEY" -r | cut -c1-64)
+    printf '%s\n%s' "$signature" "$body" | dd obs=8192 status=none >/dev/udp/127.0.0.1/7001
+    sleep 1
+
+    ask "VISIT reef 2026-12-01T03:05:00Z 32 2026-12-01T03:20:00Z 32"
+    ask "SPELLS north 2026-12-01T00:00:00Z 2026-12-02T00:00:00Z"
+
+The visit finds that the sensor read 6 too low, and only the real dip is left:
+
+    OK -6.00 0.00
+    OK 3
+    corrected watched 180 low 60
+    provisional watched 30 low 0
+    spell 2026-12-01T01:00:00Z 2026-12-01T02:00:00Z 60 24.00 corrected sea sea
+
+## How readings are corrected
+
+A buoy's launch and its visits cut its time into periods. The check after a cleaning is compared with the next period's first reading, and the check before a cleaning with the last reading of the period that it closes. That gives the sensor's error at each end, and each reading has the error on the straight line between them taken off. A check and a reading are only compared if they're within an hour, so **buoys should report at least hourly**. Where nothing can be compared at the start, the clean sensor is taken to be right.
+
+| A reading is | when |
+|-|-|
+| `corrected` | the check that closes its period has been compared with a reading. |
+| `provisional` | that hasn't happened, as for all readings since the last visit. Only the error at the period's start is taken off. |
+| `out-of-water` | it's from before the launch, or between a visit's two checks. It's kept, but never used. |
+
+## The protocols
+
+Salinity is in parts per thousand, from 0 to 100, with at most two decimals. Times are RFC 3339 with any offset, such as `2026-12-01T08:00:00+08:00`, and replies give them in UTC. A name has up to 32 lower-case letters, digits and hyphens.
+
+### The gateway (UDP)
+
+A datagram has at most 8,192 bytes. Its first line is the HMAC-SHA-256 of all the bytes after that line, in hex, under `GATEWAY_KEY`. Each further line is `buoy time salinity`.
+
+Once they're on disk, the reply has the same signature on one line, and on the next a word for each reading: `ok`, `bad`, `future`, `missing` (no such buoy yet) or `conflict` (a different reading has that time). Send the datagram again until there's a reply. Repeats and late arrivals are safe. A datagram that's wrongly signed or too long gets no reply.
+
+### Families (TCP)
+
+A request is one line, and the first has to be `LOGIN token`. A reply is `OK …` or `ERR word`, and src/rejection.stet explains the words. After `ERR down`, which means that the disk failed, a write may or may not have been saved, and can safely be sent again. That closes the connection, as do a failed login and a line that isn't a command.
+
+| Write | To |
+|-|-|
+| `BUOY buoy time` | Add a buoy that went into the sea clean at that time, or mend the time of your own. |
+| `PLOT plot buoy [threshold]` | Add or change your plot. Salinity below the threshold, 28 by default, is low. |
+| `VISIT buoy time salinity time salinity` | Report the hand checks before and after a cleaning. The reply has the sensor's error at each, so that a slip stands out. |
+| `WITHDRAW buoy time` | Take back your own visit, by the time of its first check. |
+
+A listing is `OK n` and then n lines, with `-` for what isn't known. A window includes `from` and not `to`, and may have up to 100,000 readings.
+
+| Read | Each line has |
+|-|-|
+| `PLOTS` | `plot buoy threshold family` |
+| `VISITS buoy` | `time salinity time salinity error-before error-after family` |
+| `READINGS buoy from to` | `time raw salinity status` |
+| `SPELLS plot from to` | `spell start end minutes lowest status onset ending`, after two lines of totals: the minutes that were watched and that were low, first on corrected readings and then on provisional ones. |
+| `CLEANING` | `buoy due\|later due-time last-cleaned drift-per-day last-reading`, with the buoy to clean next at the top. |
+
+A spell runs from its first low reading to the reading that shows it's over, or to its last low one if there's none within an hour. Its `onset` and `ending` say what's known of each end:
+
+- `sea`: salinity crossed the threshold between two corrected readings.
+- `unconfirmed`: it crossed at a provisional reading, so the cause may be growth, or a cleaning that nobody has reported yet.
+- `gap`: there's no reading for over an hour on that side.
+- `open`: the window has no more readings on that side, so the spell may run on.
+
+A buoy is due once it's expected to have drifted by 1, at the rate of its latest corrected period of a day or more. That's at most 30 days after its last cleaning, and 14 days if it has no such period.
+
+## What's proved
+
+- No change to the store alters or removes a raw reading. That's also checked on every write.
+- A datagram's readings are saved only after its signature is verified, and acknowledged only after they're saved.
+- A buoy's visits never overlap. Reporting one removes no other, and a family can withdraw only its own. Nor can it change another's plot or launch time.
+- A reading's correction depends only on the visits on either side of it, and on that period's first and last readings. The error that's taken off is on the straight line between the two that were measured, and never beyond them.
+- Readings since the last check are provisional, and those from before the launch or during a reported cleaning get no salinity.
+- If the readings on the two sides of a reported cleaning are within an hour of each other, both are given a hand check's value, whatever the sensor read.
+- Given corrected and provisional readings in order, every low one is in a spell, every one during a spell is low, and a spell that has a provisional one is provisional. An edge is `sea` only where two corrected readings, at most an hour apart, cross the threshold.
+
+## What's only tested
+
+Finding the right readings in the store and passing them to those rules, the totals of minutes, and the text of the replies are compared with a plain model on generated histories. Parsing, sign-in and the cleaning schedule have example tests. Simulated crashes, power cuts, full disks and races test that what was acknowledged is kept. test/load.py runs the built server with the largest datagrams and window.
