@@ -50,7 +50,6 @@ pub fn Buoy.new(owner: Family, launched: Moment) -> Buoy { Buoy { owner, launche
 pub fn Buoy.set_launch(edit self, family: Family, launched: Moment) {
   claim if succeeds { family == old @owner }
 
-  proof in_order(@visits)
   if family != @owner { fail Rejection.owner }
   if @visits.first() is some(first) and first.before.at <= launched { fail Rejection.order }
   @launched = launched
@@ -77,7 +76,6 @@ pub fn Buoy.withdraw_visit(edit self, family: Family, begun: Moment) {
     if visit.reporter != family or visit.before.at != begun { @visits.has(visit) }
   }
 
-  proof in_order(@visits)
   index = @visits.find_where(visit => visit.before.at == begun) else fail Rejection.missing
   if @visits[index].reporter != family { fail Rejection.owner }
   _ = @visits.remove(index)

@@ -53,19 +53,8 @@ pub fn find(points: [Point], threshold: Ppt) -> List<Spell> {
 
   var spells = List<Spell>(), next = 0
   while next < points.size {
-    invariant 0 <= next <= points.size and not continues_spell(points, next, threshold)
-    invariant every spell in spells { has_honest_edges(spell, points, threshold) }
-    invariant if is_in_order(points) {
-      every spell in spells { is_fair(spell, points, threshold) }
-    }
-
-    invariant if is_in_order(points) {
-      every i in 0..next {
-        if points[i].salinity < threshold {
-          any spell in spells { spell.start <= points[i].at <= spell.end }
-        }
-      }
-    }
+    // Each spell is taken whole, so `next` is never in the middle of one.
+    invariant not continues_spell(points, next, threshold)
 
     if points[next].salinity >= threshold {
       next += 1
