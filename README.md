@@ -94,11 +94,11 @@ A buoy is due once it's expected to have drifted by 1, at the rate of its latest
 - No change to the store alters or removes a raw reading. That's also checked on every write.
 - A datagram's readings are saved only after its signature is verified, and acknowledged only after they're saved.
 - A buoy's visits never overlap. Reporting one removes no other, and a family can withdraw only its own. Nor can it change another's plot or launch time.
-- A reading's correction depends only on the visits on either side of it, and on that period's first and last readings. The error that's taken off is on the straight line between the two that were measured, and never beyond them.
+- A reading's correction depends only on the visits on either side of it, and on that period's first and last readings. In a corrected period, the error that's taken off is on the straight line between those at its ends, and never beyond them.
 - Readings since the last check are provisional, and those from before the launch or during a reported cleaning get no salinity.
 - If the readings on the two sides of a reported cleaning are within an hour of each other, both are given a hand check's value, whatever the sensor read.
 - Given corrected and provisional readings in order, every low one is in a spell, every one during a spell is low, and a spell that has a provisional one is provisional. An edge is `sea` only where two corrected readings, at most an hour apart, cross the threshold.
 
 ## What's only tested
 
-Finding the right readings in the store and passing them to those rules, the totals of minutes, and the text of the replies are compared with a plain model on generated histories. Parsing, sign-in and the cleaning schedule have example tests. Simulated crashes, power cuts, full disks and races test that what was acknowledged is kept. test/load.py runs the built server with the largest datagrams and window.
+Finding the right readings in the store and passing them to those rules, the totals of minutes, and the text of the replies are compared with a plain model on generated histories. Parsing, sign-in, passing on which family is asking, and the cleaning schedule have example tests. Simulated crashes, power cuts, full disks and races test that what was acknowledged is kept. test/load.py runs the built server with the largest datagrams and window.

@@ -44,6 +44,9 @@ pub fn Period.baseline(self) -> Anchor { @opening else Anchor { at: @span.start,
 pub fn Period.estimate(self, reading: Reading) -> Estimate {
   claim result.salinity >= 0
   claim (result.status is :corrected) == (@closing is not none)
+  claim if @closing is some(closing) {
+    result.salinity == max(reading.raw - error_between(@baseline(), closing, reading.at), 0)
+  }
 
   (error, status) = match @closing {
     some(closing) => (error_between(@baseline(), closing, reading.at), Status.corrected)

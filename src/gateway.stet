@@ -7,6 +7,7 @@ import keys { Key }
 import net
 import tasks
 import server/rules
+import server/saved_state
 import ./measures { check_not_future, Name, parse_name, parse_salinity, parse_time, Reading }
 import ./rejection { Rejection }
 import ./state { database, State }
@@ -57,6 +58,8 @@ fn handle_datagram(socket: net.Socket, key: Key, datagram: Datagram) {
 
 // Returns a word for each line that isn't blank, once the readings are on disk.
 fn save_lines(body: [u8]) -> List<Text> {
+  claim if succeeds { saved_state.Database.change returned _ }
+
   text = body.utf8_lossy()
   database.change(rules.no_caller(), (state, tx) => {
     var outcomes = List<Text>()
