@@ -48,8 +48,12 @@ pub fn Buoy.new(owner: Family, launched: Moment) -> Buoy { Buoy { owner, launche
 
 // Mends a launch time that was reported wrongly.
 pub fn Buoy.set_launch(edit self, family: Family, launched: Moment) {
-  claim if succeeds { family == old @owner }
+  claim succeeds
+    == (family == old @owner and every visit in old @visits { launched < visit.before.at })
+  claim @launched == if succeeds { launched } else { old @launched }
+  claim @owner == old @owner and @visits == old @visits
 
+  proof in_order(@visits)
   if family != @owner { fail Rejection.owner }
   if @visits.first() is some(first) and first.before.at <= launched { fail Rejection.order }
   @launched = launched
@@ -60,7 +64,17 @@ pub fn Buoy.add_visit(edit self, visit: Visit) {
   claim if succeeds { @visits.has(visit) }
   claim every earlier in old @visits { @visits.has(earlier) }
   claim every other in @visits { other == visit or (old @visits).has(other) }
+  claim @owner == old @owner and @launched == old @launched
+  claim if fails or (old @visits).has(visit) { @visits == old @visits }
 
+  // A visit that could have happened is never refused, while there's room.
+  spec is_possible = (old @launched) < visit.before.at and every other in old @visits {
+    other.after.at < visit.before.at or visit.after.at < other.before.at
+  }
+
+  claim succeeds == ((old @visits).has(visit) or (is_possible and old @visits.size < 10_000))
+
+  proof in_order(@visits)
   if @visits.has(visit) { return }
   if visit.before.at <= @launched { fail Rejection.order }
   index = @visits_begun_before(visit.before.at)
@@ -76,6 +90,17 @@ pub fn Buoy.withdraw_visit(edit self, family: Family, begun: Moment) {
     if visit.reporter != family or visit.before.at != begun { @visits.has(visit) }
   }
 
+  claim succeeds
+    == any visit in old @visits { visit.reporter == family and visit.before.at == begun }
+  claim if succeeds {
+    every visit in @visits { visit.before.at != begun }
+  }
+
+  claim every visit in @visits { (old @visits).has(visit) }
+  claim @owner == old @owner and @launched == old @launched
+  claim if fails { @visits == old @visits }
+
+  proof in_order(@visits)
   index = @visits.find_where(visit => visit.before.at == begun) else fail Rejection.missing
   if @visits[index].reporter != family { fail Rejection.owner }
   _ = @visits.remove(index)

@@ -49,3 +49,22 @@ test "the sensor is in the sea at each hand check, and out of it between the two
   expect [-1, 0, 10, 11, 12, 99].map(hours => buoy.span_at(hour(hours)))
     == [none, first, first, none, second, second]
 }
+
+fn visit_at(hours: Int) -> Visit {
+  Visit {
+    reporter: Family("sari"),
+    before: HandCheck { at: hour(hours), salinity: 32 },
+    after: HandCheck { at: hour(hours) + 10m, salinity: 32 },
+  }
+}
+
+test "a buoy has room for 10,000 visits, and a withdrawal makes room for another" {
+  visits = List.filled_by(9_999, index => visit_at(index + 1))
+  var buoy = Buoy { owner: Family("sari"), launched: hour(0), visits }
+  expect buoy.add_visit(visit_at(10_000)) succeeds
+  expect buoy.add_visit(visit_at(10_001)) fails :full
+  expect buoy.add_visit(visit_at(10_000)) succeeds
+
+  buoy.withdraw_visit(Family("sari"), hour(1))
+  expect buoy.add_visit(visit_at(10_001)) succeeds
+}
