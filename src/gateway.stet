@@ -59,24 +59,54 @@ fn handle_datagram(socket: net.Socket, key: Key, datagram: Datagram) {
 // Returns a word for each line that isn't blank, once the readings are on disk.
 fn save_lines(body: [u8]) -> List<Text> {
   claim if succeeds { saved_state.Database.change returned _ }
+  claim if succeeds {
+    any store_lines(_, _, _) returned outcomes { outcomes == result }
+  }
 
   text = body.utf8_lossy()
-  database.change(rules.no_caller(), (state, tx) => {
-    var outcomes = List<Text>()
-    spec before = state
-    for line in text.lines() {
-      invariant state.keeps_readings_of(before)
+  lines = text.lines().filter(line => not line.is_blank())
+  database.change(rules.no_caller(), (state, tx) => store_lines(edit state, lines, tx.now))
+}
 
-      if not line.is_blank() { outcomes.push(store_line(edit state, line, tx.now)) }
+fn store_lines(edit state: State, lines: [Str], now: Moment) -> List<Text> {
+  claim state.keeps_readings_of(old state)
+  claim identical(state.buoys, old state.buoys) and identical(state.plots, old state.plots)
+
+  // Each line gets a word, and one that's answered with "ok" is stored.
+  claim result.size == lines.size
+  claim every i in 0..lines.size {
+    if result[i] == "ok" { is_stored(state, lines[i]) }
+  }
+
+  var outcomes = List<Text>()
+  for done, line in lines {
+    invariant state.keeps_readings_of(old state) and outcomes.size == done
+    invariant every i in 0..done {
+      if outcomes[i] == "ok" { is_stored(state, lines[i]) }
     }
 
-    outcomes
-  })
+    outcomes.push(store_line(edit state, line, now))
+  }
+
+  outcomes
+}
+
+spec fn is_stored(state: State, line: Str) -> Bool {
+  parse_line(line) returns parsed and state.has_reading(parsed.0, parsed.1)
 }
 
 // A line that's rejected doesn't hold back the others, which may be from other buoys.
 fn store_line(edit state: State, line: Str, now: Moment) -> Text {
   claim state.keeps_readings_of(old state)
+  claim identical(state.buoys, old state.buoys) and identical(state.plots, old state.plots)
+  claim if result == "ok" { is_stored(state, line) } else { identical(state, old state) }
+
+  // Nothing is stored but the line's own reading.
+  claim every key: (Name, Moment) {
+    if state.raw_at(key.0, key.1) != (old state).raw_at(key.0, key.1) {
+      parse_line(line) returns parsed and key == (parsed.0, parsed.1.at)
+    }
+  }
 
   {
     (buoy, reading) = parse_line(line)

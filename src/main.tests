@@ -119,6 +119,29 @@ test "readings may come late or twice, and a bad one doesn't hold back the rest"
   })
 }
 
+test "of two readings for one time in a datagram, the first is kept" {
+  with_server(() => {
+    expect send("sari", "BUOY reef 2026-12-01T00:00:00Z") == "OK"
+    expect forward([
+      "reef 2026-12-01T00:10:00Z 32",
+      "reef 2026-12-01T08:10:00+08:00 20",
+      "reef 2026-12-01T00:10:00Z 32",
+    ]) == "ok conflict ok"
+
+    expect raw_readings("sari") == ["32.00"]
+  })
+}
+
+test "a reading or a check may be ten minutes ahead of the clock, and no more" {
+  with_server(() => {
+    expect send("sari", "BUOY reef 2026-12-01T00:00:00Z") == "OK"
+    expect forward(["reef 2027-01-01T00:10:00Z 32", "reef 2027-01-01T00:11:00Z 32"]) == "ok future"
+    expect send("sari", "VISIT reef 2027-01-01T00:00:00Z 32 2027-01-01T00:11:00Z 32")
+      == "ERR future"
+    expect send("sari", "VISIT reef 2027-01-01T00:00:00Z 32 2027-01-01T00:10:00Z 32") == "OK - 0.00"
+  })
+}
+
 // Returns what's stored for the buoy "reef".
 fn raw_readings(connection: Str) -> List<Text> {
   lines = send(connection, "READINGS reef {december}").lines().map(line => Text(line))
@@ -133,6 +156,7 @@ test "a datagram without the gateway's signature is ignored" {
     forgeries: List<Text> = [
       body,
       "\n{body}",
+      "not hex\n{body}",
       "{signature_of(body, key: "some-other-key-of-some-length")}\n{body}",
       "{signature_of(body).first_bytes(2)}\n{body}",
       "{signature_of(body)}\n{body}.5",

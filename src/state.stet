@@ -72,9 +72,27 @@ pub spec fn State.keeps_readings_of(self, before: State) -> Bool {
   }
 }
 
+// What the buoy's sensor read at that time, if that's stored.
+pub spec fn State.raw_at(self, buoy: Name, at: Moment) -> Salinity? {
+  @readings.row((buoy, at))?.raw
+}
+
+pub spec fn State.has_reading(self, buoy: Name, reading: Reading) -> Bool {
+  @raw_at(buoy, reading.at) == reading.raw
+}
+
 // A datagram may arrive twice, so a reading that's already there is accepted.
 pub fn State.add_reading(edit self, buoy: Name, reading: Reading) {
   claim @keeps_readings_of(old self)
+  claim if succeeds { @has_reading(buoy, reading) }
+  claim @readings.differs_only_at(old @readings, (buoy, reading.at))
+  claim identical(self, State { ..old self, readings: @readings })
+  claim if fails { identical(self, old self) }
+
+  // It's refused only if there's no such buoy, or a different reading has that time.
+  spec earlier = (old self).raw_at(buoy, reading.at) else reading.raw
+
+  claim succeeds == (@buoys.row(buoy) is not none and earlier == reading.raw)
 
   if not @buoys.has(buoy) { fail Rejection.missing }
   match @readings.get((buoy, reading.at)) {
