@@ -5,10 +5,14 @@ import ./plots { Plot }
 import ./protocol { Command }
 import ./queries
 import ./rejection { Rejection }
+import ./rights { changes_only_own }
 import ./state { State }
 
 // Returns the reply.
 pub fn run(edit state: State, family: Family, command: Command, now: Moment) -> Text {
+  claim changes_only_own(family, old state, state)
+  claim if succeeds { is_carried_out(command, family, state) }
+
   match command {
     :launch(buoy, at) => {
       check_not_future(at, now)
@@ -28,6 +32,19 @@ pub fn run(edit state: State, family: Family, command: Command, now: Moment) -> 
       state.edit_buoy(name, buoy => buoy.withdraw_visit(family, begun))
       "OK"
     }
+  }
+}
+
+spec fn is_carried_out(command: Command, family: Family, state: State) -> Bool {
+  match command {
+    :launch(name, at) => state.buoys.row(name)?.launched == at
+    :visit(name, before, after) => state.buoys.row(name) is some(buoy)
+      and any visit in buoy.visits {
+        visit.reporter == family and visit.before == before and visit.after == after
+      }
+    :plot(name, buoy, threshold) => state.plots.row(name) == Plot { owner: family, buoy, threshold }
+    :withdraw(name, begun) => state.buoys.row(name) is some(buoy)
+      and every visit in buoy.visits { visit.before.at != begun }
   }
 }
 

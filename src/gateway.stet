@@ -59,13 +59,18 @@ fn handle_datagram(socket: net.Socket, key: Key, datagram: Datagram) {
 // Returns a word for each line that isn't blank, once the readings are on disk.
 fn save_lines(body: [u8]) -> List<Text> {
   claim if succeeds { saved_state.Database.change returned _ }
+  claim saved_state.Database.change.calls.size <= 1
   claim if succeeds {
     any store_lines(_, _, _) returned outcomes { outcomes == result }
   }
 
   text = body.utf8_lossy()
   lines = text.lines().filter(line => not line.is_blank())
-  database.change(rules.no_caller(), (state, tx) => store_lines(edit state, lines, tx.now))
+  database.change(rules.no_caller(), (state, tx) => {
+    claim identical(state.buoys, old state.buoys) and identical(state.plots, old state.plots)
+
+    store_lines(edit state, lines, tx.now)
+  })
 }
 
 fn store_lines(edit state: State, lines: [Str], now: Moment) -> List<Text> {

@@ -15,6 +15,18 @@ import ./gateway
 import ./state { database }
 import ./talk
 
+// There are two ways to change the store: a signed datagram, and a command from a family that has
+// signed in. The claims in those functions therefore cover every change.
+claim never uses saved_state.Store except [
+  gateway.save_lines,
+  talk.save_command,
+  saved_state.Database.state,
+  saved_state.Database.attend,  // the store's own upkeep
+]
+
+claim never uses gateway.save_lines except [gateway.handle_datagram]
+claim never uses talk.save_command except [talk.handle_connection]
+
 data Options is cli.Cli {
   listen: net.Address,   // where families connect, over TCP
   gateway: net.Address,  // where the shore gateway sends readings, over UDP

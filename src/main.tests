@@ -224,6 +224,17 @@ test "when two families report the same cleaning at once, it counts once" {
   })
 }
 
+test "when two families add the same plot or buoy at once, only the one that's told so has it" {
+  with_server(() => {
+    set_up_reef()
+    sign_in("budi", "budi")
+    request = each("PLOT south reef", "BUOY bay 2026-12-01T00:00:00Z")
+    replies = simulate(only: [], () => tasks.map(["sari", "budi"], name => send(name, request)))
+    expect replies.sorted() == ["ERR owner", "OK"]
+    expect [send("sari", request), send("budi", request)] == replies
+  })
+}
+
 test "when two readings for one time arrive at once, the one that's acknowledged is kept" {
   with_server(() => {
     expect send("sari", "BUOY reef 2026-12-01T00:00:00Z") == "OK"

@@ -72,6 +72,10 @@ pub spec fn State.keeps_readings_of(self, before: State) -> Bool {
   }
 }
 
+pub spec fn State.has_same_readings(self, other: State) -> Bool {
+  identical(@readings, other.readings)
+}
+
 // What the buoy's sensor read at that time, if that's stored.
 pub spec fn State.raw_at(self, buoy: Name, at: Moment) -> Salinity? {
   @readings.row((buoy, at))?.raw

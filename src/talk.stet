@@ -5,12 +5,14 @@ import server/auth_throttle
 import server/config
 import server/listener
 import server/rules
+import server/saved_state
 import server/store
 import ./commands
 import ./measures { Family }
-import ./protocol
+import ./protocol { Command }
 import ./queries
 import ./rejection { Rejection }
+import ./rights { changes_only_own }
 import ./state { database }
 
 const max_line_size = 1_024
@@ -25,6 +27,10 @@ pub const options: listener.Options = listener.Options {
 }
 
 pub fn handle_connection(edit connection: listener.Connection, tokens: config.Tokens) {
+  // Nothing is read or written for a stranger, or in the name of another family.
+  claim before respond(_, asking, _) { last sign_in returned family and family == asking }
+  claim before save_command(asking, _) { last sign_in returned family and family == asking }
+
   connection.mark_idle()
   greeting = connection.read_line(max_line_size)
   family = sign_in(connection.socket, greeting, tokens) catch reason {
@@ -53,6 +59,12 @@ pub fn handle_connection(edit connection: listener.Connection, tokens: config.To
 }
 
 fn sign_in(socket: net.Conn, line: [u8], tokens: config.Tokens) -> Family {
+  claim if succeeds {
+    last auth_throttle.verify_token_text returned outcome
+      and outcome is :valid(name)
+      and result == Family(name)
+  }
+
   token = protocol.parse_login(line) else fail Rejection.denied
   match auth_throttle.verify_token_text(socket, token, tokens) {
     :valid(name) => Family(name)
@@ -68,11 +80,20 @@ fn respond(edit connection: listener.Connection, family: Family, line: [u8]) -> 
       now = Clock.now()
       store.read_state(database.state(), state => queries.run(state, query, now))
     }
-    :command(command) => database.change(
-      rules.no_caller(),
-      (state, tx) => commands.run(edit state, family, command, tx.now),
-    )
+    :command(command) => save_command(family, command)
   }
+}
+
+// Returns the reply, once the change is on disk.
+fn save_command(family: Family, command: Command) -> Text {
+  claim if succeeds { saved_state.Database.change returned _ }
+  claim saved_state.Database.change.calls.size <= 1
+
+  database.change(rules.no_caller(), (state, tx) => {
+    claim changes_only_own(family, old state, state)
+
+    commands.run(edit state, family, command, tx.now)
+  })
 }
 
 pub fn send_goodbye(socket: net.Conn, reason: listener.EndReason) {

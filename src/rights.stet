@@ -1,0 +1,27 @@
+// What a family's request may change. These rules are only for claims, and call none of the code
+// that they judge.
+import ./buoys { Buoy }
+import ./measures { Family, Name }
+import ./plots { Plot }
+import ./state { State }
+
+// Whether everything that differs between two states is this family's own. No reading is.
+pub spec fn changes_only_own(family: Family, before: State, after: State) -> Bool {
+  after.has_same_readings(before) and every name: Name {
+    may_change_buoy(family, before.buoys.row(name), after.buoys.row(name))
+      and may_change_plot(family, before.plots.row(name), after.plots.row(name))
+  }
+}
+
+spec fn may_change_buoy(family: Family, before: Buoy?, after: Buoy?) -> Bool {
+  now = after else return before is none
+  was = before else return now.owner == family and now.visits.is_empty()
+  now.owner == was.owner
+    and (now.launched == was.launched or was.owner == family)
+    and (every visit in was.visits { visit.reporter == family or now.visits.has(visit) })
+    and (every visit in now.visits { visit.reporter == family or was.visits.has(visit) })
+}
+
+spec fn may_change_plot(family: Family, before: Plot?, after: Plot?) -> Bool {
+  after == before or (after?.owner == family and (before is none or before?.owner == family))
+}
