@@ -105,10 +105,71 @@ pub fn State.add_reading(edit self, buoy: Name, reading: Reading) {
   }
 }
 
+// Whether these are all of the buoy's readings in the window, and no others, in order of time.
+pub spec fn State.lists_readings(self, buoy: Name, window: Window, readings: [Reading]) -> Bool {
+  (every reading in readings {
+    window.from <= reading.at < window.to and @has_reading(buoy, reading)
+  })
+    and (every at: Moment {
+      if window.from <= at < window.to and @raw_at(buoy, at) is not none {
+        any reading in readings { reading.at == at }
+      }
+    })
+    and every i in 0..readings.size {
+      every j in 0..i { readings[j].at < readings[i].at }
+    }
+}
+
+// Whether these are the buoy's first and last readings in the span, or it has none there.
+pub spec fn State.are_ends(self, buoy: Name, span: Span, ends: Ends?) -> Bool {
+  match ends {
+    none => every at: Moment { not span.contains(at) or @raw_at(buoy, at) is none }
+    some(Ends { first, last }) => span.contains(first.at)
+      and @has_reading(buoy, first)
+      and span.contains(last.at)
+      and @has_reading(buoy, last)
+      and every at: Moment {
+        if span.contains(at) and @raw_at(buoy, at) is not none { first.at <= at <= last.at }
+      }
+  }
+}
+
 // Returns the readings in order of time. Fails if there are more than `limit`.
 pub fn State.readings_in(self, buoy: Name, window: Window, limit: Size) -> List<Reading> {
+  claim if succeeds { @lists_readings(buoy, window, result) }
+
   var found = List<Reading>()
-  for row in @readings.all().from((buoy, window.from)).before((buoy, window.to)) {
+  for row in @readings.all().under(buoy).from((buoy, window.from)).before((buoy, window.to)) {
+    invariant every reading in found {
+      window.from <= reading.at < window.to and @has_reading(buoy, reading)
+    }
+
+    // Each of the window's readings has been found, or is still to come after those that have.
+    invariant every at: Moment {
+      if window.from <= at < window.to and @readings.row((buoy, at)) is not none {
+        _rest.rows_left().has((buoy, at)) or any reading in found { reading.at == at }
+      }
+    }
+
+    invariant every key: (Name, Moment) {
+      if _rest.rows_left().has(key) {
+        every reading in found { reading.at < key.1 }
+      }
+    }
+
+    invariant every i in 0..found.size {
+      every j in 0..i { found[j].at < found[i].at }
+    }
+
+    prove row.key().0 == buoy
+    prove every key: (Name, Moment) {
+      if _rest.rows_left().has(key) { key.0 == buoy }
+    }
+
+    prove every key: (Name, Moment) {
+      if _rest.rows_left().has(key) { row.key() <= key }
+    }
+
     if found.size == limit { fail Rejection.long }
     found.push(Reading { at: row.key().1, raw: row.value().raw })
   }
@@ -118,6 +179,8 @@ pub fn State.readings_in(self, buoy: Name, window: Window, limit: Size) -> List<
 
 // Returns none if the buoy has no readings in the span.
 pub fn State.ends_of(self, buoy: Name, span: Span) -> Ends? {
+  claim @are_ends(buoy, span, result)
+
   first = try first_reading(@readings_during(buoy, span))
   last = try first_reading(@readings_during(buoy, span).reversed())
   Ends { first, last }
@@ -126,11 +189,35 @@ pub fn State.ends_of(self, buoy: Name, span: Span) -> Ends? {
 pub fn State.period(self, buoy: Name, span: Span) -> Period { Period(span, @ends_of(buoy, span)) }
 
 fn State.readings_during(self, buoy: Name, span: Span) -> ReadingWalk {
+  claim not result.has_started and result.plan.is_exact and not result.plan.is_reversed
+  claim not result.plan.is_limited
+  claim identical(result.rows_left(), result.plan.rows)
+  claim every key: (Name, Moment) {
+    result.plan.rows.get(key)
+      == if key.0 == buoy and span.contains(key.1) { @readings.row(key) } else { none }
+  }
+
   since_start = @readings.all().under(buoy).from((buoy, span.start))
   if span.closing is some(check) { since_start.through((buoy, check.at)) } else { since_start }
 }
 
 fn first_reading(take walk: ReadingWalk) -> Reading? {
+  proved require not walk.has_started and walk.plan.is_exact and not walk.plan.is_limited
+  proved require identical(walk.rows_left(), walk.plan.rows)
+
+  spec plan = (old walk).plan
+  claim if result is none {
+    every key: (Name, Moment) { not plan.rows.has(key) }
+  }
+
+  claim if result is some(reading) {
+    any buoy: Name {
+      plan.rows.get((buoy, reading.at))?.raw == reading.raw and every key: (Name, Moment) {
+        if plan.rows.has(key) { not plan.has_before(key, (buoy, reading.at)) }
+      }
+    }
+  }
+
   row = try walk.next()
   Reading { at: row.key().1, raw: row.value().raw }
 }

@@ -16,3 +16,26 @@ test "the store refuses to change or remove a raw reading" {
   expect not is_allowed(state => state.readings.put(("reef", hour(0)), StoredReading { raw: 31 }))
   expect not is_allowed(state => state.readings.remove(("reef", hour(0))))
 }
+
+test "a window with too many readings is refused, and not cut short" {
+  var state = with_reef()
+  record(edit state, 0, "32 31 30 29")
+  window = Window { from: hour(0), to: hour(3) }
+  expect state.readings_in("reef", window, 3).map(reading => reading.at)
+    == [hour(0), hour(1), hour(2)]
+  expect state.readings_in("reef", window, 2) fails :long
+}
+
+test "a buoy's readings aren't mixed with those of one whose name begins the same" {
+  var state = with_reef()
+  for name in ["ree", "reef-2"] {
+    state.launch_buoy(Family("sari"), name, hour(0))
+    record(edit state, 0, "9 9 9", buoy: name)
+  }
+
+  record(edit state, 1, "32")
+  only = Reading { at: hour(1), raw: 32 }
+  expect state.readings_in("reef", Window { from: hour(0), to: hour(9) }, 9) == [only]
+  expect state.ends_of("reef", state.buoy("reef").span(0)) == Ends { first: only, last: only }
+  expect state.latest_reading("reef") == only
+}
