@@ -27,10 +27,27 @@ pub data Ends { first: Reading, last: Reading }
 pub data Period { span: Span, opening: Anchor?, closing: Anchor? }
 
 pub fn Period.new(span: Span, ends: Ends?) -> Period {
+  claim result.span == span
+  claim is_comparison(result.opening, ends?.first, span.start, span.opening)
+  claim match span.closing {
+    some(hand) => is_comparison(result.closing, ends?.last, hand.at, hand.salinity)
+    none => result.closing is none
+  }
+
   Ends { first, last } = ends else return Period { span, opening: none, closing: none }
   opening = if span.opening is some(hand) { compare(first, span.start, hand) } else { none }
   closing = if span.closing is some(hand) { compare(last, hand.at, hand.salinity) } else { none }
   Period { span, opening, closing }
+}
+
+// A check finds an error just when there's a reading within an hour of it. The error is how much
+// more that reading shows.
+spec fn is_comparison(found: Anchor?, near: Reading?, checked_at: Moment, hand: Salinity?) -> Bool {
+  if near is some(reading) and hand is some(sea) and -1h <= reading.at - checked_at <= 1h {
+    found is some(anchor) and anchor.at == reading.at and sea + anchor.error == reading.raw
+  } else {
+    found is none
+  }
 }
 
 fn compare(reading: Reading, checked_at: Moment, hand: Salinity) -> Anchor? {
@@ -39,13 +56,22 @@ fn compare(reading: Reading, checked_at: Moment, hand: Salinity) -> Anchor? {
 }
 
 // A clean sensor is taken to be right, unless a hand check showed otherwise.
-pub fn Period.baseline(self) -> Anchor { @opening else Anchor { at: @span.start, error: 0 } }
+pub fn Period.baseline(self) -> Anchor {
+  claim result.error == (@opening?.error else 0) and result.at == (@opening?.at else @span.start)
+
+  @opening else Anchor { at: @span.start, error: 0 }
+}
 
 pub fn Period.estimate(self, reading: Reading) -> Estimate {
   claim result.salinity >= 0
   claim (result.status is :corrected) == (@closing is not none)
   claim if @closing is some(closing) {
     result.salinity == max(reading.raw - error_between(@baseline(), closing, reading.at), 0)
+  }
+
+  // A provisional reading has only the error at its period's start taken off. No drift is guessed.
+  claim if @closing is none {
+    result.salinity == max(reading.raw - (@opening?.error else 0), 0)
   }
 
   (error, status) = match @closing {
@@ -68,6 +94,8 @@ fn error_between(first: Anchor, last: Anchor, at: Moment) -> SensorError {
   claim if first.at <= at < last.at {
     -length <= 2 * ((result.units - first.error.units) * length - exact) <= length
   }
+
+  claim if at >= last.at { result == last.error }
 
   if at >= last.at { return last.error }
   if at <= first.at { return first.error }
