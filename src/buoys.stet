@@ -107,6 +107,10 @@ pub fn Buoy.withdraw_visit(edit self, family: Family, begun: Moment) {
 }
 
 fn Buoy.visits_begun_before(self, at: Moment) -> Int {
+  claim 0 <= result <= @visits.size
+  claim every i, visit in @visits { (i < result) == (visit.before.at < at) }
+
+  proof in_order(@visits)
   @visits.partition_point(visit => visit.before.at < at)
 }
 
@@ -130,8 +134,21 @@ pub fn Buoy.span(self, index: Int) -> Span {
 
 // Returns every span that has some of the window's time, and perhaps one more.
 pub fn Buoy.spans_during(self, window: Window) -> List<Span> {
+  claim every at: Moment {
+    if window.from <= at < window.to and @span_at(at) is some(span) { result.has(span) }
+  }
+
+  claim every i in 0..result.size {
+    every j in 0..i { result[j].start < result[i].start }
+  }
+
+  proof in_order(@visits)
   var spans = List<Span>()
-  for index in @visits_begun_before(window.from)..=@visits_begun_before(window.to) {
+  (first, last) = (@visits_begun_before(window.from), @visits_begun_before(window.to))
+  for index in first..last + 1 {
+    invariant spans.size == index - first
+    invariant every i in first..index { spans[i - first] == @span(i) }
+
     spans.push(@span(index))
   }
 

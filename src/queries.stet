@@ -1,14 +1,12 @@
 // The requests that only read.
 import ./buoys { Buoy, HandCheck }
 import ./cleaning { Forecast }
-import ./drift { Anchor, Ends, Sample, Status }
+import ./drift { Anchor, Sample, Status }
 import ./measures { format_time, Name, Window }
 import ./protocol { Query }
+import ./samples { samples_in }
 import ./spells { Spell }
 import ./state { State }
-
-// The most readings that one request may cover. That's nearly two years of one every ten minutes.
-pub const max_readings = 100_000
 
 // Returns the reply.
 pub fn run(state: State, query: Query, now: Moment) -> Text {
@@ -29,18 +27,6 @@ fn listing(lines: [Text]) -> Text {
 }
 
 // ## Readings
-
-// Corrections aren't stored. They're worked out afresh, so the order in which readings and visits
-// arrived never matters.
-fn samples_in(state: State, name: Name, window: Window) -> List<Sample> {
-  buoy = state.buoy(name)
-  var ends = Map<Moment, Ends>()
-  for span in buoy.spans_during(window) {
-    if state.ends_of(name, span) is some(found) { ends[span.start] = found }
-  }
-
-  state.readings_in(name, window, max_readings).map(reading => drift.correct(buoy, ends, reading))
-}
 
 fn sample_line(sample: Sample) -> Text {
   raw = "{format_time(sample.reading.at)} {sample.reading.raw}"

@@ -13,12 +13,13 @@ import ./protocol { Command }
 import ./queries
 import ./rejection { Rejection }
 import ./rights { changes_only_own }
+import ./samples
 import ./state { database }
 
 const max_line_size = 1_024
 
 // What it takes to answer a query of the largest size.
-const query_memory = 320 * queries.max_readings
+const query_memory = 320 * samples.max_readings
 
 pub const options: listener.Options = listener.Options {
   idle_timeout: 5m,
