@@ -159,11 +159,29 @@ pub spec fn Buoy.is_unchecked_since(self, at: Moment) -> Bool {
   every visit in @visits { visit.before.at < at }
 }
 
+// Whether the span runs from the launch or a visit to the next visit, if there's been one.
+pub spec fn Buoy.has_span(self, span: Span) -> Bool {
+  is_opened = match span.opening {
+    none => span.start == @launched
+    some(hand) => any visit in @visits {
+      visit.after.at == span.start and visit.after.salinity == hand
+    }
+  }
+
+  is_opened
+    and (span.closing is none or any visit in @visits { span.closing == visit.before })
+    and every visit in @visits {
+      visit.after.at <= span.start or (span.closing is some(check) and check.at <= visit.before.at)
+    }
+}
+
 // Returns none if the sensor was out of the water, before its launch or while it was being cleaned.
 pub fn Buoy.span_at(self, at: Moment) -> Span? {
   claim (result is none)
     == (at < @launched or any visit in @visits { visit.before.at < at < visit.after.at })
   claim if result is some(span) { (span.closing is none) == @is_unchecked_since(at) }
+
+  claim if result is some(span) { span.contains(at) and @has_span(span) }
 
   // Only the visits on either side of a time have any say in its span.
   claim every index in 0..=@visits.size {

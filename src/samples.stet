@@ -1,6 +1,8 @@
 // Reads a buoy's readings from the store, and corrects them. READINGS and SPELLS both start here,
 // so the rules for what a family is sent are claimed here.
-import ./buoys { Buoy }
+part proofs/samples
+
+import ./buoys { Buoy, HandCheck }
 import ./drift { Ends, Period, Sample }
 import ./measures { Name, Window }
 import ./state { State }
@@ -20,9 +22,32 @@ pub fn samples_in(state: State, name: Name, window: Window) -> List<Sample> {
       and every sample in result { is_from_own_span(state, name, buoy, sample) }
   }
 
+  // Readings since the last check are provisional, and those from out of the water are never used.
+  claim if succeeds and state.buoys.row(name) is some(buoy) {
+    every sample in result {
+      if sample.estimate is some(estimate) and buoy.is_unchecked_since(sample.reading.at) {
+        estimate.status is :provisional
+      }
+    }
+  }
+
+  claim if succeeds and state.buoys.row(name) is some(buoy) {
+    every sample in result {
+      (sample.estimate is none)
+        == (sample.reading.at < buoy.launched
+          or any visit in buoy.visits { visit.before.at < sample.reading.at < visit.after.at })
+    }
+  }
+
+  // Across a cleaning, salinity moves only as the hand checks did.
+  claim if succeeds and state.buoys.row(name) is some(buoy) { hides_jumps(result, buoy) }
+
   buoy = state.buoy(name)
   ends = ends_during(state, name, buoy, window)
-  state.readings_in(name, window, max_readings).map(reading => drift.correct(buoy, ends, reading))
+  samples =
+    state.readings_in(name, window, max_readings).map(reading => drift.correct(buoy, ends, reading))
+  proof jumps_are_hidden(state, name, buoy, window, samples)
+  samples
 }
 
 // A reading is corrected by the hand checks on either side of it, which are compared with the first
@@ -52,4 +77,40 @@ fn ends_during(state: State, name: Name, buoy: Buoy, window: Window) -> Map<Mome
   }
 
   ends
+}
+
+// ## A cleaning's jump
+
+spec fn hides_jumps(samples: [Sample], buoy: Buoy) -> Bool {
+  every earlier in samples {
+    every later in samples {
+      if straddle_cleaning(earlier, later, samples, buoy) {
+        shows_hand_check(earlier, buoy) and shows_hand_check(later, buoy)
+      }
+    }
+  }
+}
+
+// Whether these two are on opposite sides of a reported cleaning, and within an hour of each other,
+// with no reading from the sea between them. Readings that are further apart are never compared.
+spec fn straddle_cleaning(earlier: Sample, later: Sample, samples: [Sample], buoy: Buoy) -> Bool {
+  (from, to) = (earlier.reading.at, later.reading.at)
+  earlier.estimate is not none
+    and later.estimate is not none
+    and to - from <= 1h
+    and (any visit in buoy.visits { from <= visit.before.at and visit.after.at <= to })
+    and every sample in samples {
+      sample.estimate is none or not (from < sample.reading.at < to)
+    }
+}
+
+// Whether its salinity is that of a hand check within an hour of it, whatever the sensor read.
+spec fn shows_hand_check(sample: Sample, buoy: Buoy) -> Bool {
+  any visit in buoy.visits {
+    repeats(sample, visit.before) or repeats(sample, visit.after)
+  }
+}
+
+spec fn repeats(sample: Sample, check: HandCheck) -> Bool {
+  sample.estimate?.salinity == check.salinity and -1h <= sample.reading.at - check.at <= 1h
 }
