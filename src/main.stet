@@ -12,6 +12,7 @@ import server/listener
 import server/saved_state
 import server/saved_state_disk
 import ./gateway
+import ./reach  // so that a release proves it
 import ./state { database }
 import ./talk
 

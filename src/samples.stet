@@ -52,7 +52,7 @@ pub fn samples_in(state: State, name: Name, window: Window) -> List<Sample> {
 
 // A reading is corrected by the hand checks on either side of it, which are compared with the first
 // and last readings that are stored between them, whether or not those are in the window.
-spec fn is_from_own_span(state: State, name: Name, buoy: Buoy, sample: Sample) -> Bool {
+pub spec fn is_from_own_span(state: State, name: Name, buoy: Buoy, sample: Sample) -> Bool {
   span = buoy.span_at(sample.reading.at) else return sample.estimate is none
   any ends: Ends {
     state.are_ends(name, span, ends)

@@ -1,0 +1,92 @@
+// Proves that a visit changes no reading outside its period. That compares two requests, so it
+// can't be a claim on either. Nothing calls this code.
+import ./buoys { Buoy }
+import ./commands
+import ./drift { Sample }
+import ./measures { Family, Name, Window }
+import ./protocol { Command }
+import ./samples { is_from_own_span, samples_in }
+import ./state { State }
+
+// Reads any buoy's window, reports or withdraws any visit, and reads the window again.
+pub fn visit_stays_in_its_period(
+  state: State,
+  family: Family,
+  command: Command,
+  now: Moment,
+  name: Name,
+  window: Window,
+) -> ProofOnly<Bool> {
+  claim if succeeds { result }
+
+  (visited, begun) = match command {
+    :visit(buoy, before, _) => (buoy, before.at)
+    :withdraw(buoy, at) => (buoy, at)
+    :launch(_, _) | :plot(_, _, _) => return proof_only(true)
+  }
+
+  var changed = copy state
+
+  // allow(lost-edit): the changed state is only read, to compare it with the original.
+  _ = commands.run(edit changed, family, command, now)
+  (earlier, later) = (samples_in(state, name, window), samples_in(changed, name, window))
+  buoy = state.buoy(name)
+  spec changed_buoy = changed.buoys.row(name) else buoy
+  prove if name != visited { buoy == changed_buoy }
+  prove differ_by_visit(buoy, changed_buoy, begun)
+  prove every was in earlier {
+    every sample in later {
+      if sample.reading.at == was.reading.at
+          and (name != visited or is_beyond_neighbors(was.reading.at, begun, buoy)) {
+        sample == was
+      }
+    }
+  } by {
+    prove state.has_reading(name, was.reading) and changed.has_reading(name, sample.reading)
+    if name == visited { keeps_span(buoy, changed_buoy, begun, was.reading.at) }
+    span_decides(name, state, changed, buoy, changed_buoy, was, sample)
+  }
+
+  proof_only(
+    every was in earlier {
+      if name != visited or is_beyond_neighbors(was.reading.at, begun, buoy) { later.has(was) }
+    }
+  )
+}
+
+// Whether a time is outside the period between the visits on either side of the one that begins at
+// `begun`. If there's none before it, that period starts at the launch.
+spec fn is_beyond_neighbors(at: Moment, begun: Moment, buoy: Buoy) -> Bool {
+  at < buoy.launched or any neighbor in buoy.visits {
+    at < neighbor.after.at < begun or begun < neighbor.before.at < at
+  }
+}
+
+spec fn differ_by_visit(buoy: Buoy, other: Buoy, begun: Moment) -> Bool {
+  buoy.launched == other.launched
+    and (every visit in buoy.visits { visit.before.at == begun or other.visits.has(visit) })
+    and (every visit in other.visits { visit.before.at == begun or buoy.visits.has(visit) })
+}
+
+proof fn keeps_span(buoy: Buoy, other: Buoy, begun: Moment, at: Moment) {
+  require differ_by_visit(buoy, other, begun) and is_beyond_neighbors(at, begun, buoy)
+
+  claim buoy.span_at(at) == other.span_at(at)
+}
+
+proof fn span_decides(
+  name: Name,
+  state: State,
+  other_state: State,
+  buoy: Buoy,
+  other_buoy: Buoy,
+  sample: Sample,
+  other: Sample,
+) {
+  require other_state.has_same_readings(state) and sample.reading == other.reading
+  require buoy.span_at(sample.reading.at) == other_buoy.span_at(sample.reading.at)
+  require is_from_own_span(state, name, buoy, sample)
+  require is_from_own_span(other_state, name, other_buoy, other)
+
+  claim sample == other
+}
