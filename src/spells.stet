@@ -28,27 +28,42 @@ pub data Exposure { watched: Duration = 0s, low: Duration = 0s }
 
 // Leaves out what the sensor read while it was out of the water.
 pub fn points_of(samples: [Sample]) -> List<Point> {
+  proved require every i in 0..samples.size {
+    every j in 0..i { samples[j].reading.at < samples[i].reading.at }
+  }
+
+  claim is_in_order(result)
+  claim every point in result {
+    any sample in samples { point.stands_for(sample) }
+  }
+
+  claim every sample in samples {
+    sample.estimate is none or any point in result { point.stands_for(sample) }
+  }
+
   samples.filter_map(sample => {
     estimate = try sample.estimate
     Point { at: sample.reading.at, salinity: estimate.salinity, status: estimate.status }
   })
 }
 
-// The points have to be in order of time.
+spec fn Point.stands_for(self, sample: Sample) -> Bool {
+  @at == sample.reading.at
+    and @salinity == sample.estimate?.salinity
+    and @status == sample.estimate?.status
+}
+
 pub fn find(points: [Point], threshold: Ppt) -> List<Spell> {
+  proved require is_in_order(points)
+
   // No low reading is left out.
-  claim if is_in_order(points) {
-    every point in points {
-      if point.salinity < threshold {
-        any spell in result { spell.start <= point.at <= spell.end }
-      }
+  claim every point in points {
+    if point.salinity < threshold {
+      any spell in result { spell.start <= point.at <= spell.end }
     }
   }
 
-  claim if is_in_order(points) {
-    every spell in result { is_fair(spell, points, threshold) }
-  }
-
+  claim every spell in result { is_fair(spell, points, threshold) }
   claim every spell in result { has_honest_edges(spell, points, threshold) }
 
   var spells = List<Spell>(), next = 0
@@ -133,14 +148,14 @@ fn last_of_spell(points: [Point], first: Size, threshold: Ppt) -> Size {
 }
 
 fn spell_of(points: [Point], from: Size, through: Size, threshold: Ppt) -> Spell {
-  proved require from <= through < points.size
+  proved require is_in_order(points) and from <= through < points.size
   proved require every i in from..=through { points[i].salinity < threshold }
   proved require not continues_spell(points, from, threshold)
   proved require not continues_spell(points, through + 1, threshold)
 
   claim result.start == points[from].at
-  claim if is_in_order(points) { points[through].at <= result.end }
-  claim if is_in_order(points) { is_fair(result, points, threshold) }
+  claim points[through].at <= result.end
+  claim is_fair(result, points, threshold)
   claim has_honest_edges(result, points, threshold)
 
   lows = points[from..through + 1]
