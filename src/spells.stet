@@ -1,4 +1,6 @@
 // Finds the spells of low salinity in a buoy's corrected readings.
+part spell_rules
+
 import ./drift { max_gap, Sample, Status }
 import ./measures { Ppt }
 
@@ -47,12 +49,6 @@ pub fn points_of(samples: [Sample]) -> List<Point> {
   })
 }
 
-spec fn Point.stands_for(self, sample: Sample) -> Bool {
-  @at == sample.reading.at
-    and @salinity == sample.estimate?.salinity
-    and @status == sample.estimate?.status
-}
-
 pub fn find(points: [Point], threshold: Ppt) -> List<Spell> {
   proved require is_in_order(points)
 
@@ -65,11 +61,25 @@ pub fn find(points: [Point], threshold: Ppt) -> List<Spell> {
 
   claim every spell in result { is_fair(spell, points, threshold) }
   claim every spell in result { has_honest_edges(spell, points, threshold) }
+  claim every spell in result { is_borne_out(spell, points, threshold) }
+  claim every spell in result { has_no_gap(spell, points) }
+  claim every spell in result { is_whole(spell, points, threshold) }
+  claim every spell in result { names_its_edges(spell, points, threshold) }
+
+  // Spells come in order, and no time is in two of them.
+  claim every i in 0..result.size {
+    every j in 0..i { result[j].end < result[i].start }
+  }
 
   var spells = List<Spell>(), next = 0
   while next < points.size {
     // Each spell is taken whole, so `next` is never in the middle of one.
     invariant not continues_spell(points, next, threshold)
+    invariant every spell in spells {
+      every i in next..points.size {
+        if points[i].salinity < threshold { spell.end < points[i].at }
+      }
+    }
 
     if points[next].salinity >= threshold {
       next += 1
@@ -82,43 +92,6 @@ pub fn find(points: [Point], threshold: Ppt) -> List<Spell> {
   }
 
   spells
-}
-
-spec fn is_in_order(points: [Point]) -> Bool {
-  every i in 0..points.size {
-    every j in 0..i { points[j].at < points[i].at }
-  }
-}
-
-// Every reading during the spell is low, and the spell is provisional if any of them is.
-spec fn is_fair(spell: Spell, points: [Point], threshold: Ppt) -> Bool {
-  every point in points {
-    if spell.start <= point.at < spell.end
-        or (point.at == spell.end and point.salinity < threshold) {
-      spell.lowest <= point.salinity < threshold
-        and (point.status is :corrected or spell.status is :provisional)
-    }
-  }
-}
-
-// The sea is only said to have changed where two corrected readings show it.
-spec fn has_honest_edges(spell: Spell, points: [Point], threshold: Ppt) -> Bool {
-  fell = any i in 1..points.size {
-    points[i].at == spell.start and shows_crossing(points[i], points[i - 1], threshold)
-  }
-
-  rose = any i in 1..points.size {
-    points[i].at == spell.end and shows_crossing(points[i - 1], points[i], threshold)
-  }
-
-  (spell.onset is not :sea or fell) and (spell.ending is not :sea or rose)
-}
-
-spec fn shows_crossing(low: Point, high: Point, threshold: Ppt) -> Bool {
-  low.salinity < threshold <= high.salinity
-    and low.status is :corrected
-    and high.status is :corrected
-    and -1h <= high.at - low.at <= 1h
 }
 
 fn adjoin(a: Point, b: Point) -> Bool { (b.at - a.at).abs() <= max_gap }
@@ -141,6 +114,7 @@ fn last_of_spell(points: [Point], first: Size, threshold: Ppt) -> Size {
 
   claim first <= result < points.size and not continues_spell(points, result + 1, threshold)
   claim every i in first..=result { points[i].salinity < threshold }
+  claim every i in first + 1..=result { adjoin(points[i - 1], points[i]) }
 
   var last = first
   while continues_spell(points, last + 1, threshold) { last += 1 }
@@ -150,6 +124,7 @@ fn last_of_spell(points: [Point], first: Size, threshold: Ppt) -> Size {
 fn spell_of(points: [Point], from: Size, through: Size, threshold: Ppt) -> Spell {
   proved require is_in_order(points) and from <= through < points.size
   proved require every i in from..=through { points[i].salinity < threshold }
+  proved require every i in from + 1..=through { adjoin(points[i - 1], points[i]) }
   proved require not continues_spell(points, from, threshold)
   proved require not continues_spell(points, through + 1, threshold)
 
@@ -157,6 +132,13 @@ fn spell_of(points: [Point], from: Size, through: Size, threshold: Ppt) -> Spell
   claim points[through].at <= result.end
   claim is_fair(result, points, threshold)
   claim has_honest_edges(result, points, threshold)
+  claim is_borne_out(result, points, threshold)
+  claim has_no_gap(result, points)
+  claim is_whole(result, points, threshold)
+  claim names_its_edges(result, points, threshold)
+  claim every i in through + 1..points.size {
+    if points[i].salinity < threshold { result.end < points[i].at }
+  }
 
   lows = points[from..through + 1]
   (first, last, next) = (points[from], points[through], points.get(through + 1))

@@ -1,0 +1,104 @@
+// The terms that the claims on spells use. They call none of the code that they judge.
+part of spells
+
+spec fn Point.stands_for(self, sample: Sample) -> Bool {
+  @at == sample.reading.at
+    and @salinity == sample.estimate?.salinity
+    and @status == sample.estimate?.status
+}
+
+spec fn is_in_order(points: [Point]) -> Bool {
+  every i in 0..points.size {
+    every j in 0..i { points[j].at < points[i].at }
+  }
+}
+
+// The reading that shows that a spell is over is at its end, but isn't one of its own.
+spec fn Spell.includes(self, point: Point, threshold: Ppt) -> Bool {
+  @start <= point.at < @end or (point.at == @end and point.salinity < threshold)
+}
+
+// All that's said of the spell comes from a reading, so none is made up or made to look worse.
+spec fn is_borne_out(spell: Spell, points: [Point], threshold: Ppt) -> Bool {
+  spell.start <= spell.end
+    and (any point in points { point.at == spell.start and point.salinity < threshold })
+    and (any point in points { point.at == spell.end })
+    and (any point in points {
+      spell.includes(point, threshold) and point.salinity == spell.lowest
+    })
+    and (spell.status is :corrected or any point in points {
+      spell.includes(point, threshold) and point.status is :provisional
+    })
+}
+
+// The spell never covers more than an hour without readings.
+spec fn has_no_gap(spell: Spell, points: [Point]) -> Bool {
+  every i in 1..points.size {
+    if spell.start < points[i].at and points[i - 1].at < spell.end {
+      points[i].at - points[i - 1].at <= 1h
+    }
+  }
+}
+
+// After each of its readings, the spell lasts until the next, if there's one within an hour.
+spec fn is_whole(spell: Spell, points: [Point], threshold: Ppt) -> Bool {
+  every i in 1..points.size {
+    if spell.includes(points[i - 1], threshold) and points[i].at - points[i - 1].at <= 1h {
+      points[i].at <= spell.end
+    }
+  }
+}
+
+// Each edge is named for what's next to the spell's first or last reading.
+spec fn names_its_edges(spell: Spell, points: [Point], threshold: Ppt) -> Bool {
+  every i, point in points {
+    is_last = spell.includes(point, threshold)
+      and not (points.get(i + 1) is some(next) and spell.includes(next, threshold))
+
+    (point.at != spell.start or describes(spell.onset, point, points.get(i - 1), threshold))
+      and (not is_last or describes(spell.ending, point, points.get(i + 1), threshold))
+  }
+}
+
+spec fn describes(edge: Edge, low: Point, outside: Point?, threshold: Ppt) -> Bool {
+  other = outside else return edge is :open
+  is_near = -1h <= other.at - low.at <= 1h
+  match edge {
+    :sea => shows_crossing(low, other, threshold)
+    :unconfirmed => is_near
+      and other.salinity >= threshold
+      and (low.status is :provisional or other.status is :provisional)
+    :gap => not is_near
+    :open => false
+  }
+}
+
+// Every reading during the spell is low, and the spell is provisional if any of them is.
+spec fn is_fair(spell: Spell, points: [Point], threshold: Ppt) -> Bool {
+  every point in points {
+    if spell.includes(point, threshold) {
+      spell.lowest <= point.salinity < threshold
+        and (point.status is :corrected or spell.status is :provisional)
+    }
+  }
+}
+
+// The sea is only said to have changed where two corrected readings show it.
+spec fn has_honest_edges(spell: Spell, points: [Point], threshold: Ppt) -> Bool {
+  fell = any i in 1..points.size {
+    points[i].at == spell.start and shows_crossing(points[i], points[i - 1], threshold)
+  }
+
+  rose = any i in 1..points.size {
+    points[i].at == spell.end and shows_crossing(points[i - 1], points[i], threshold)
+  }
+
+  (spell.onset is not :sea or fell) and (spell.ending is not :sea or rose)
+}
+
+spec fn shows_crossing(low: Point, high: Point, threshold: Ppt) -> Bool {
+  low.salinity < threshold <= high.salinity
+    and low.status is :corrected
+    and high.status is :corrected
+    and -1h <= high.at - low.at <= 1h
+}
