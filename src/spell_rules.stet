@@ -102,3 +102,52 @@ spec fn shows_crossing(low: Point, high: Point, threshold: Ppt) -> Bool {
     and high.status is :corrected
     and -1h <= high.at - low.at <= 1h
 }
+
+// ## Totals, in microseconds
+
+// A step goes from one point to the next, and is named by the position of the later one.
+spec fn steps(points: [Point]) -> [Int] { range_list(1, points.size) }
+
+// A step is watched if it's an hour or less, and is corrected only if both of its points are.
+spec fn watched_before(points: [Point], step: Int, status: Status) -> Int {
+  from = points.get(step - 1) else return 0
+  to = points.get(step) else return 0
+  is_provisional = from.status is :provisional or to.status is :provisional
+  if to.at - from.at > 1h or is_provisional != (status is :provisional) { return 0 }
+  to.at.micros() - from.at.micros()
+}
+
+spec fn low_before(points: [Point], step: Int, threshold: Ppt, status: Status) -> Int {
+  from = points.get(step - 1) else return 0
+  if from.salinity < threshold { watched_before(points, step, status) } else { 0 }
+}
+
+spec fn gap_before(points: [Point], step: Int) -> Int {
+  from = points.get(step - 1) else return 0
+  to = points.get(step) else return 0
+  if to.at - from.at > 1h { to.at.micros() - from.at.micros() } else { 0 }
+}
+
+// The two totals and the gaps add up to the time from the first point to the last. So no time is
+// counted twice, and none is counted from a gap, or from before or after the readings.
+pub proof fn gaps_are_never_watched(points: [Point], threshold: Ppt) {
+  require points.size > 0 and is_in_order(points)
+
+  claim exposure(points, threshold, :corrected).watched.micros()
+      + exposure(points, threshold, :provisional).watched.micros()
+      + steps(points).sum(step => gap_before(points, step))
+    == points[points.size - 1].at.micros() - points[0].at.micros()
+
+  steps_add_up(points, points.size)
+}
+
+proof fn steps_add_up(points: [Point], count: Int) {
+  require 0 < count <= points.size
+
+  claim range_list(1, count).sum(i => watched_before(points, i, :corrected))
+      + range_list(1, count).sum(i => watched_before(points, i, :provisional))
+      + range_list(1, count).sum(i => gap_before(points, i))
+    == points[count - 1].at.micros() - points[0].at.micros()
+
+  if count > 1 { steps_add_up(points, count - 1) }
+}

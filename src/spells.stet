@@ -161,8 +161,21 @@ fn edge_between(low: Point, outside: Point?) -> Edge {
 // Adds up the steps from one point to the next that have this status. A gap counts as neither
 // watched nor low.
 pub fn exposure(points: [Point], threshold: Ppt, status: Status) -> Exposure {
+  proved require is_in_order(points)
+
+  claim result.watched.micros() == steps(points).sum(i => watched_before(points, i, status))
+  claim result.low.micros() == steps(points).sum(i => low_before(points, i, threshold, status))
+  claim 0s <= result.low <= result.watched
+
   var total = Exposure {}
   for index in 1..points.size {
+    invariant total.watched.micros()
+      == range_list(1, index).sum(i => watched_before(points, i, status))
+    invariant total.low.micros()
+      == range_list(1, index).sum(i => low_before(points, i, threshold, status))
+    invariant points.size == 0
+      or 0s <= total.low <= total.watched <= points[index - 1].at - points[0].at
+
     (point, next) = (points[index - 1], points[index])
     if not adjoin(point, next) or joint_status(point, next) != status { continue }
     total.watched += next.at - point.at
