@@ -1,7 +1,8 @@
 // Works out when a buoy should next be cleaned, from how fast its sensor has drifted before.
 import ./buoys { Buoy, Span }
 import ./drift { Ends, Period }
-import ./measures { Ppt }
+import ./measures { Name, Ppt }
+import ./state { State }
 
 const day = 24h
 
@@ -25,31 +26,132 @@ pub fn Rate.per_day(self) -> Ppt {
 
 pub data Forecast { cleaned: Moment, due: Moment, rate: Rate? }
 
-pub fn forecast(buoy: Buoy, find_ends: fn(Span) -> Ends?) -> Forecast {
+// Returns each buoy's forecast. The buoy that's due first comes first, and those that tie are in
+// order of name.
+pub fn order(state: State) -> List<(Name, Forecast)> {
+  claim every name: Name {
+    state.buoys.row(name) is none or any entry in result { entry.0 == name }
+  }
+
+  claim every (name, found) in result {
+    state.buoys.row(name) is some(buoy) and is_forecast(found, state, name, buoy)
+  }
+
+  claim every i in 0..result.size {
+    every j in 0..i {
+      (result[j].1.due, result[j].0) < (result[i].1.due, result[i].0)
+    }
+  }
+
+  var forecasts = List<(Name, Forecast)>()
+  for row in state.buoys.all() {
+    invariant every name: Name {
+      state.buoys.row(name) is none
+        or _rest.rows_left().has(name)
+        or any entry in forecasts { entry.0 == name }
+    }
+
+    invariant every name: Name {
+      if _rest.rows_left().has(name) {
+        every entry in forecasts { entry.0 < name }
+      }
+    }
+
+    invariant every (name, found) in forecasts {
+      state.buoys.row(name) is some(buoy) and is_forecast(found, state, name, buoy)
+    }
+
+    invariant every i in 0..forecasts.size {
+      every j in 0..i { forecasts[j].0 < forecasts[i].0 }
+    }
+
+    name = row.key()
+    forecasts.push((name, forecast(state, name, row.value())))
+  }
+
+  forecasts.sort_by(((_, found)) => found.due)
+  forecasts
+}
+
+fn forecast(state: State, name: Name, buoy: Buoy) -> Forecast {
+  claim is_forecast(result, state, name, buoy)
+
   cleaned = buoy.span(buoy.visits.size).start
-  rate = latest_rate(buoy, find_ends)
+  rate = latest_rate(state, name, buoy)
   Forecast { cleaned, due: cleaned + interval(rate), rate }
 }
 
+spec fn is_forecast(found: Forecast, state: State, name: Name, buoy: Buoy) -> Bool {
+  found.cleaned == (buoy.visits.last()?.after.at else buoy.launched)
+    and is_latest_rate(found.rate, state, name, buoy)
+    and any wait: Duration {
+      is_interval(wait, found.rate) and found.due == found.cleaned + wait
+    }
+}
+
 // Growth changes with the season, so the latest period that shows a rate is the best guide.
-fn latest_rate(buoy: Buoy, find_ends: fn(Span) -> Ends?) -> Rate? {
+fn latest_rate(state: State, name: Name, buoy: Buoy) -> Rate? {
+  claim is_latest_rate(result, state, name, buoy)
+
   for index in reverse 0..buoy.visits.size {
-    span = buoy.span(index)
-    if rate_of(Period(span, find_ends(span))) is some(rate) { return rate }
+    invariant every later in index..buoy.visits.size { shows(none, state, name, buoy.span(later)) }
+
+    if rate_of(state.period(name, buoy.span(index))) is some(rate) { return rate }
   }
 
   none
 }
 
+spec fn is_latest_rate(rate: Rate?, state: State, name: Name, buoy: Buoy) -> Bool {
+  if rate is none {
+    every index in 0..buoy.visits.size { shows(none, state, name, buoy.span(index)) }
+  } else {
+    any index in 0..buoy.visits.size {
+      shows(rate, state, name, buoy.span(index)) and every later in index + 1..buoy.visits.size {
+        shows(none, state, name, buoy.span(later))
+      }
+    }
+  }
+}
+
+// Whether the span's stored readings show this rate.
+spec fn shows(rate: Rate?, state: State, name: Name, span: Span) -> Bool {
+  any ends: Ends? {
+    state.are_ends(name, span, ends) and rate == rate_of(Period(span, ends))
+  }
+}
+
 fn rate_of(period: Period) -> Rate? {
+  claim (result is not none)
+    == (period.closing is some(last) and last.at - period.baseline().at >= 24h)
+  claim if result is some(rate) and period.closing is some(last) {
+    period.baseline().error + rate.drift == last.error
+      and rate.over == last.at - period.baseline().at
+  }
+
   (first, last) = (period.baseline(), try period.closing)
   over = last.at - first.at
   if over < day { none } else { Rate { drift: last.error - first.error, over } }
 }
 
 fn interval(measured: Rate?) -> Duration {
+  claim is_interval(result, measured)
+
+  // No buoy is put off for ever, or is due the moment that it's been cleaned.
+  claim 0s < result <= 30 * 24h
+
   rate = measured else return usual_interval
   drift = rate.drift.units.abs()
   if drift == 0 { return longest_interval }
   min(rate.over * tolerated_drift.units / drift, longest_interval).round_down(1m)
+}
+
+// A buoy is due no later than its drift is expected to reach 1, and less than a minute sooner,
+// unless 30 days come first. With no rate, it's due in 14 days.
+spec fn is_interval(wait: Duration, measured: Rate?) -> Bool {
+  rate = measured else return wait == 14 * 24h
+  hundredths = max(rate.drift.units, -rate.drift.units)
+  wait <= 30 * 24h
+    and wait.micros() * hundredths <= rate.over.micros() * 100
+    and (wait == 30 * 24h or (wait + 1m).micros() * hundredths > rate.over.micros() * 100)
 }

@@ -88,16 +88,8 @@ fn spell_line(spell: Spell) -> Text {
 
 // ## Cleaning
 
-// The buoy that's due first comes first. Those that tie stay in order of name.
 fn cleaning_lines(state: State, now: Moment) -> List<Text> {
-  var forecasts = List<(Name, Forecast)>()
-  for row in state.buoys.all() {
-    name = row.key()
-    forecasts.push((name, cleaning.forecast(row.value(), span => state.ends_of(name, span))))
-  }
-
-  forecasts.sort_by(((_, forecast)) => forecast.due)
-  forecasts.map(((name, forecast)) => cleaning_line(state, name, forecast, now))
+  cleaning.order(state).map(((name, forecast)) => cleaning_line(state, name, forecast, now))
 }
 
 fn cleaning_line(state: State, name: Name, forecast: Forecast, now: Moment) -> Text {
