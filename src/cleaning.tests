@@ -1,4 +1,5 @@
-import ./helpers { at, record, send, visit, with_reef }
+import ./helpers { at, hour, record, send, visit, with_reef }
+import ./measures { format_time, Reading }
 import ./state { State }
 
 // Cleans "reef" at an hour when its sensor reads `raw` and the sea has 32.
@@ -55,4 +56,156 @@ test "an error that cleaning doesn't remove isn't counted as growth" {
   record(edit state, 2, "29")
   clean(edit state, 98, "28")
   expect due(edit state) == at(99 + 96)
+}
+
+test "buoys that are due together are in order of name, whichever was launched first" {
+  var state = with_reef()
+  for name in ["shoal", "bay"] { expect send(edit state, "BUOY {name} {at(0)}") == "OK" }
+  expect order(state).map(entry => entry.0) == ["bay", "reef", "shoal"]
+}
+
+test "the largest drift in the shortest period is due in minutes, and not at once" {
+  var state = with_reef()
+  expect visit(edit state, 1, "0", 2, "0").starts_with("OK")
+  record(edit state, 2, "100")
+  record(edit state, 26, "0")
+  expect visit(edit state, 26, "100", 27, "100") == "OK -100.00 -"
+  expect send(edit state, "CLEANING")
+    == "OK 1\nreef due 2026-12-02T03:07:00Z {at(27)} -200.00 {at(26)}"
+}
+
+// ## A plain model
+//
+// It's written from README.md, and calls none of the program's rules. Its times are in minutes, and
+// its salinities in hundredths.
+
+type Site = reef | bay | shoal
+
+// Visits are half a day apart and take half an hour, so periods fall on both sides of a day.
+type Slot = Int where 1 <= it <= 8
+
+// How far a reading is from a hand check.
+table Lag | minutes: Int {
+  exact   | 0
+  hour    | 60
+  too_far | 61
+}
+
+table Level | hundredths: Int {
+  fouled    | 2_537
+  slight    | 3_199
+  right     | 3_200
+  high      | 3_300
+}
+
+data Check { hand: Level, raw: Level, lag: Lag }
+type Step = visit(Site, Slot, Check, Check) | withdraw(Site, Slot)
+
+data ModelVisit { begun: Int, before: Int, ended: Int, after: Int }
+data ModelBuoy { raw: Map<Int, Int> = Map(), visits: List<ModelVisit> = [] }
+data ModelError { minute: Int, hundredths: Int }
+
+fn time_of(minute: Int) -> Text { format_time(hour(0) + 1m * minute) }
+
+fn ppt(hundredths: Int) -> Text {
+  "{if hundredths < 0 { "-" } else { "" }}{hundredths.abs() / 100}.{(hundredths.abs() % 100).zero_pad(2)}"
+}
+
+// The errors at the two ends of the period that follows this many visits.
+fn ModelBuoy.errors(self, count: Int) -> (ModelError?, ModelError?) {
+  (previous, next) = (@visits.get(count - 1), @visits.get(count))
+  (start, end) = (previous?.ended else 0, next?.begun else 1_000_000)
+  times = @raw.keys().filter(minute => start <= minute <= end)
+  var opening: ModelError? = none, closing: ModelError? = none
+  if previous is some(v) and times.min() is some(first) and first - start <= 60 {
+    opening = ModelError { minute: first, hundredths: @raw[first] - v.after }
+  }
+
+  if next is some(v) and times.max() is some(last) and end - last <= 60 {
+    closing = ModelError { minute: last, hundredths: @raw[last] - v.before }
+  }
+
+  (opening, closing)
+}
+
+// Returns when it's due, and its line of the reply.
+fn ModelBuoy.line(self, name: Str, now: Int) -> (Int, Text) {
+  var wait = 14 * 1_440, per_day = "-"
+  for count in 0..@visits.size {
+    (opening, closing) = @errors(count)
+    last = closing else continue
+    minutes = last.minute - (opening?.minute else @visits.get(count - 1)?.ended else 0)
+    if minutes < 1_440 { continue }
+    drift = last.hundredths - (opening?.hundredths else 0)
+    wait = if drift == 0 { 30 * 1_440 } else { min(100 * minutes / drift.abs(), 30 * 1_440) }
+    per_day = ppt(drift.mul_div(1_440, minutes, :half_even) else panic("it's a small number"))
+  }
+
+  cleaned = @visits.last()?.ended else 0
+  urgency = if cleaned + wait <= now { "due" } else { "later" }
+  heard = @raw.keys().max().map(minute => time_of(minute)) else "-"
+  (
+    cleaned + wait,
+    "{name} {urgency} {time_of(cleaned + wait)} {time_of(cleaned)} {per_day} {heard}",
+  )
+}
+
+fn ModelBuoy.visit_lines(self) -> List<Text> {
+  List.filled_by(@visits.size, index => {
+    v = @visits[index]
+    errors = [@errors(index).1, @errors(index + 1).0]
+    words = errors.map(error => error.map(it => ppt(it.hundredths)) else "-")
+    "{v.words()} {words.join(" ")} sari"
+  })
+}
+
+fn ModelVisit.words(self) -> Text {
+  "{time_of(@begun)} {ppt(@before)} {time_of(@ended)} {ppt(@after)}"
+}
+
+fn take_step(edit state: State, edit model: List<ModelBuoy>, step: Step) {
+  match step {
+    :visit(site, slot, before, after) => {
+      edit buoy = model[Int(site)]
+      (begun, ended) = (720 * slot, 720 * slot + 30)
+      for (minute, level) in [
+        (begun - before.lag.minutes, before.raw),
+        (ended + after.lag.minutes, after.raw),
+      ] {
+        raw = Ppt.units(buoy.raw.get_or_insert(minute, level.hundredths))
+        state.add_reading(site.name, Reading { at: hour(0) + 1m * minute, raw })
+      }
+
+      if buoy.visits.any(v => v.begun == begun) { return }
+      v = ModelVisit { begun, before: before.hand.hundredths, ended, after: after.hand.hundredths }
+      expect send(edit state, "VISIT {site.name} {v.words()}").starts_with("OK")
+      buoy.visits.push(v)
+      buoy.visits.sort_by(other => other.begun)
+    }
+    :withdraw(site, slot) => {
+      edit buoy = model[Int(site)]
+      exists = buoy.visits.any(v => v.begun == 720 * slot)
+      expect (send(edit state, "WITHDRAW {site.name} {time_of(720 * slot)}") == "OK") == exists
+      buoy.visits.retain(v => v.begun != 720 * slot)
+    }
+  }
+}
+
+fn ask(edit state: State, request: Str, now: Int) -> List<Text> {
+  send(edit state, request, now: now).lines()[1..].map(line => Text(line))
+}
+
+type Hours = Int where 0 <= it <= 900
+
+test "the cleaning order and the visits agree with the model" (steps: List<Step>, now: Hours) {
+  var state = State.new(), model = List.filled(Site.all.size, ModelBuoy {})
+  for site in Site.all { expect send(edit state, "BUOY {site.name} {at(0)}") == "OK" }
+  for step in steps { take_step(edit state, edit model, step) }
+
+  // A line starts with its buoy's name, so that breaks a tie.
+  lines = Site.all.map(site => model[Int(site)].line(site.name, 60 * now)).sorted()
+  expect ask(edit state, "CLEANING", now) == lines.map(line => line.1)
+  for site in Site.all {
+    expect ask(edit state, "VISITS {site.name}", now) == model[Int(site)].visit_lines()
+  }
 }
