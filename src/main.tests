@@ -87,6 +87,24 @@ test "a line that isn't a command closes the connection, and the lines after it 
   })
 }
 
+test "a line may have 1,024 bytes, and a longer one closes the connection without being run" {
+  with_server(() => {
+    expect send("sari", "BUOY reef 2026-12-01T00:00:00Z".pad_end(1_024)) == "OK"
+    reply = write_bytes("sari", "{"PLOT north reef".pad_end(1_025)}\n", 1s)
+    expect reply.bytes().is_empty() and reply.is_closed()
+
+    sign_in("reader", "budi")
+    expect send("reader", "PLOTS") == "OK 0"
+  })
+}
+
+test "a connection is closed after five idle minutes" {
+  with_server(() => {
+    expect not write_bytes("sari", "", 290s).is_closed()
+    expect write_bytes("sari", "", 20s).is_closed()
+  })
+}
+
 test "a shutdown doesn't wait for an idle client" {
   with_server(() => {
     expect send("sari", "BUOY reef 2026-12-01T00:00:00Z") == "OK"
@@ -167,6 +185,16 @@ test "a datagram without the gateway's signature is ignored" {
   })
 }
 
+test "a datagram that's too long is ignored, even if it's signed" {
+  with_server(() => {
+    expect send("sari", "BUOY reef 2026-12-01T00:00:00Z") == "OK"
+    room = 8_192 - "{signature_of("")}\n".size
+    expect forward(["reef 2026-12-01T00:10:00Z 31".pad_end(room + 1)]) == ""
+    expect forward(["reef 2026-12-01T00:10:00Z 32".pad_end(room)]) == "ok"
+    expect raw_readings("sari") == ["32.00"]
+  })
+}
+
 test "an acknowledged reading survives a power failure" {
   with_server(() => {
     expect send("sari", "BUOY reef 2026-12-01T00:00:00Z") == "OK"
@@ -224,6 +252,23 @@ test "when two families report the same cleaning at once, it counts once" {
   })
 }
 
+test "a family that reads during a visit's report sees all of its effect, or none" {
+  with_server(() => {
+    set_up_reef()
+    sign_in("budi", "budi")
+    (reported, spells) = simulate(
+      only: [],
+      () => tasks.all(
+        () => send("budi", reef_visit),
+        () => send("sari", "SPELLS north {december}"),
+      ),
+    )
+
+    expect reported == "OK -6.00 -"
+    expect spells == before_visit or spells == after_visit
+  })
+}
+
 test "when two families add the same plot or buoy at once, only the one that's told so has it" {
   with_server(() => {
     set_up_reef()
@@ -272,6 +317,18 @@ test "whatever fails, a confirmed visit is kept" {
     sign_in("reader", "budi")
     spells = send("reader", "SPELLS north {december}")
     expect spells == after_visit or (spells == before_visit and not reply.starts_with("OK"))
+  })
+}
+
+test "whatever fails, a confirmed withdrawal is kept" {
+  with_server(() => {
+    set_up_reef()
+    expect send("sari", reef_visit) == "OK -6.00 -"
+    reply = simulate(() => send("sari", "WITHDRAW reef 2026-12-01T02:00:00Z"))
+
+    sign_in("reader", "budi")
+    spells = send("reader", "SPELLS north {december}")
+    expect spells == before_visit or (spells == after_visit and reply != "OK")
   })
 }
 

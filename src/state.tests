@@ -1,4 +1,4 @@
-import ./helpers { hour, record, with_reef }
+import ./helpers { at, hour, record, send, with_reef }
 
 // Whether the store would save this edit, when "reef" has a reading of 32 at hour 0.
 fn is_allowed(make_edit: fn(edit State)) -> Bool {
@@ -38,4 +38,21 @@ test "a buoy's readings aren't mixed with those of one whose name begins the sam
   expect state.readings_in("reef", Window { from: hour(0), to: hour(9) }, 9) == [only]
   expect state.ends_of("reef", state.buoy("reef").span(0)) == Ends { first: only, last: only }
   expect state.latest_reading("reef") == only
+}
+
+test "there's room for 1,000 buoys, and a launch can still be mended then" {
+  var state = State.new()
+  for number in 0..1_000 { state.launch_buoy(Family("sari"), "buoy-{number}", hour(0)) }
+  expect send(edit state, "BUOY another {at(0)}") == "ERR full"
+  expect send(edit state, "BUOY buoy-0 {at(1)}") == "OK"
+}
+
+test "there's room for 50,000 plots, and one can still be changed then" {
+  var state = with_reef()
+  for number in 0..50_000 {
+    state.set_plot("plot-{number}", Plot { owner: Family("sari"), buoy: "reef", threshold: 28 })
+  }
+
+  expect send(edit state, "PLOT another reef") == "ERR full"
+  expect send(edit state, "PLOT plot-0 reef 30") == "OK"
 }
