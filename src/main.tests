@@ -70,6 +70,23 @@ test "nothing is run before a family has signed in" {
   })
 }
 
+test "no token is sent back or logged, and a stranger can't tell what's stored" {
+  with_server(() => {
+    since = checkpoint()
+    set_up_reef()
+    token = "token-of-the-budi-family"
+    for greeting in ["LOGIN {token}-", "login {token}", "VISITS reef", "VISITS bay"] {
+      expect send("stranger", greeting) == "ERR denied"
+      scenarios.close("stranger")
+    }
+
+    sign_in("budi", "budi")
+    expect send("budi", "VISITS {token}") == "ERR missing"
+    expect send("budi", "LOGIN {token}") == "ERR unknown"
+    expect since.places_reached(token).is_empty() and since.places_reached(gateway_key).is_empty()
+  })
+}
+
 test "only the family that launched a buoy can mend its launch time" {
   with_server(() => {
     sign_in("budi", "budi")
