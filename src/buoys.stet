@@ -53,7 +53,6 @@ pub fn Buoy.set_launch(edit self, family: Family, launched: Moment) {
   claim @launched == if succeeds { launched } else { old @launched }
   claim @owner == old @owner and @visits == old @visits
 
-  proof in_order(@visits)
   if family != @owner { fail Rejection.owner }
   if @visits.first() is some(first) and first.before.at <= launched { fail Rejection.order }
   @launched = launched
@@ -74,7 +73,6 @@ pub fn Buoy.add_visit(edit self, visit: Visit) {
 
   claim succeeds == ((old @visits).has(visit) or (is_possible and old @visits.size < 10_000))
 
-  proof in_order(@visits)
   if @visits.has(visit) { return }
   if visit.before.at <= @launched { fail Rejection.order }
   index = @visits_begun_before(visit.before.at)
@@ -110,7 +108,6 @@ fn Buoy.visits_begun_before(self, at: Moment) -> Int {
   claim 0 <= result <= @visits.size
   claim every i, visit in @visits { (i < result) == (visit.before.at < at) }
 
-  proof in_order(@visits)
   @visits.partition_point(visit => visit.before.at < at)
 }
 
@@ -142,7 +139,6 @@ pub fn Buoy.spans_during(self, window: Window) -> List<Span> {
     every j in 0..i { result[j].start < result[i].start }
   }
 
-  proof in_order(@visits)
   var spans = List<Span>()
   (first, last) = (@visits_begun_before(window.from), @visits_begun_before(window.to))
   for index in first..last + 1 {

@@ -84,14 +84,7 @@ fn store_lines(edit state: State, lines: [Str], now: Moment) -> List<Text> {
   }
 
   var outcomes = List<Text>()
-  for done, line in lines {
-    invariant state.keeps_readings_of(old state) and outcomes.size == done
-    invariant every i in 0..done {
-      if outcomes[i] == "ok" { is_stored(state, lines[i]) }
-    }
-
-    outcomes.push(store_line(edit state, line, now))
-  }
+  for line in lines { outcomes.push(store_line(edit state, line, now)) }
 
   outcomes
 }

@@ -2,7 +2,6 @@
 // can't be a claim on either. Nothing calls this code.
 import ./buoys { Buoy }
 import ./commands
-import ./drift { Sample }
 import ./measures { Family, Name, Window }
 import ./protocol { Command }
 import ./samples { is_from_own_span, samples_in }
@@ -44,7 +43,6 @@ pub fn visit_stays_in_its_period(
   } by {
     prove state.has_reading(name, was.reading) and changed.has_reading(name, sample.reading)
     if name == visited { keeps_span(buoy, changed_buoy, begun, was.reading.at) }
-    span_decides(name, state, changed, buoy, changed_buoy, was, sample)
   }
 
   proof_only(
@@ -72,21 +70,4 @@ proof fn keeps_span(buoy: Buoy, other: Buoy, begun: Moment, at: Moment) {
   require differ_by_visit(buoy, other, begun) and is_beyond_neighbors(at, begun, buoy)
 
   claim buoy.span_at(at) == other.span_at(at)
-}
-
-proof fn span_decides(
-  name: Name,
-  state: State,
-  other_state: State,
-  buoy: Buoy,
-  other_buoy: Buoy,
-  sample: Sample,
-  other: Sample,
-) {
-  require other_state.has_same_readings(state) and sample.reading == other.reading
-  require buoy.span_at(sample.reading.at) == other_buoy.span_at(sample.reading.at)
-  require is_from_own_span(state, name, buoy, sample)
-  require is_from_own_span(other_state, name, other_buoy, other)
-
-  claim sample == other
 }

@@ -14,16 +14,6 @@ proof fn jumps_are_hidden(state: State, name: Name, buoy: Buoy, window: Window, 
       }
     }
   } by {
-    prove state.has_reading(name, earlier.reading) and state.has_reading(name, later.reading)
-    prove window.from <= earlier.reading.at and later.reading.at < window.to
-    prove every at: Moment {
-      if earlier.reading.at < at < later.reading.at and state.raw_at(name, at) is not none {
-        buoy.span_at(at) is none
-      }
-    } by {
-      prove any sample in samples { sample.reading.at == at }
-    }
-
     jump_is_hidden(state, name, buoy, earlier, later)
   }
 }
