@@ -28,6 +28,10 @@ claim never uses saved_state.Store except [
 claim never uses gateway.save_lines except [gateway.handle_datagram]
 claim never uses talk.save_command except [talk.handle_connection]
 
+// The store is only read for a family that has signed in.
+claim never uses saved_state.Database.state except [talk.respond, saved_state.Database.attend]
+claim never uses talk.respond except [talk.handle_connection]
+
 data Options is cli.Cli {
   listen: net.Address,   // where families connect, over TCP
   gateway: net.Address,  // where the shore gateway sends readings, over UDP
