@@ -35,7 +35,7 @@ pub fn run(edit state: State, family: Family, command: Command, now: Moment) -> 
   }
 }
 
-spec fn is_carried_out(command: Command, family: Family, state: State) -> Bool {
+pub spec fn is_carried_out(command: Command, family: Family, state: State) -> Bool {
   match command {
     :launch(name, at) => state.buoys.row(name)?.launched == at
     :visit(name, before, after) => state.buoys.row(name) is some(buoy)

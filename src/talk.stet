@@ -92,6 +92,7 @@ fn save_command(family: Family, command: Command) -> Text {
 
   database.change(rules.no_caller(), (state, tx) => {
     claim changes_only_own(family, old state, state)
+    claim if succeeds { commands.is_carried_out(command, family, state) }
 
     commands.run(edit state, family, command, tx.now)
   })
