@@ -6,6 +6,7 @@
 2. **What opens a buoy's first period?** Its launch counts as a visit at which the sensor was clean and right.
 3. **Is drift an offset or a factor?** It's taken as an offset that grows evenly with time. If growth really scales the readings, water that's much fresher than at the checks is reported a little too salty.
 4. **Are there hand checks without a cleaning?** None are taken. A visit is a cleaning with a check on each side.
+5. **What should `READINGS` show across a cleaning that falls in a gap of over an hour?** A check with no reading near it finds no error, so the salinities on the two sides can differ by the sensor's jump, which rule 3 wouldn't allow if they were compared. They aren't: a spell's edge there is `gap`, and the time isn't counted. They're still listed, since hiding them would lose real readings.
 
 ## Rules that always hold
 
@@ -23,6 +24,9 @@
 - A hand check is believed however far it is from the sensor. A mistaken one has to be withdrawn.
 - If a period has just one reading, and both of its checks are near that, the closing check wins.
 - A corrected salinity is never below 0.
+- The time from one reading to the next counts as watched if it's an hour or less, even during a cleaning. It's low if the earlier reading is, and provisional if either is.
+- Minutes are rounded down, as is the time until a buoy is due. Buoys that are due together are listed in order of name.
+- Times are kept to the microsecond.
 - A reading or a check may be up to ten minutes ahead of the server's clock.
 - Every family that's signed in can read everything, and report a visit to any buoy.
 - A plot that's moved to another buoy, or given another threshold, has its whole past judged that way.

@@ -91,14 +91,38 @@ A buoy is due once it's expected to have drifted by 1, at the rate of its latest
 
 ## What's proved
 
+These hold for any stored data. They take the store and the other libraries to work as their authors say, and they're about the values in a reply, and not its text.
+
+**Writes**
+
+- The store is changed only by a signed datagram or a signed-in family's command, and read only for a signed-in family. A command runs in the name of the family whose token was accepted.
 - No change to the store alters or removes a raw reading. That's also checked on every write.
-- A datagram's readings are saved only after its signature is verified, and acknowledged only after they're saved.
-- A buoy's visits never overlap. Reporting one removes no other, and a family can withdraw only its own. Nor can it change another's plot or launch time.
-- A reading's correction depends only on the visits on either side of it, and on that period's first and last readings. In a corrected period, the error that's taken off is on the straight line between those at its ends, and never beyond them.
+- A datagram's readings are saved only after its signature is verified, and acknowledged only after they're saved. Each line that's answered with `ok` is stored, and a datagram changes no buoy, visit or plot.
+- No command adds a reading, removes a buoy or a plot, or adds, changes or removes another family's visit, plot or launch time. One that succeeds has done what it asked.
+- A buoy's visits never overlap. Reporting one adds just that one, and withdrawing one removes just that one.
+
+**Readings**
+
+- A window has all of the buoy's stored readings from that time, in order, and no others.
+- A reading's correction depends only on the visits on either side of it, and on that period's first and last stored readings, whatever the window. In a corrected period, the error that's taken off is on the straight line between those at its ends, and never beyond them. In a provisional one, it's the error at the period's start. Either way, the salinity stops at 0.
+- Reporting or withdrawing a visit changes no reading outside the period between the visits on either side of it, and none of another buoy's.
 - Readings since the last check are provisional, and those from before the launch or during a reported cleaning get no salinity.
-- If the readings on the two sides of a reported cleaning are within an hour of each other, both are given a hand check's value, whatever the sensor read.
-- Given corrected and provisional readings in order, every low one is in a spell, every one during a spell is low, and a spell that has a provisional one is provisional. An edge is `sea` only where two corrected readings, at most an hour apart, cross the threshold.
+- If the readings on the two sides of a reported cleaning are within an hour of each other, each is given the value of a hand check within an hour of it, whatever the sensor read. If they're further apart, the jump may show in `READINGS`, but no spell or total runs across it.
+
+**Spells,** for the readings and the threshold that they're worked out from
+
+- Every low reading is in just one spell, and every reading during a spell is low. A spell starts at a low reading, lasts until the reading that shows it's over, and never covers more than an hour without readings.
+- A spell's `lowest` is that of its lowest reading, and it's provisional just when one of its readings is.
+- Each edge is what this page says. It's `sea` only where two corrected readings, at most an hour apart, cross the threshold.
+- The totals add up the steps of an hour or less from one reading to the next. A longer gap is never counted as watched or low, and no time is counted twice.
+
+**Cleaning**
+
+- Every buoy is listed once, in order of when it's due. That time follows the rule above to within a minute, from the latest period that shows a rate.
 
 ## What's only tested
 
-Finding the right readings in the store and passing them to those rules, the totals of minutes, and the text of the replies are compared with a plain model on generated histories. Parsing, sign-in, passing on which family is asking, and the cleaning schedule have example tests. Simulated crashes, power cuts, full disks and races test that what was acknowledged is kept. test/load.py runs the built server with the largest datagrams and window.
+- **Against plain models, on generated histories:** the text of the replies to `READINGS`, `SPELLS`, `VISITS` and `CLEANING`. That covers what the proofs leave out: that a request's own buoy, window and threshold are passed to those rules, the errors that a visit shows, and a buoy's `due` or `later`, drift per day and last reading.
+- **By examples:** parsing, the text of the other replies, finding a plot's buoy, the quotas and the other limits, which token belongs to which family, and that no token is sent back or logged. That a valid request is accepted is proved of the steps that add a reading, add or withdraw a visit, and mend a launch time, but is only tested of whole requests.
+- **By simulation:** that what was acknowledged is kept through crashes, power cuts and full disks, and that families and the gateway can act at once.
+- **On the built server:** test/load.py sends the largest datagrams, and reads the largest window.
