@@ -58,6 +58,14 @@ test "an error that cleaning doesn't remove isn't counted as growth" {
   expect due(edit state) == at(99 + 96)
 }
 
+test "a cleaning's jump isn't counted as growth when the reading after it is lost" {
+  var state = with_reef()
+  expect visit(edit state, 1, "32", 2, "32") == "OK - -"
+  record(edit state, 4, "28")
+  clean(edit state, 98, "28")
+  expect due(edit state) == at(99 + 14 * 24)
+}
+
 test "buoys that are due together are in order of name, whichever was launched first" {
   var state = with_reef()
   for name in ["shoal", "bay"] { expect send(edit state, "BUOY {name} {at(0)}") == "OK" }

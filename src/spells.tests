@@ -59,6 +59,18 @@ test "a cleaning that can't be corrected for isn't called a change in the sea" {
   expect spells_of(edit state) == ["spell {at(1)} {at(2)} 60 26.00 provisional unconfirmed gap"]
 }
 
+// The sea has 30 throughout, and the sensor reads 4 too low once it's been cleaned.
+test "a cleaning's jump makes no corrected spell when the reading after it is lost" {
+  var state = with_plot("30 30 - - 26 26 26 26 26")
+  expect visit(edit state, 1, "30", 2, "30") == "OK 0.00 -"
+  expect visit(edit state, 8, "30", 9, "30") == "OK -4.00 -"
+  expect spells_of(edit state) == ["spell {at(4)} {at(5)} 60 27.33 provisional gap unconfirmed"]
+
+  record(edit state, 3, "26")
+  expect send(edit state, "SPELLS north {at(0)} {at(99)}")
+    == "OK 2\ncorrected watched 360 low 0\nprovisional watched 0 low 0"
+}
+
 test "a gap splits a spell, and isn't counted as watched" {
   var state = with_plot("20 21 - 22 28 27.99")
   expect send(edit state, "SPELLS north {at(0)} {at(99)}") == """
