@@ -217,3 +217,20 @@ test "the cleaning order and the visits agree with the model" (steps: List<Step>
     expect ask(edit state, "VISITS {site.name}", now) == model[Int(site)].visit_lines()
   }
 }
+
+// Two days in which the sensor reads the same, and how far its readings are from the two visits.
+data Stretch { raw: Level, first: Lag, last: Lag }
+
+test "a sensor that only changes when it's cleaned never shows growth" (stretches: List<Stretch>) {
+  var state = with_reef(), hours = 2
+  expect visit(edit state, 1, "32", hours, "32").starts_with("OK")
+  for Stretch { raw, first, last } in stretches {
+    for moment in [hour(hours) + 1m * first.minutes, hour(hours + 48) - 1m * last.minutes] {
+      state.add_reading("reef", Reading { at: moment, raw: Ppt.units(raw.hundredths) })
+    }
+
+    expect visit(edit state, hours + 48, "32", hours + 49, "32").starts_with("OK")
+    hours += 49
+    expect ask(edit state, "CLEANING", hours)[0].words().list()[4] is "0.00" | "-"
+  }
+}

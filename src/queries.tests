@@ -204,6 +204,31 @@ test "however the sensor fouls, a steady sea is reported as steady" (seasons: Li
   expect ask(edit state, "SPELLS north", 0, minute + 1).all(line => line.ends_with(" low 0"))
 }
 
+// How many readings in a row never arrive. From three on, a check has none within an hour.
+type Lost = Int where 0 <= it <= 4
+data PatchySeason { season: Season, lost_at_start: Lost, lost_at_end: Lost }
+
+test "whichever readings are lost, all that's called corrected shows a steady sea as steady" (
+  seasons: List<PatchySeason>,
+) {
+  var state = with_plot(), minute = launch, residue = 0
+  for PatchySeason { season, lost_at_start, lost_at_end } in seasons {
+    for step in lost_at_start..lost_at_start + season.steps {
+      raw = 5_000 + residue + step * season.per_step
+      state.add_reading("reef", reading_of(minute + 20 * step, raw))
+    }
+
+    minute += 20 * (lost_at_start + season.steps + lost_at_end)
+    cleaning = "VISIT reef {time_of(minute - 15)} 50 {time_of(minute - 5)} 50"
+    expect send(edit state, cleaning).starts_with("OK")
+    residue = season.residue
+  }
+
+  for line in ask(edit state, "READINGS reef", 0, minute) {
+    expect line.ends_with(" 50.00 corrected") or line.ends_with(" provisional")
+  }
+}
+
 fn reading_of(minute: Int, hundredths: Int) -> Reading {
   Reading { at: hour(0) + 1m * minute, raw: Ppt.units(hundredths) }
 }

@@ -91,13 +91,13 @@ spec fn hides_jumps(samples: [Sample], buoy: Buoy) -> Bool {
   }
 }
 
-// Whether these two are on opposite sides of a reported cleaning, and within an hour of each other,
-// with no reading from the sea between them. Readings that are further apart are never compared.
+// Whether these two are on opposite sides of a reported cleaning, with no reading from the sea
+// between them, and would be compared: they're within an hour of each other, or both are corrected.
 spec fn straddle_cleaning(earlier: Sample, later: Sample, samples: [Sample], buoy: Buoy) -> Bool {
   (from, to) = (earlier.reading.at, later.reading.at)
-  earlier.estimate is not none
-    and later.estimate is not none
-    and to - from <= 1h
+  earlier.estimate is some(before)
+    and later.estimate is some(after)
+    and (to - from <= 1h or (before.status is :corrected and after.status is :corrected))
     and (any visit in buoy.visits { from <= visit.before.at and visit.after.at <= to })
     and every sample in samples {
       sample.estimate is none or not (from < sample.reading.at < to)
