@@ -6,7 +6,7 @@
 2. **What opens a buoy's first period?** Its launch counts as a visit at which the sensor was clean and right.
 3. **Is drift an offset or a factor?** It's taken as an offset that grows evenly with time. If growth really scales the readings, water that's much fresher than at the checks is reported a little too salty.
 4. **Are there hand checks without a cleaning?** None are taken. A visit is a cleaning with a check on each side.
-5. **What should `READINGS` show across a cleaning that falls in a gap of over an hour?** A check with no reading near it finds no error, so the salinities on the two sides can differ by the sensor's jump, which rule 3 wouldn't allow if they were compared. They aren't: a spell's edge there is `gap`, and the time isn't counted. They're still listed, since hiding them would lose real readings.
+5. **What should be shown when a hand check has no reading within an hour?** That check finds no error, so the salinities on the two sides of the cleaning can differ by the sensor's jump. The check's whole period therefore stays provisional, for good unless a late reading fills the gap, and gives no rate of growth. Its readings are still listed, since hiding them would lose real spells.
 
 ## Rules that always hold
 

@@ -41,12 +41,12 @@ The visit finds that the sensor read 6 too low, and only the real dip is left:
 
 ## How readings are corrected
 
-A buoy's launch and its visits cut its time into periods. The check after a cleaning is compared with the next period's first reading, and the check before a cleaning with the last reading of the period that it closes. That gives the sensor's error at each end, and each reading has the error on the straight line between them taken off. A check and a reading are only compared if they're within an hour, so **buoys should report at least hourly**. Where nothing can be compared at the start, the clean sensor is taken to be right.
+A buoy's launch and its visits cut its time into periods. The check after a cleaning is compared with the next period's first reading, and the check before a cleaning with the last reading of the period that it closes. That gives the sensor's error at each end, and each reading has the error on the straight line between them taken off. A check and a reading are only compared if they're within an hour, so **buoys should report at least hourly**. At the launch, the sensor is taken to be right. So is a cleaned one whose check has no reading near it, but that period stays provisional.
 
 | A reading is | when |
 |-|-|
-| `corrected` | the check that closes its period has been compared with a reading. |
-| `provisional` | that hasn't happened, as for all readings since the last visit. Only the error at the period's start is taken off. |
+| `corrected` | the check that closes its period has been compared with a reading, and so has the one that opens it, unless the launch does. |
+| `provisional` | that hasn't happened, as for all readings since the last visit. Until the closing check is compared, only the error at the period's start is taken off. |
 | `out-of-water` | it's from before the launch, or between a visit's two checks. It's kept, but never used. |
 
 ## The protocols
@@ -83,7 +83,7 @@ A listing is `OK n` and then n lines, with `-` for what isn't known. A window in
 A spell runs from its first low reading to the reading that shows it's over, or to its last low one if there's none within an hour. Its `onset` and `ending` say what's known of each end:
 
 - `sea`: salinity crossed the threshold between two corrected readings.
-- `unconfirmed`: it crossed at a provisional reading, so the cause may be growth, or a cleaning that nobody has reported yet.
+- `unconfirmed`: it crossed at a provisional reading, so the cause may be growth, or a cleaning that hasn't been corrected for.
 - `gap`: there's no reading for over an hour on that side.
 - `open`: the window has no more readings on that side, so the spell may run on.
 
@@ -104,10 +104,10 @@ These hold for any stored data. They take the store and the other libraries to w
 **Readings**
 
 - A window has all of the buoy's stored readings from that time, in order, and no others.
-- A reading's correction depends only on the visits on either side of it, and on that period's first and last stored readings, whatever the window. In a corrected period, the error that's taken off is on the straight line between those at its ends, and never beyond them. In a provisional one, it's the error at the period's start. Either way, the salinity stops at 0.
+- A reading's correction depends only on the visits on either side of it, and on that period's first and last stored readings, whatever the window. Once the closing check is compared, the error that's taken off is on the straight line between those at the period's ends, and never beyond them. Until then, it's the error at the period's start. Either way, the salinity stops at 0.
 - Reporting or withdrawing a visit changes no reading outside the period between the visits on either side of it, and none of another buoy's.
 - Readings since the last check are provisional, and those from before the launch or during a reported cleaning get no salinity.
-- If the readings on the two sides of a reported cleaning are within an hour of each other, each is given the value of a hand check within an hour of it, whatever the sensor read. If they're further apart, the jump may show in `READINGS`, but no spell or total runs across it.
+- If the readings on the two sides of a reported cleaning are within an hour of each other, or are both corrected, each is given the value of a hand check within an hour of it, whatever the sensor read. Otherwise the jump may show, in provisional readings and their spells, but no spell or total runs across it.
 
 **Spells,** for the readings and the threshold that they're worked out from
 

@@ -123,7 +123,9 @@ spec fn shows(rate: Rate?, state: State, name: Name, span: Span) -> Bool {
 
 fn rate_of(period: Period) -> Rate? {
   claim (result is not none)
-    == (period.closing is some(last) and last.at - period.baseline().at >= 24h)
+    == (period.status() is :corrected
+      and period.closing is some(last)
+      and last.at - period.baseline().at >= 24h)
   claim if result is some(rate) and period.closing is some(last) {
     period.baseline().error + rate.drift == last.error
       and rate.over == last.at - period.baseline().at
@@ -131,7 +133,8 @@ fn rate_of(period: Period) -> Rate? {
 
   (first, last) = (period.baseline(), try period.closing)
   over = last.at - first.at
-  if over < day { none } else { Rate { drift: last.error - first.error, over } }
+  if period.status() is :provisional or over < day { return none }
+  Rate { drift: last.error - first.error, over }
 }
 
 fn interval(measured: Rate?) -> Duration {

@@ -142,7 +142,8 @@ fn ModelBuoy.line(self, name: Str, now: Int) -> (Int, Text) {
   for count in 0..@visits.size {
     (opening, closing) = @errors(count)
     last = closing else continue
-    minutes = last.minute - (opening?.minute else @visits.get(count - 1)?.ended else 0)
+    if count > 0 and opening is none { continue }
+    minutes = last.minute - (opening?.minute else 0)
     if minutes < 1_440 { continue }
     drift = last.hundredths - (opening?.hundredths else 0)
     wait = if drift == 0 { 30 * 1_440 } else { min(100 * minutes / drift.abs(), 30 * 1_440) }
@@ -229,8 +230,9 @@ test "a sensor that only changes when it's cleaned never shows growth" (stretche
       state.add_reading("reef", Reading { at: moment, raw: Ppt.units(raw.hundredths) })
     }
 
-    expect visit(edit state, hours + 48, "32", hours + 49, "32").starts_with("OK")
     hours += 49
+    cleaning = "VISIT reef {at(hours - 1)} 32 {at(hours)} 32"
+    expect send(edit state, cleaning, now: hours).starts_with("OK")
     expect ask(edit state, "CLEANING", hours)[0].words().list()[4] is "0.00" | "-"
   }
 }

@@ -62,25 +62,33 @@ pub fn Period.baseline(self) -> Anchor {
   @opening else Anchor { at: @span.start, error: 0 }
 }
 
+// A cleaning may shift the sensor, so a period that one opens isn't corrected until the checks at
+// both of its ends have found an error. A launch has no check.
+pub fn Period.status(self) -> Status {
+  is_start_known = @span.opening is none or @opening is not none
+  if is_start_known and @closing is not none { :corrected } else { :provisional }
+}
+
 pub fn Period.estimate(self, reading: Reading) -> Estimate {
   claim result.salinity >= 0
-  claim (result.status is :corrected) == (@closing is not none)
+  claim (result.status is :corrected)
+    == (@closing is not none and (@opening is not none or @span.opening is none))
   claim if @closing is some(closing) {
     result.salinity == max(reading.raw - error_between(@baseline(), closing, reading.at), 0)
   }
 
-  // A provisional reading has only the error at its period's start taken off. No drift is guessed.
+  // Until the error at the end is found, only that at the start is taken off. No drift is guessed.
   claim if @closing is none {
     result.salinity == max(reading.raw - (@opening?.error else 0), 0)
   }
 
-  (error, status) = match @closing {
-    some(closing) => (error_between(@baseline(), closing, reading.at), Status.corrected)
-    none => (@baseline().error, Status.provisional)
+  error = match @closing {
+    some(closing) => error_between(@baseline(), closing, reading.at)
+    none => @baseline().error
   }
 
   // No water is fresher than fresh water, whatever the error was at the checks.
-  Estimate { salinity: max(reading.raw - error, 0), status }
+  Estimate { salinity: max(reading.raw - error, 0), status: @status() }
 }
 
 fn error_between(first: Anchor, last: Anchor, at: Moment) -> SensorError {

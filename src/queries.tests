@@ -41,7 +41,7 @@ fn Model.point(self, minute: Int) -> ModelPoint? {
   }
 
   if next is some(v) and v.begun - last <= 60 {
-    is_corrected = true
+    is_corrected = previous is none or first - start <= 60
     drift = @raw[last] - v.before - error
     error += if minute == last { drift } else { nearest(drift * (minute - from), last - from) }
   }

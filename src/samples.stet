@@ -3,7 +3,7 @@
 part proofs/samples
 
 import ./buoys { Buoy, HandCheck }
-import ./drift { Ends, Period, Sample }
+import ./drift { Ends, Period, Sample, Status }
 import ./measures { Name, Window }
 import ./state { State }
 

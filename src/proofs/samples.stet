@@ -27,6 +27,7 @@ proof fn jump_is_hidden(state: State, name: Name, buoy: Buoy, earlier: Sample, l
   }
 
   require later.reading.at - earlier.reading.at <= 1h
+    or (earlier.estimate?.status == Status.corrected and later.estimate?.status == Status.corrected)
   require every at: Moment {
     if earlier.reading.at < at < later.reading.at and state.raw_at(name, at) is not none {
       buoy.span_at(at) is none
