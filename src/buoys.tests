@@ -68,3 +68,12 @@ test "a buoy has room for 10,000 visits, and a withdrawal makes room for another
   buoy.withdraw_visit(Family("sari"), hour(1))
   expect buoy.add_visit(visit_at(10_001)) succeeds
 }
+
+test "a family that reports all the visits that it can leaves room for another's" {
+  var buoy = Buoy(Family("budi"), hour(0))
+  for hours in 1..=10_000 {
+    buoy.add_visit(visit_at(hours)) catch :full { break }
+  }
+
+  expect buoy.add_visit(Visit { ..visit_at(10_001), reporter: Family("budi") }) succeeds
+}

@@ -56,3 +56,19 @@ test "there's room for 50,000 plots, and one can still be changed then" {
   expect send(edit state, "PLOT another reef") == "ERR full"
   expect send(edit state, "PLOT plot-0 reef 30") == "OK"
 }
+
+test "a family that adds all the buoys that it can leaves room for another's" {
+  var state = State.new()
+  for number in 0..1_000 { _ = send(edit state, "BUOY buoy-{number} {at(0)}", "budi") }
+  expect send(edit state, "BUOY reef {at(0)}", "sari") == "OK"
+}
+
+test "a family that adds all the plots that it can leaves room for another's" {
+  var state = with_reef()
+  plot = Plot { owner: Family("budi"), buoy: "reef", threshold: 28 }
+  for number in 0..50_000 {
+    state.set_plot("plot-{number}", plot) catch :full { break }
+  }
+
+  expect send(edit state, "PLOT north reef", "sari") == "OK"
+}
