@@ -25,3 +25,25 @@ spec fn may_change_buoy(family: Family, before: Buoy?, after: Buoy?) -> Bool {
 spec fn may_change_plot(family: Family, before: Plot?, after: Plot?) -> Bool {
   after == before or (after?.owner == family and (before is none or before?.owner == family))
 }
+
+// Whether the family took no more than half of the room for buoys, plots, or any buoy's visits.
+pub spec fn leaves_room(family: Family, before: State, after: State) -> Bool {
+  buoys_of(family, after) <= max(buoys_of(family, before), 500)
+    and plots_of(family, after) <= max(plots_of(family, before), 25_000)
+    and every name: Name {
+      visits_of(family, after, name) <= max(visits_of(family, before, name), 5_000)
+    }
+}
+
+spec fn buoys_of(family: Family, state: State) -> Int {
+  state.buoys.rows_with(it => it.owner, Text(family)).size()
+}
+
+spec fn plots_of(family: Family, state: State) -> Int {
+  state.plots.rows_with(it => it.owner, Text(family)).size()
+}
+
+spec fn visits_of(family: Family, state: State, name: Name) -> Int {
+  buoy = state.buoys.row(name) else return 0
+  buoy.visits.count(visit => visit.reporter == family)
+}

@@ -13,9 +13,23 @@ const max_plots = 50_000
 data StoredReading { raw: Salinity }
 type ReadingWalk = store.Iter<(Name, Moment), StoredReading, store.OnDisk>
 
+pub data BuoyIndexes { owner: store.Index<Text> }
+pub data PlotIndexes { owner: store.Index<Text> }
+
+pub BuoyIndexes is store.Indexes<Name, Buoy> {
+  fn add_keys(edit self, _name: Name, buoy: Buoy) { @owner.add(Text(buoy.owner)) }
+}
+
+pub PlotIndexes is store.Indexes<Name, Plot> {
+  fn add_keys(edit self, _name: Name, plot: Plot) { @owner.add(Text(plot.owner)) }
+}
+
+pub type Buoys = store.Table<Name, Buoy, store.InMemory, BuoyIndexes>
+pub type Plots = store.Table<Name, Plot, store.InMemory, PlotIndexes>
+
 pub type State {
-  pub readonly buoys: store.Table<Name, Buoy> = store.Table(max_rows: max_buoys),
-  pub readonly plots: store.Table<Name, Plot> = store.Table(max_rows: max_plots),
+  pub readonly buoys: Buoys = store.Table(max_rows: max_buoys),
+  pub readonly plots: Plots = store.Table(max_rows: max_plots),
   readings: store.Table<(Name, Moment), StoredReading, store.OnDisk> = store.Table(),
 }
 
