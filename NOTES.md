@@ -30,5 +30,5 @@
 - A reading or a check may be up to ten minutes ahead of the server's clock.
 - Every family that's signed in can read everything, and report a visit to any buoy.
 - A plot that's moved to another buoy, or given another threshold, has its whole past judged that way.
-- Buoys and plots are never removed. There's room for 1,000 buoys, 10,000 visits to each, and 50,000 plots.
+- Buoys and plots are never removed. There's room for 1,000 buoys, 10,000 visits to each, and 50,000 plots. One family may use half of each.
 - A connection is closed after five idle minutes, or a line of over 1,024 bytes.

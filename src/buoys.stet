@@ -5,6 +5,9 @@ import ./rejection { Rejection }
 
 const max_visits = 10_000
 
+// So that no family can stop the others from reporting a cleaning.
+const max_visits_per_family = max_visits / 2
+
 // The sea's salinity beside the buoy, measured by hand.
 pub data HandCheck { at: Moment, salinity: Salinity }
 
@@ -71,14 +74,18 @@ pub fn Buoy.add_visit(edit self, visit: Visit) {
     other.after.at < visit.before.at or visit.after.at < other.before.at
   }
 
-  claim succeeds == ((old @visits).has(visit) or (is_possible and old @visits.size < 10_000))
+  spec has_room = old @visits.size < 10_000
+    and (old @visits).count(other => other.reporter == visit.reporter) < 5_000
+
+  claim succeeds == ((old @visits).has(visit) or (is_possible and has_room))
 
   if @visits.has(visit) { return }
   if visit.before.at <= @launched { fail Rejection.order }
   index = @visits_begun_before(visit.before.at)
   if index > 0 and @visits[index - 1].after.at >= visit.before.at { fail Rejection.overlap }
   if index < @visits.size and @visits[index].before.at <= visit.after.at { fail Rejection.overlap }
-  if @visits.size >= max_visits { fail Rejection.full }
+  reported = @visits.count(other => other.reporter == visit.reporter)
+  if @visits.size >= max_visits or reported >= max_visits_per_family { fail Rejection.full }
   @visits.insert(index, visit)
 }
 

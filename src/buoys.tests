@@ -50,19 +50,20 @@ test "the sensor is in the sea at each hand check, and out of it between the two
     == [none, first, first, none, second, second]
 }
 
-fn visit_at(hours: Int) -> Visit {
+fn visit_at(hours: Int, family: Str = "sari") -> Visit {
   Visit {
-    reporter: Family("sari"),
+    reporter: Family(family),
     before: HandCheck { at: hour(hours), salinity: 32 },
     after: HandCheck { at: hour(hours) + 10m, salinity: 32 },
   }
 }
 
 test "a buoy has room for 10,000 visits, and a withdrawal makes room for another" {
-  visits = List.filled_by(9_999, index => visit_at(index + 1))
+  visits =
+    List.filled_by(9_999, index => visit_at(index + 1, if index < 4_999 { "sari" } else { "budi" }))
   var buoy = Buoy { owner: Family("sari"), launched: hour(0), visits }
   expect buoy.add_visit(visit_at(10_000)) succeeds
-  expect buoy.add_visit(visit_at(10_001)) fails :full
+  expect buoy.add_visit(visit_at(10_001, "wayan")) fails :full
   expect buoy.add_visit(visit_at(10_000)) succeeds
 
   buoy.withdraw_visit(Family("sari"), hour(1))
@@ -75,5 +76,6 @@ test "a family that reports all the visits that it can leaves room for another's
     buoy.add_visit(visit_at(hours)) catch :full { break }
   }
 
-  expect buoy.add_visit(Visit { ..visit_at(10_001), reporter: Family("budi") }) succeeds
+  expect buoy.visits.size == 5_000
+  expect buoy.add_visit(visit_at(10_001, "budi")) succeeds
 }

@@ -10,6 +10,10 @@ import ./rejection { Rejection }
 const max_buoys = 1_000
 const max_plots = 50_000
 
+// Neither is ever removed, so no family may take all of the room.
+const max_buoys_per_family = max_buoys / 2
+const max_plots_per_family = max_plots / 2
+
 data StoredReading { raw: Salinity }
 type ReadingWalk = store.Iter<(Name, Moment), StoredReading, store.OnDisk>
 
@@ -54,7 +58,8 @@ pub fn State.buoy(self, name: Name) -> Buoy { @buoys.get(name) else fail Rejecti
 
 pub fn State.launch_buoy(edit self, family: Family, name: Name, launched: Moment) {
   if @buoys.update(name, buoy => buoy.set_launch(family, launched)) { return }
-  if @buoys.size() >= max_buoys { fail Rejection.full }
+  owned = @buoys.count_by(it => it.owner, Text(family))
+  if @buoys.size() >= max_buoys or owned >= max_buoys_per_family { fail Rejection.full }
   @buoys.insert(name, Buoy(family, launched))
 }
 
@@ -72,7 +77,10 @@ pub fn State.set_plot(edit self, name: Name, plot: Plot) {
   if not @buoys.has(plot.buoy) { fail Rejection.missing }
   match @plots.get(name) {
     some(earlier) => if earlier.owner != plot.owner { fail Rejection.owner }
-    none => if @plots.size() >= max_plots { fail Rejection.full }
+    none => {
+      owned = @plots.count_by(it => it.owner, Text(plot.owner))
+      if @plots.size() >= max_plots or owned >= max_plots_per_family { fail Rejection.full }
+    }
   }
 
   @plots.put(name, plot)

@@ -40,20 +40,25 @@ test "a buoy's readings aren't mixed with those of one whose name begins the sam
   expect state.latest_reading("reef") == only
 }
 
-test "there's room for 1,000 buoys, and a launch can still be mended then" {
+test "there's room for 500 buoys a family and 1,000 in all, and a launch can still be mended then" {
   var state = State.new()
-  for number in 0..1_000 { state.launch_buoy(Family("sari"), "buoy-{number}", hour(0)) }
+  for number in 0..500 { state.launch_buoy(Family("sari"), "buoy-{number}", hour(0)) }
   expect send(edit state, "BUOY another {at(0)}") == "ERR full"
+
+  for number in 500..1_000 { state.launch_buoy(Family("budi"), "buoy-{number}", hour(0)) }
+  expect send(edit state, "BUOY another {at(0)}", "wayan") == "ERR full"
   expect send(edit state, "BUOY buoy-0 {at(1)}") == "OK"
 }
 
-test "there's room for 50,000 plots, and one can still be changed then" {
-  var state = with_reef()
-  for number in 0..50_000 {
-    state.set_plot("plot-{number}", Plot { owner: Family("sari"), buoy: "reef", threshold: 28 })
-  }
+fn plot_of(family: Str) -> Plot { Plot { owner: Family(family), buoy: "reef", threshold: 28 } }
 
+test "there's room for 25,000 plots a family and 50,000 in all, and one can still be changed then" {
+  var state = with_reef()
+  for number in 0..25_000 { state.set_plot("plot-{number}", plot_of("sari")) }
   expect send(edit state, "PLOT another reef") == "ERR full"
+
+  for number in 25_000..50_000 { state.set_plot("plot-{number}", plot_of("budi")) }
+  expect send(edit state, "PLOT another reef", "wayan") == "ERR full"
   expect send(edit state, "PLOT plot-0 reef 30") == "OK"
 }
 
@@ -65,9 +70,8 @@ test "a family that adds all the buoys that it can leaves room for another's" {
 
 test "a family that adds all the plots that it can leaves room for another's" {
   var state = with_reef()
-  plot = Plot { owner: Family("budi"), buoy: "reef", threshold: 28 }
   for number in 0..50_000 {
-    state.set_plot("plot-{number}", plot) catch :full { break }
+    state.set_plot("plot-{number}", plot_of("budi")) catch :full { break }
   }
 
   expect send(edit state, "PLOT north reef", "sari") == "OK"
