@@ -98,7 +98,7 @@ These hold for any stored data. They take the store and the other libraries to w
 - The store is changed only by a signed datagram or a signed-in family's command, and read only for a signed-in family. A command runs in the name of the family whose token was accepted.
 - No change to the store alters or removes a raw reading. That's also checked on every write.
 - A datagram's readings are saved only after its signature is verified, and acknowledged only after they're saved. Each line that's answered with `ok` is stored, and a datagram changes no buoy, visit or plot.
-- No command adds a reading, removes a buoy or a plot, or adds, changes or removes another family's visit, plot or launch time. One that succeeds has done what it asked.
+- No command adds a reading, removes a buoy or a plot, or adds, changes or removes another family's visit, plot or launch time. One that succeeds has done what it asked, and changes no launch time, visit or plot that it doesn't name.
 - No command takes a family past half of the room for buoys, for plots, or for a buoy's visits.
 - A buoy's visits never overlap. Reporting one adds just that one, and withdrawing one removes just that one.
 

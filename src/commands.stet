@@ -5,12 +5,13 @@ import ./plots { Plot }
 import ./protocol { Command }
 import ./queries
 import ./rejection { Rejection }
-import ./rights { changes_only_own, leaves_room }
+import ./rights { changes_only_named, changes_only_own, leaves_room }
 import ./state { State }
 
 // Returns the reply.
 pub fn run(edit state: State, family: Family, command: Command, now: Moment) -> Text {
   claim changes_only_own(family, old state, state)
+  claim changes_only_named(command, old state, state)
   claim leaves_room(family, old state, state)
   claim if succeeds { is_carried_out(command, family, state) }
 

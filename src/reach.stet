@@ -4,6 +4,7 @@ import ./buoys { Buoy }
 import ./commands
 import ./measures { Family, Name, Window }
 import ./protocol { Command }
+import ./rights { differ_by_visit }
 import ./samples { is_from_own_span, samples_in }
 import ./state { State }
 
@@ -58,12 +59,6 @@ spec fn is_beyond_neighbors(at: Moment, begun: Moment, buoy: Buoy) -> Bool {
   at < buoy.launched or any neighbor in buoy.visits {
     at < neighbor.after.at < begun or begun < neighbor.before.at < at
   }
-}
-
-spec fn differ_by_visit(buoy: Buoy, other: Buoy, begun: Moment) -> Bool {
-  buoy.launched == other.launched
-    and (every visit in buoy.visits { visit.before.at == begun or other.visits.has(visit) })
-    and (every visit in other.visits { visit.before.at == begun or buoy.visits.has(visit) })
 }
 
 proof fn keeps_span(buoy: Buoy, other: Buoy, begun: Moment, at: Moment) {

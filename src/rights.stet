@@ -3,6 +3,7 @@
 import ./buoys { Buoy }
 import ./measures { Family, Name }
 import ./plots { Plot }
+import ./protocol { Command }
 import ./state { State }
 
 // Whether everything that differs between two states is this family's own. No reading is.
@@ -24,6 +25,33 @@ spec fn may_change_buoy(family: Family, before: Buoy?, after: Buoy?) -> Bool {
 
 spec fn may_change_plot(family: Family, before: Plot?, after: Plot?) -> Bool {
   after == before or (after?.owner == family and (before is none or before?.owner == family))
+}
+
+// Whether all that the command doesn't name is as it was, even if it's the family's own.
+pub spec fn changes_only_named(command: Command, before: State, after: State) -> Bool {
+  every name: Name {
+    (after.plots.row(name) == before.plots.row(name)
+        or (command is :plot(named, _, _) and named == name))
+      and (after.buoys.row(name) == before.buoys.row(name)
+        or asks_for_change(command, name, before.buoys.row(name), after.buoys.row(name)))
+  }
+}
+
+spec fn asks_for_change(command: Command, name: Name, before: Buoy?, after: Buoy?) -> Bool {
+  now = after else return false
+  was = before else return command is :launch(named, _) and named == name
+  match command {
+    :launch(named, _) => named == name and now.visits == was.visits
+    :visit(named, check, _) => named == name and differ_by_visit(was, now, check.at)
+    :withdraw(named, begun) => named == name and differ_by_visit(was, now, begun)
+    :plot(_, _, _) => false
+  }
+}
+
+pub spec fn differ_by_visit(buoy: Buoy, other: Buoy, begun: Moment) -> Bool {
+  buoy.launched == other.launched
+    and (every visit in buoy.visits { visit.before.at == begun or other.visits.has(visit) })
+    and (every visit in other.visits { visit.before.at == begun or buoy.visits.has(visit) })
 }
 
 // Whether the family took no more than half of the room for buoys, plots, or any buoy's visits.
