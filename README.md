@@ -123,7 +123,7 @@ These hold for any stored data. They take the store and the other libraries to w
 
 ## What's only tested
 
-- **Against plain models, on generated histories:** the text of the replies to `READINGS`, `SPELLS`, `VISITS` and `CLEANING`. That covers what the proofs leave out: that a request's own buoy, window and threshold are passed to those rules, the errors that a visit shows, and a buoy's `due` or `later`, drift per day and last reading.
-- **By examples:** parsing, the text of the other replies, finding a plot's buoy, the quotas and the other limits, which token belongs to which family, and that no token is sent back or logged. That a valid request is accepted is proved of the steps that add a reading, add or withdraw a visit, and mend a launch time, but is only tested of whole requests.
+- **Against plain models, on generated histories:** the text of the replies to `READINGS`, `SPELLS`, `VISITS` and `CLEANING`. That covers what the proofs leave out: that a request's own window is passed to those rules, the errors that a visit shows, and a buoy's `due` or `later`, drift per day and last reading.
+- **By examples:** parsing, the text of the other replies, that a request's or a plot's own buoy and threshold are used, the quotas and the other limits, which token belongs to which family, and that no token is sent back or logged. That a valid request is accepted is proved of the steps that add a reading, add or withdraw a visit, and mend a launch time, but is only tested of whole requests.
 - **By simulation:** that what was acknowledged is kept through crashes, power cuts and full disks, and that families and the gateway can act at once.
 - **On the built server:** test/load.py sends the largest datagrams, and reads the largest window.

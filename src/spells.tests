@@ -104,3 +104,15 @@ test "a request for spells needs a plot and a window" {
   expect send(edit state, "SPELLS north {at(9)} {at(9)}") == "ERR order"
   expect send(edit state, "SPELLS north") == "ERR args"
 }
+
+test "each plot is judged by its own buoy's readings and visits" {
+  var state = with_plot("32 32 32")
+  expect send(edit state, "BUOY bay {at(0)}") == "OK"
+  record(edit state, 0, "32 20 30", buoy: "bay")
+  expect send(edit state, "VISIT bay {at(2)} 32 {at(3)} 32") == "OK -2.00 -"
+  expect send(edit state, "READINGS bay {at(1)} {at(2)}") == "OK 1\n{at(1)} 20.00 21.00 corrected"
+  expect spells_of(edit state).is_empty()
+
+  expect send(edit state, "PLOT north bay") == "OK"
+  expect spells_of(edit state) == ["spell {at(1)} {at(2)} 60 21.00 corrected sea sea"]
+}
