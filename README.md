@@ -8,7 +8,7 @@ A server for seaweed farmers who share salinity buoys. A shore gateway forwards 
     export GATEWAY_KEY=$(openssl rand -hex 16) SARI=$(openssl rand -hex 16)
     TOKENS=sari:$SARI tmp/main --listen 127.0.0.1:7000 --gateway 127.0.0.1:7001 --data data &
 
-`TOKENS` has a `name:token` for each family, separated by commas. `GATEWAY_KEY` is shared with the gateway, and has at least 16 bytes. Nothing is encrypted, so beyond a network that you trust, put the TCP port behind a VPN or a TLS tunnel.
+`TOKENS` has a `name:token` for each family, separated by commas. `GATEWAY_KEY` is shared with the gateway, and has at least 16 bytes. Nothing is encrypted, so beyond a network that you trust, put the TCP port behind a VPN or a TLS tunnel. Replies to the gateway can be forged by anyone who sees its datagrams, so there it needs a VPN too.
 
 Once it says that it's listening, try this in bash. The sensor sinks from 32 to 26 as it fouls, with a real dip at 01:00, and then reads 0.4 while it's lifted out.
 
@@ -41,7 +41,7 @@ The visit finds that the sensor read 6 too low, and only the real dip is left:
 
 ## How readings are corrected
 
-A buoy's launch and its visits cut its time into periods. The check after a cleaning is compared with the next period's first reading, and the check before a cleaning with the last reading of the period that it closes. That gives the sensor's error at each end, and each reading has the error on the straight line between them taken off. A check and a reading are only compared if they're within an hour, so **buoys should report at least hourly**. At the launch, the sensor is taken to be right. So is a cleaned one whose check has no reading near it, but that period stays provisional.
+A buoy's launch and its visits cut its time into periods. The check after a cleaning is compared with the next period's first reading, and the check before a cleaning with the last reading of the period that it closes. That gives the sensor's error at each end, and each reading has the error on the straight line between them taken off. A check and a reading are only compared if they're within an hour, so **readings must be at most an hour apart**. Every few minutes is much better, since a change in the sea between the two is taken for the sensor's error. At the launch, the sensor is taken to be right. So is a cleaned one whose check has no reading near it, but that period stays provisional.
 
 | A reading is | when |
 |-|-|

@@ -1,7 +1,7 @@
 // Takes readings from the shore gateway, over UDP. README.md has the format.
 //
 // A stored reading can never be changed, and a sender's address can be forged, so each datagram is
-// signed. One that's replayed only repeats readings that are already there.
+// signed. One that's replayed can add nothing that the gateway didn't send.
 import codec
 import keys { Key }
 import net
