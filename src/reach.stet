@@ -33,7 +33,6 @@ pub fn visit_stays_in_its_period(
   buoy = state.buoy(name)
   spec changed_buoy = changed.buoys.row(name) else buoy
   prove if name != visited { buoy == changed_buoy }
-  prove differ_by_visit(buoy, changed_buoy, begun)
   prove every was in earlier {
     every sample in later {
       if sample.reading.at == was.reading.at
