@@ -2,15 +2,7 @@
 
 ## Open questions
 
-1. **Should the hand check after the latest cleaning adjust the readings since?** The spec says both that a correction stays between its two visits, and that a cleaning never shows as a change in the sea. If a clean sensor still reads 3 too low, leaving the new readings raw would show a drop at the cleaning. So the check after a cleaning belongs to the period that it opens: its error is held steady over the provisional readings. The drift that a visit finds is never applied past that visit.
-2. **What opens a buoy's first period?** Its launch counts as a visit at which the sensor was clean and right. One that's wrong from the start can then show a corrected spell that never happened. Reporting a visit just after the launch prevents that. The alternative is to require a hand check with the launch.
-3. **Is drift an offset or a factor?** It's taken as an offset that grows evenly with time. If growth really scales the readings, water that's much fresher than at the checks is reported a little too salty.
-4. **Are there hand checks without a cleaning, or cleanings without checks?** Neither is taken. A visit is a cleaning with a check on each side, and the server knows of a cleaning only by its report. One that's unreported or withdrawn, in a period that a later visit closes, is corrected as if it were drift, and its jump can then be called `sea`. Reporting it mends that. If families clean without a meter, they need a way to say so, which would leave the periods on both sides provisional.
-5. **What should be shown when a hand check has no reading within an hour?** That check finds no error, so the salinities on the two sides of the cleaning can differ by the sensor's jump. The check's whole period therefore stays provisional, for good unless a late reading fills the gap, and gives no rate of growth. Its readings are still listed, since hiding them would lose real spells.
-6. **How often do buoys report?** One limit of an hour serves two purposes, and suits buoys that report every few minutes. The sea is taken not to change between a check and the reading that it's compared with. If rain takes it from 32 to 22 in that time, the 10 is blamed on the sensor, which can hide a real spell or make up a corrected one. And readings that are an hour and a second apart count no minutes at all. Knowing the interval, the first limit could be shorter, and the second could have some slack.
-7. **How long can a cleaning take, and who may undo another family's mistake?** A visit may be of any length, in case the buoy is taken ashore. So one with a mistyped month makes a month's readings `out-of-water` for every plot, and blocks other visits in that time, until its own family withdraws it. A launch time that's too late hides readings too. The alternatives are a longest visit, or letting the buoy's owner withdraw any.
-8. **Can the path from the gateway be trusted?** Datagrams are signed, but replies aren't. Someone who can intercept a datagram can forge its `ok`, and the gateway won't send those readings again. Signing replies would need a change to the gateway too.
-9. **Might a family with a token be hostile?** One can't use up the room, but two can, and nothing frees a buoy or a plot. Requests aren't limited in rate. One family can delay others' reads by not reading its own large replies, or slow `CLEANING` for everyone with thousands of made-up visits to each of its buoys.
+None.
 
 ## Rules that always hold
 
@@ -22,6 +14,20 @@
 6. Only the gateway adds readings, and no family can change what another reported.
 
 ## Other rules
+
+The owner has settled these rules and limits:
+
+1. The check after a cleaning belongs to the period that it opens. Its error is held steady over the readings since, and the drift that a visit finds is never applied past that visit.
+2. A launch is a clean and right start, and needs no hand check.
+3. Drift is an offset that grows evenly with time, and not a factor.
+4. The server knows of a cleaning only by its report, which has a hand check on each side. It takes no check without a cleaning, and no cleaning without checks.
+5. A period with a check that couldn't be compared stays provisional, for good unless a late reading fills the gap. It gives no rate of growth, but its readings and spells are still listed.
+6. The server isn't told a buoy's interval. A change in the sea between a check and its reading is taken for the sensor's error.
+7. Only the family that reported a visit may withdraw it, and not even the buoy's owner can. Likewise, a launch time that's too late hides the readings before it until the owner mends it.
+8. Replies to the gateway aren't signed.
+9. Families with a token are neighbours, and aren't limited in rate. Each may use half of the room, so two can fill it, and one can slow the others' reads. The store's own upkeep is an exception to the rules on who may read and change it.
+
+And these follow from the program's design:
 
 - Corrections are worked out when they're read, so a late reading or visit can still change a corrected period.
 - A hand check is believed however far it is from the sensor. A mistaken one has to be withdrawn.

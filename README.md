@@ -41,13 +41,20 @@ The visit finds that the sensor read 6 too low, and only the real dip is left:
 
 ## How readings are corrected
 
-A buoy's launch and its visits cut its time into periods. The check after a cleaning is compared with the next period's first reading, and the check before a cleaning with the last reading of the period that it closes. That gives the sensor's error at each end, and each reading has the error on the straight line between them taken off. A check and a reading are only compared if they're within an hour, so **readings must be at most an hour apart**. Every few minutes is much better, since a change in the sea between the two is taken for the sensor's error. At the launch, the sensor is taken to be right. So is a cleaned one whose check has no reading near it, but that period stays provisional.
+A buoy's launch and its visits cut its time into periods. The check after a cleaning is compared with the next period's first reading, and the check before a cleaning with the last reading of the period that it closes. That gives the sensor's error at each end, and each reading has the error on the straight line between them taken off. A check and a reading are only compared if they're within an hour, so **readings must be at most an hour apart**. Every few minutes is much better. At the launch, the sensor is taken to be right. So is a cleaned one whose check has no reading near it, but that period stays provisional.
 
 | A reading is | when |
 |-|-|
 | `corrected` | the check that closes its period has been compared with a reading, and so has the one that opens it, unless the launch does. |
 | `provisional` | that hasn't happened, as for all readings since the last visit. Until the closing check is compared, only the error at the period's start is taken off. |
 | `out-of-water` | it's from before the launch, or between a visit's two checks. It's kept, but never used. |
+
+### Advice and limits
+
+- **Report a visit just after the launch.** A launch is taken as a clean and right start. If the sensor is wrong from the first day, that's mistaken for growth, and the first period can show a corrected spell that never happened. An early visit measures that error.
+- **Take the checks close to readings, and not in heavy rain.** The server isn't told how often a buoy reports, and can't tell a change in the sea between a check and its reading from the sensor's error. Such a change can hide a real spell, or make up a corrected one.
+- **Report every cleaning.** The server knows of one only by its report. The jump from a cleaning that's unreported, or withdrawn, can show as a change in the sea.
+- **Drift is taken to be an offset.** A sensor that scales its readings instead leaves fresh water reported a little too salty.
 
 ## The protocols
 
@@ -95,7 +102,7 @@ These hold for any stored data. They take the store and the other libraries to w
 
 **Writes**
 
-- The store is changed only by a signed datagram or a signed-in family's command, and read only for a signed-in family. A command runs in the name of the family whose token was accepted.
+- The store is changed only by a signed datagram or a signed-in family's command, and read only for a signed-in family, apart from its own upkeep. A command runs in the name of the family whose token was accepted.
 - No change to the store alters or removes a raw reading. That's also checked on every write.
 - A datagram's readings are saved only after its signature is verified, and acknowledged only after they're saved. Each line that's answered with `ok` is stored, and a datagram changes no buoy, visit or plot.
 - No command adds a reading, removes a buoy or a plot, or adds, changes or removes another family's visit, plot or launch time. One that succeeds has done what it asked, and changes no launch time, visit or plot that it doesn't name.
