@@ -367,3 +367,37 @@ test "the server won't start without the gateway's key" {
     expect ended.exit_code == 2 and ended.stderr.contains("GATEWAY_KEY")
   })
 }
+
+// ## Long visits
+
+const november = "2026-11-01T00:00:00Z 2026-12-01T00:00:00Z"
+
+// Launches "reef" on 1 November, and forwards its readings of the 10th, such as "01:00:00 24".
+fn set_up_november(readings: [Str]) {
+  expect send("sari", "BUOY reef 2026-11-01T00:00:00Z") == "OK"
+  expect send("sari", "PLOT north reef") == "OK"
+  for reading in readings {
+    expect forward(["reef 2026-11-10T{reading.replace(" ", "Z ")}"]) == "ok"
+  }
+}
+
+// Both checks were meant to be on 3 November.
+const month_long_visit = "VISIT reef 2026-11-03T03:05:00Z 32 2026-12-03T03:20:00Z 32"
+
+const one_low_hour = """
+  OK 3
+  corrected watched 0 low 0
+  provisional watched 120 low 60
+  spell 2026-11-10T01:00:00Z 2026-11-10T02:00:00Z 60 24.00 provisional unconfirmed unconfirmed
+  """
+
+test "a visit with a mistyped month is refused, and hides no spell and blocks no other visit" {
+  with_server(() => {
+    set_up_november(["00:00:00 32", "01:00:00 24", "02:00:00 32"])
+    sign_in("budi", "budi")
+    expect send("budi", month_long_visit) == "ERR long"
+    expect send("sari", "VISITS reef") == "OK 0"
+    expect send("sari", "SPELLS north {november}") == one_low_hour
+    expect send("sari", "VISIT reef 2026-11-17T03:05:00Z 32 2026-11-17T03:20:00Z 32") == "OK - -"
+  })
+}
