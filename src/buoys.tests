@@ -1,4 +1,5 @@
-import ./helpers { at, hour, send, with_reef }
+import ./helpers { at, hour, record, send, with_reef }
+import ./measures { format_time }
 
 test "visits are kept in order, however they're reported" {
   var state = with_reef()
@@ -48,6 +49,16 @@ test "the sensor is in the sea at each hand check, and out of it between the two
   second = Span { start: hour(12), opening: 31, closing: none }
   expect [-1, 0, 10, 11, 12, 99].map(hours => buoy.span_at(hour(hours)))
     == [none, first, first, none, second, second]
+}
+
+// Up to two months.
+type Seconds = Int where 1 <= it <= 5_000_000
+
+test "a visit that isn't ashore hides at most six hours of readings" (length: Seconds) {
+  var state = with_reef()
+  record(edit state, 2, "24 ".repeat(24))
+  _ = send(edit state, "VISIT reef {at(1)} 32 {format_time(hour(1) + 1s * length)} 32")
+  expect send(edit state, "READINGS reef {at(0)} {at(99)}").count("out-of-water") < 6
 }
 
 fn visit_at(hours: Int, family: Str = "sari") -> Visit {

@@ -5,7 +5,7 @@ import ./plots { Plot }
 import ./protocol { Command }
 import ./queries
 import ./rejection { Rejection }
-import ./rights { changes_only_named, changes_only_own, leaves_room }
+import ./rights { adds_long_visit_only_ashore, changes_only_named, changes_only_own, leaves_room }
 import ./state { State }
 
 // Returns the reply.
@@ -13,6 +13,7 @@ pub fn run(edit state: State, family: Family, command: Command, now: Moment) -> 
   claim changes_only_own(family, old state, state)
   claim changes_only_named(command, old state, state)
   claim leaves_room(family, old state, state)
+  claim adds_long_visit_only_ashore(command, old state, state)
   claim if succeeds { is_carried_out(command, family, state) }
 
   match command {
@@ -21,7 +22,7 @@ pub fn run(edit state: State, family: Family, command: Command, now: Moment) -> 
       state.launch_buoy(family, buoy, at)
       "OK"
     }
-    :visit(name, before, after) => {
+    :visit(name, before, after, _) => {
       if before.at >= after.at { fail Rejection.order }
       check_not_future(after.at, now)
       report_visit(edit state, name, Visit { reporter: family, before, after })
@@ -40,7 +41,7 @@ pub fn run(edit state: State, family: Family, command: Command, now: Moment) -> 
 pub spec fn is_carried_out(command: Command, family: Family, state: State) -> Bool {
   match command {
     :launch(name, at) => state.buoys.row(name)?.launched == at
-    :visit(name, before, after) => state.buoys.row(name) is some(buoy)
+    :visit(name, before, after, _) => state.buoys.row(name) is some(buoy)
       and any visit in buoy.visits {
         visit.reporter == family and visit.before == before and visit.after == after
       }

@@ -15,7 +15,7 @@ pub type Query =
 
 pub type Command =
   | launch(buoy: Name, at: Moment)
-  | visit(buoy: Name, before: HandCheck, after: HandCheck)
+  | visit(buoy: Name, before: HandCheck, after: HandCheck, is_ashore: Bool)
   | withdraw(buoy: Name, begun: Moment)
   | plot(name: Name, buoy: Name, threshold: Salinity)
 
@@ -23,11 +23,21 @@ pub type Command =
 pub fn parse_login(line: [u8]) -> Str? { (try line.utf8()).trim().strip_prefix("LOGIN ") }
 
 pub fn parse(line: [u8]) -> Request {
+  // A visit is ashore just when its line has that word after the checks.
+  claim if succeeds and result is :command(:visit(_, _, _, is_ashore)) {
+    line.utf8() is some(text) and is_ashore == (text.words().list().get(6) == "ashore")
+  }
+
   text = line.utf8() else fail Rejection.unknown
   match text.words().list() {
     ["BUOY", buoy, at] => :command(:launch(parse_name(buoy), parse_time(at)))
-    ["VISIT", buoy, begun, before, ended, after] =>
-      :command(:visit(parse_name(buoy), parse_check(begun, before), parse_check(ended, after)))
+    ["VISIT", buoy, begun, before, ended, after] => :command(
+      :visit(parse_name(buoy), parse_check(begun, before), parse_check(ended, after), false)
+    )
+    ["VISIT", buoy, begun, before, ended, after, "ashore"] => :command(
+      :visit(parse_name(buoy), parse_check(begun, before), parse_check(ended, after), true)
+    )
+    ["VISIT", _, _, _, _, _, _] => fail Rejection.bad
     ["WITHDRAW", buoy, begun] => :command(:withdraw(parse_name(buoy), parse_time(begun)))
     ["PLOT", name, buoy] => :command(:plot(parse_name(name), parse_name(buoy), usual_threshold))
     ["PLOT", name, buoy, threshold] =>

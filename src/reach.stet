@@ -20,7 +20,7 @@ pub fn visit_stays_in_its_period(
   claim if succeeds { result }
 
   (visited, begun) = match command {
-    :visit(buoy, before, _) => (buoy, before.at)
+    :visit(buoy, before, _, _) => (buoy, before.at)
     :withdraw(buoy, at) => (buoy, at)
     :launch(_, _) | :plot(_, _, _) => return proof_only(true)
   }

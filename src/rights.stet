@@ -42,7 +42,7 @@ spec fn asks_for_change(command: Command, name: Name, before: Buoy?, after: Buoy
   was = before else return command is :launch(named, _) and named == name
   match command {
     :launch(named, _) => named == name and now.visits == was.visits
-    :visit(named, check, _) => named == name and differ_by_visit(was, now, check.at)
+    :visit(named, check, _, _) => named == name and differ_by_visit(was, now, check.at)
     :withdraw(named, begun) => named == name and differ_by_visit(was, now, begun)
     :plot(_, _, _) => false
   }
@@ -52,6 +52,19 @@ pub spec fn differ_by_visit(buoy: Buoy, other: Buoy, begun: Moment) -> Bool {
   buoy.launched == other.launched
     and (every visit in buoy.visits { visit.before.at == begun or other.visits.has(visit) })
     and (every visit in other.visits { visit.before.at == begun or buoy.visits.has(visit) })
+}
+
+// Whether every visit of over six hours was stored before, or is the one that's reported as ashore.
+pub spec fn adds_long_visit_only_ashore(command: Command, before: State, after: State) -> Bool {
+  every name: Name {
+    if after.buoys.row(name) is some(now) {
+      every visit in now.visits {
+        visit.after.at - visit.before.at <= 6h
+          or (before.buoys.row(name) is some(was) and was.visits.has(visit))
+          or command == :visit(name, visit.before, visit.after, true)
+      }
+    }
+  }
 }
 
 // Whether the family took no more than half of the room for buoys, plots, or any buoy's visits.

@@ -12,7 +12,7 @@ import ./measures { Family }
 import ./protocol { Command }
 import ./queries
 import ./rejection { Rejection }
-import ./rights { changes_only_own }
+import ./rights { adds_long_visit_only_ashore, changes_only_own }
 import ./samples
 import ./state { database }
 
@@ -75,6 +75,8 @@ fn sign_in(socket: net.Conn, line: [u8], tokens: config.Tokens) -> Family {
 }
 
 fn respond(edit connection: listener.Connection, family: Family, line: [u8]) -> Text {
+  claim before save_command(_, command) { protocol.parse(line) returned :command(command) }
+
   match protocol.parse(line) {
     :query(query) => {
       connection.reserve_memory(query_memory)
@@ -92,6 +94,7 @@ fn save_command(family: Family, command: Command) -> Text {
 
   database.change(rules.no_caller(), (state, tx) => {
     claim changes_only_own(family, old state, state)
+    claim adds_long_visit_only_ashore(command, old state, state)
     claim if succeeds { commands.is_carried_out(command, family, state) }
 
     commands.run(edit state, family, command, tx.now)
