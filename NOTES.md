@@ -12,6 +12,7 @@ None.
 4. Every reading since a buoy's last check is marked provisional, and so is every spell that has one.
 5. No low reading is left out of a plot's spells, and time without readings is never counted as known.
 6. Only the gateway adds readings, and no family can change what another reported.
+7. No new visit of more than six hours is stored unless its family said `ashore`.
 
 ## Other rules
 
@@ -31,6 +32,8 @@ And these follow from the program's design:
 
 - Corrections are worked out when they're read, so a late reading or visit can still change a corrected period.
 - A hand check is believed however far it is from the sensor. A mistaken one has to be withdrawn.
+- A visit is refused as `long` after the refusals that the line and the clock decide, and before those that depend on what's stored. So one that's stored needs `ashore` each time that it's sent again.
+- The word `ashore` isn't stored, and any other word in its place is `bad`. A long visit that's stored stays until it's withdrawn, whether or not it came with that word.
 - If a period has just one reading, and both of its checks are near that, the closing check wins.
 - A corrected salinity is never below 0.
 - The time from one reading to the next counts as watched if it's an hour or less, even during a cleaning. It's low if the earlier reading is, and provisional if either is.

@@ -74,8 +74,10 @@ A request is one line, and the first has to be `LOGIN token`. A reply is `OK …
 |-|-|
 | `BUOY buoy time` | Add a buoy that went into the sea clean at that time, or mend the time of your own. |
 | `PLOT plot buoy [threshold]` | Add or change your plot. Salinity below the threshold, 28 by default, is low. |
-| `VISIT buoy time salinity time salinity` | Report the hand checks before and after a cleaning. The reply has the sensor's error at each, so that a slip stands out. |
+| `VISIT buoy time salinity time salinity [ashore]` | Report the hand checks before and after a cleaning. The reply has the sensor's error at each, so that a slip stands out. |
 | `WITHDRAW buoy time` | Take back your own visit, by the time of its first check. |
+
+A visit whose checks are more than six hours apart gets `ERR long`, since a mistyped date would hide every reading between them. If the buoy really was out for that long, end the line with `ashore`, which lifts that limit and does nothing else.
 
 A listing is `OK n` and then n lines, with `-` for what isn't known. A window includes `from` and not `to`, and may have up to 100,000 readings.
 
@@ -107,6 +109,7 @@ These hold for any stored data. They take the store and the other libraries to w
 - A datagram's readings are saved only after its signature is verified, and acknowledged only after they're saved. Each line that's answered with `ok` is stored, and a datagram changes no buoy, visit or plot.
 - No command adds a reading, removes a buoy or a plot, or adds, changes or removes another family's visit, plot or launch time. One that succeeds has done what it asked, and changes no launch time, visit or plot that it doesn't name.
 - No command takes a family past half of the room for buoys, for plots, or for a buoy's visits.
+- No new visit of more than six hours is stored unless its line ended with `ashore`. A command is refused as `long` just when it's such a visit without that word and isn't in the future, whatever is stored, and then it changes nothing.
 - A buoy's visits never overlap. Reporting one adds just that one, and withdrawing one removes just that one.
 
 **Readings**
@@ -131,6 +134,6 @@ These hold for any stored data. They take the store and the other libraries to w
 ## What's only tested
 
 - **Against plain models, on generated histories:** the text of the replies to `READINGS`, `SPELLS`, `VISITS` and `CLEANING`. That covers what the proofs leave out: that a request's own window is passed to those rules, the errors that a visit shows, and a buoy's `due` or `later`, drift per day and last reading.
-- **By examples:** parsing, the text of the other replies, that a request's or a plot's own buoy and threshold are used, the quotas and the other limits, which token belongs to which family, and that no token is sent back or logged. That a valid request is accepted is proved of the steps that add a reading, add or withdraw a visit, and mend a launch time, but is only tested of whole requests.
+- **By examples:** parsing, the text of the other replies, that a request's or a plot's own buoy and threshold are used, that `ashore` does nothing else, the quotas and the other limits, which token belongs to which family, and that no token is sent back or logged. That a valid request is accepted is proved of the steps that add a reading, add or withdraw a visit, and mend a launch time, but is only tested of whole requests.
 - **By simulation:** that what was acknowledged is kept through crashes, power cuts and full disks, and that families and the gateway can act at once.
 - **On the built server:** test/load.py sends the largest datagrams, and reads the largest window.

@@ -51,6 +51,35 @@ test "the sensor is in the sea at each hand check, and out of it between the two
     == [none, first, first, none, second, second]
 }
 
+test "long comes after what the line and the clock decide, and ashore lifts nothing else" {
+  var state = with_reef()
+  expect send(edit state, "VISIT reef {at(10)} 32 {at(11)} 32") == "OK - -"
+  for (line, plain, ashore) in [
+    ("reef {at(20)} 320 {at(30)} 32", "bad", "bad"),
+    ("reef {at(30)} 32 {at(20)} 32", "order", "order"),
+    ("reef {at(20)} 32 {at(10_001)} 32", "future", "future"),
+    ("bay {at(20)} 32 {at(30)} 32", "long", "missing"),
+    ("reef {at(-5)} 32 {at(5)} 32", "long", "order"),
+    ("reef {at(5)} 32 {at(15)} 32", "long", "overlap"),
+  ] {
+    expect send(edit state, "VISIT {line}") == "ERR {plain}"
+    expect send(edit state, "VISIT {line} ashore") == "ERR {ashore}"
+  }
+}
+
+test "a long visit that's already stored stays as others come and go, and can be withdrawn" {
+  var state = with_reef()
+  long = Visit { ..visit_at(10), after: HandCheck { at: hour(730), salinity: 32 } }
+  state.edit_buoy("reef", buoy => buoy.add_visit(long))
+  expect send(edit state, "BUOY reef {at(1)}") == "OK"
+  expect send(edit state, "VISIT reef {at(800)} 32 {at(801)} 32") == "OK - -"
+  expect send(edit state, "WITHDRAW reef {at(800)}") == "OK"
+  expect state.buoy("reef").visits == [long]
+
+  expect send(edit state, "WITHDRAW reef {at(10)}") == "OK"
+  expect send(edit state, "VISITS reef") == "OK 0"
+}
+
 // Up to two months.
 type Seconds = Int where 1 <= it <= 5_000_000
 

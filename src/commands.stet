@@ -8,6 +8,10 @@ import ./rejection { Rejection }
 import ./rights { adds_long_visit_only_ashore, changes_only_named, changes_only_own, leaves_room }
 import ./state { State }
 
+// Checks that are further apart usually have a mistyped date, which would hide all the readings
+// between them.
+const longest_visit = 6h
+
 // Returns the reply.
 pub fn run(edit state: State, family: Family, command: Command, now: Moment) -> Text {
   claim changes_only_own(family, old state, state)
@@ -16,15 +20,23 @@ pub fn run(edit state: State, family: Family, command: Command, now: Moment) -> 
   claim adds_long_visit_only_ashore(command, old state, state)
   claim if succeeds { is_carried_out(command, family, state) }
 
+  // Whatever is stored, `long` is for just the visits that need `ashore` and aren't in the future.
+  claim (fails Rejection.long)
+    == (command is :visit(_, before, after, false)
+      and after.at - before.at > 6h
+      and after.at <= now + 10m)
+  claim if fails Rejection.long { identical(state, old state) }
+
   match command {
     :launch(buoy, at) => {
       check_not_future(at, now)
       state.launch_buoy(family, buoy, at)
       "OK"
     }
-    :visit(name, before, after, _) => {
+    :visit(name, before, after, is_ashore) => {
       if before.at >= after.at { fail Rejection.order }
       check_not_future(after.at, now)
+      if after.at - before.at > longest_visit and not is_ashore { fail Rejection.long }
       report_visit(edit state, name, Visit { reporter: family, before, after })
     }
     :plot(name, buoy, threshold) => {

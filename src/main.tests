@@ -401,3 +401,45 @@ test "a visit with a mistyped month is refused, and hides no spell and blocks no
     expect send("sari", "VISIT reef 2026-11-17T03:05:00Z 32 2026-11-17T03:20:00Z 32") == "OK - -"
   })
 }
+
+test "a long visit that's ashore is kept through a restart, until its family withdraws it" {
+  with_server(() => {
+    set_up_november(["00:00:00 32", "01:00:00 24", "02:00:00 32"])
+    sign_in("budi", "budi")
+    expect send("budi", "{month_long_visit} ashore") == "OK - -"
+    expect send("budi", "{month_long_visit} ashore") == "OK - -"
+    expect send("budi", month_long_visit) == "ERR long"
+
+    send_sigterm()
+    start([])
+    sign_in("later", "budi")
+    expect send("later", "READINGS reef {november}") == """
+      OK 3
+      2026-11-10T00:00:00Z 32.00 - out-of-water
+      2026-11-10T01:00:00Z 24.00 - out-of-water
+      2026-11-10T02:00:00Z 32.00 - out-of-water
+      """
+    expect send("later", "VISITS reef")
+      == "OK 1\n2026-11-03T03:05:00Z 32.00 2026-12-03T03:20:00Z 32.00 - - budi"
+    expect send("later", "WITHDRAW reef 2026-11-03T03:05:00Z") == "OK"
+    expect send("later", "SPELLS north {november}") == one_low_hour
+  })
+}
+
+test "a visit may take six hours, and only the word ashore lifts that limit" {
+  with_server(() => {
+    set_up_november([])
+    begun = "2026-11-10T00:00:00Z 32"
+    expect send("sari", "VISIT reef {begun} 2026-11-10T06:00:01Z 32") == "ERR long"
+    expect send("sari", "VISIT bay {begun} 2026-11-10T06:00:01Z 32") == "ERR long"
+
+    six_hours = "VISIT reef {begun} 2026-11-10T06:00:00Z 32"
+    expect send("sari", six_hours) == "OK - -"
+    expect send("sari", "{six_hours} ashore") == "OK - -"
+    expect send("sari", "VISITS reef").lines()[0] == "OK 1"
+    expect send("sari", "{six_hours} beached") == "ERR bad"
+    expect send("sari", "{six_hours} ashore ashore") == "ERR args"
+    expect send("sari", "VISIT reef {begun} 2099-01-01T00:00:00Z 32") == "ERR future"
+    expect send("sari", "VISIT reef {begun} 2099-01-01T00:00:00Z 32 ashore") == "ERR future"
+  })
+}

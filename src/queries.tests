@@ -13,7 +13,20 @@ type Length = Int where 1 <= it <= 4
 
 const levels = [30, 2_101, 2_799, 2_800, 3_200, 3_555]
 
-type Step = readings(Slot, List<Level>) | visit(Slot, Length, Level, Level) | withdraw(Slot)
+// How long a visit takes.
+table Stay    | minutes: Int {
+  one_slot    | 20
+  two_slots   | 40
+  three_slots | 60
+  four_slots  | 80
+  longest     | 360
+  too_long    | 361
+}
+
+type Step =
+  | readings(Slot, List<Level>)
+  | visit(Slot, Stay, Level, Level, is_ashore: Bool)
+  | withdraw(Slot)
 
 data ModelVisit { begun: Int, before: Int, ended: Int, after: Int }
 data ModelPoint { minute: Int, value: Int, is_corrected: Bool }
@@ -124,13 +137,19 @@ fn take_step(edit state: State, edit model: Model, step: Step) {
         expect state.add_reading("reef", reading) fails :conflict
       }
     }
-    :visit(slot, length, before, after) => {
-      (begun, ended) = (20 * slot, 20 * (slot + length))
+    :visit(slot, stay, before, after, is_ashore) => {
+      (begun, ended) = (20 * slot, 20 * slot + stay.minutes)
       visit = ModelVisit { begun, before: levels[before], ended, after: levels[after] }
+      checks = "{time_of(begun)} {ppt(visit.before)} {time_of(ended)} {ppt(visit.after)}"
+      reply = send(edit state, "VISIT reef {checks}{if is_ashore { " ashore" } else { "" }}")
+      if ended - begun > 360 and not is_ashore {
+        expect reply == "ERR long"
+        return
+      }
+
       fits = begun > launch and model.visits.all(v => v.ended < begun or ended < v.begun)
       if fits { model.visits.push(visit) }
-      checks = "{time_of(begun)} {ppt(visit.before)} {time_of(ended)} {ppt(visit.after)}"
-      expect send(edit state, "VISIT reef {checks}").starts_with("OK") == model.visits.has(visit)
+      expect reply.starts_with("OK") == model.visits.has(visit)
     }
     :withdraw(slot) => {
       exists = model.visits.any(v => v.begun == 20 * slot)
@@ -169,7 +188,7 @@ test "a visit changes nothing beyond its neighbors" (steps: List<Step>, slot: Sl
   to = model.visits.map(v => v.begun).filter(begun => begun > 20 * slot).min() else 9_000
   earlier = ask(edit state, "READINGS reef", -1, from)
   later = ask(edit state, "READINGS reef", to + 1, 9_999)
-  for step in [Step.visit(slot, 1, level, level), Step.withdraw(slot)] {
+  for step in [Step.visit(slot, :one_slot, level, level, false), Step.withdraw(slot)] {
     take_step(edit state, edit model, step)
     expect ask(edit state, "READINGS reef", -1, from) == earlier
     expect ask(edit state, "READINGS reef", to + 1, 9_999) == later

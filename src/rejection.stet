@@ -10,6 +10,6 @@ pub type Rejection =
   | missing   // There's no such buoy, visit or plot.
   | overlap   // The buoy has another visit during that time.
   | conflict  // The buoy has a different reading for that time.
-  | long      // The window has too many readings.
+  | long      // The window has too many readings, or a visit of over six hours isn't `ashore`.
   | owner     // It belongs to another family.
   | full      // A quota is used up.
