@@ -443,3 +443,17 @@ test "a visit may take six hours, and only the word ashore lifts that limit" {
     expect send("sari", "VISIT reef {begun} 2099-01-01T00:00:00Z 32 ashore") == "ERR future"
   })
 }
+
+// ## Late readings
+
+test "an hourly buoy that's a second late each time has one whole spell" {
+  with_server(() => {
+    set_up_november(["00:00:00 32", "01:00:01 24", "02:00:02 24", "03:00:03 32"])
+    expect send("sari", "SPELLS north {november}") == """
+      OK 3
+      corrected watched 0 low 0
+      provisional watched 180 low 120
+      spell 2026-11-10T01:00:01Z 2026-11-10T03:00:03Z 120 24.00 provisional unconfirmed unconfirmed
+      """
+  })
+}
