@@ -96,7 +96,8 @@ type Slot = Int where 1 <= it <= 8
 table Lag | minutes: Int {
   exact   | 0
   hour    | 60
-  too_far | 61
+  limit   | 70
+  too_far | 71
 }
 
 table Level | hundredths: Int {
@@ -125,11 +126,11 @@ fn ModelBuoy.errors(self, count: Int) -> (ModelError?, ModelError?) {
   (start, end) = (previous?.ended else 0, next?.begun else 1_000_000)
   times = @raw.keys().filter(minute => start <= minute <= end)
   var opening: ModelError? = none, closing: ModelError? = none
-  if previous is some(v) and times.min() is some(first) and first - start <= 60 {
+  if previous is some(v) and times.min() is some(first) and first - start <= 70 {
     opening = ModelError { minute: first, hundredths: @raw[first] - v.after }
   }
 
-  if next is some(v) and times.max() is some(last) and end - last <= 60 {
+  if next is some(v) and times.max() is some(last) and end - last <= 70 {
     closing = ModelError { minute: last, hundredths: @raw[last] - v.before }
   }
 

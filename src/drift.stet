@@ -40,10 +40,10 @@ pub fn Period.new(span: Span, ends: Ends?) -> Period {
   Period { span, opening, closing }
 }
 
-// A check finds an error just when there's a reading within an hour of it. The error is how much
-// more that reading shows.
+// A check finds an error just when there's a reading within 70 minutes of it. The error is how
+// much more that reading shows.
 spec fn is_comparison(found: Anchor?, near: Reading?, checked_at: Moment, hand: Salinity?) -> Bool {
-  if near is some(reading) and hand is some(sea) and -1h <= reading.at - checked_at <= 1h {
+  if near is some(reading) and hand is some(sea) and -70m <= reading.at - checked_at <= 70m {
     found is some(anchor) and anchor.at == reading.at and sea + anchor.error == reading.raw
   } else {
     found is none

@@ -6,12 +6,19 @@ import ./measures { Ppt, Reading, Salinity }
 const launch = 20
 const threshold = 2_800
 
-// Slots are twenty minutes apart, so gaps fall on both sides of an hour.
+// Slots are twenty minutes apart, so gaps fall on both sides of 70 minutes.
 type Slot = Int where 0 <= it <= 23
 type Level = Int where 0 <= it <= 5
 type Length = Int where 1 <= it <= 4
 
 const levels = [30, 2_101, 2_799, 2_800, 3_200, 3_555]
+
+// How far apart the readings of one run are.
+table Pace   | minutes: Int {
+  every_slot | 20
+  slowest    | 70
+  too_slow   | 71
+}
 
 // How long a visit takes.
 table Stay    | minutes: Int {
@@ -24,7 +31,7 @@ table Stay    | minutes: Int {
 }
 
 type Step =
-  | readings(Slot, List<Level>)
+  | readings(Slot, Pace, List<Level>)
   | visit(Slot, Stay, Level, Level, is_ashore: Bool)
   | withdraw(Slot)
 
@@ -48,13 +55,13 @@ fn Model.point(self, minute: Int) -> ModelPoint? {
   (first, last) = (times[0], times[times.size - 1])
 
   var from = start, error = 0, is_corrected = false
-  if previous is some(v) and first - v.ended <= 60 {
+  if previous is some(v) and first - v.ended <= 70 {
     from = first
     error = @raw[first] - v.after
   }
 
-  if next is some(v) and v.begun - last <= 60 {
-    is_corrected = previous is none or first - start <= 60
+  if next is some(v) and v.begun - last <= 70 {
+    is_corrected = previous is none or first - start <= 70
     drift = @raw[last] - v.before - error
     error += if minute == last { drift } else { nearest(drift * (minute - from), last - from) }
   }
@@ -83,7 +90,7 @@ fn Model.reading_lines(self, from: Int, to: Int) -> List<Text> {
 fn model_edge(low: ModelPoint, other: ModelPoint?) -> Text {
   match other {
     none => "open"
-    some(it) if (it.minute - low.minute).abs() > 60 => "gap"
+    some(it) if (it.minute - low.minute).abs() > 70 => "gap"
     some(it) if it.is_corrected and low.is_corrected => "sea"
     else => "unconfirmed"
   }
@@ -96,7 +103,7 @@ fn Model.spell_lines(self, from: Int, to: Int) -> List<Text> {
     var watched = 0, low = 0
     for i in 1..points.size {
       (a, b) = (points[i - 1], points[i])
-      if b.minute - a.minute > 60 or (a.is_corrected and b.is_corrected) != is_corrected {
+      if b.minute - a.minute > 70 or (a.is_corrected and b.is_corrected) != is_corrected {
         continue
       }
 
@@ -128,8 +135,8 @@ fn Model.spell_lines(self, from: Int, to: Int) -> List<Text> {
 
 fn take_step(edit state: State, edit model: Model, step: Step) {
   match step {
-    :readings(slot, values) => for index, level in values {
-      (minute, raw) = (20 * (slot + index), levels[level])
+    :readings(slot, pace, values) => for index, level in values {
+      (minute, raw) = (20 * slot + pace.minutes * index, levels[level])
       reading = reading_of(minute, raw)
       if model.raw.get_or_insert(minute, raw) == raw {
         state.add_reading("reef", reading)
@@ -174,7 +181,7 @@ test "readings and spells agree with the model" (steps: List<Step>, slot: Slot, 
   var state = with_plot(), model = Model {}
   for step in steps { take_step(edit state, edit model, step) }
 
-  for (from, to) in [(0, 9_999), (20 * slot, 20 * (slot + slots + 1))] {
+  for (from, to) in [(0, 1_000_000), (20 * slot, 20 * (slot + slots + 1))] {
     expect ask(edit state, "READINGS reef", from, to) == model.reading_lines(from, to)
     expect ask(edit state, "SPELLS north", from, to) == model.spell_lines(from, to)
   }
@@ -185,13 +192,13 @@ test "a visit changes nothing beyond its neighbors" (steps: List<Step>, slot: Sl
   for step in steps { take_step(edit state, edit model, step) }
 
   from = model.visits.map(v => v.ended).filter(ended => ended < 20 * slot).max() else launch
-  to = model.visits.map(v => v.begun).filter(begun => begun > 20 * slot).min() else 9_000
+  to = model.visits.map(v => v.begun).filter(begun => begun > 20 * slot).min() else 999_000
   earlier = ask(edit state, "READINGS reef", -1, from)
-  later = ask(edit state, "READINGS reef", to + 1, 9_999)
+  later = ask(edit state, "READINGS reef", to + 1, 1_000_000)
   for step in [Step.visit(slot, :one_slot, level, level, false), Step.withdraw(slot)] {
     take_step(edit state, edit model, step)
     expect ask(edit state, "READINGS reef", -1, from) == earlier
-    expect ask(edit state, "READINGS reef", to + 1, 9_999) == later
+    expect ask(edit state, "READINGS reef", to + 1, 1_000_000) == later
   }
 }
 
@@ -223,8 +230,8 @@ test "however the sensor fouls, a steady sea is reported as steady" (seasons: Li
   expect ask(edit state, "SPELLS north", 0, minute + 1).all(line => line.ends_with(" low 0"))
 }
 
-// How many readings in a row never arrive. From three on, a check has none within an hour.
-type Lost = Int where 0 <= it <= 4
+// How many readings in a row never arrive. From four on, a check has none within 70 minutes.
+type Lost = Int where 0 <= it <= 5
 data PatchySeason { season: Season, lost_at_start: Lost, lost_at_end: Lost }
 
 test "whichever readings are lost, all that's called corrected shows a steady sea as steady" (

@@ -92,19 +92,19 @@ spec fn hides_jumps(samples: [Sample], buoy: Buoy) -> Bool {
 }
 
 // Whether these two are on opposite sides of a reported cleaning, with no reading from the sea
-// between them, and would be compared: they're within an hour of each other, or both are corrected.
+// between them, and would be compared: they're at most 70 minutes apart, or both are corrected.
 spec fn straddle_cleaning(earlier: Sample, later: Sample, samples: [Sample], buoy: Buoy) -> Bool {
   (from, to) = (earlier.reading.at, later.reading.at)
   earlier.estimate is some(before)
     and later.estimate is some(after)
-    and (to - from <= 1h or (before.status is :corrected and after.status is :corrected))
+    and (to - from <= 70m or (before.status is :corrected and after.status is :corrected))
     and (any visit in buoy.visits { from <= visit.before.at and visit.after.at <= to })
     and every sample in samples {
       sample.estimate is none or not (from < sample.reading.at < to)
     }
 }
 
-// Whether its salinity is that of a hand check within an hour of it, whatever the sensor read.
+// Whether its salinity is that of a hand check within 70 minutes of it, whatever the sensor read.
 spec fn shows_hand_check(sample: Sample, buoy: Buoy) -> Bool {
   any visit in buoy.visits {
     repeats(sample, visit.before) or repeats(sample, visit.after)
@@ -112,5 +112,5 @@ spec fn shows_hand_check(sample: Sample, buoy: Buoy) -> Bool {
 }
 
 spec fn repeats(sample: Sample, check: HandCheck) -> Bool {
-  sample.estimate?.salinity == check.salinity and -1h <= sample.reading.at - check.at <= 1h
+  sample.estimate?.salinity == check.salinity and -70m <= sample.reading.at - check.at <= 70m
 }

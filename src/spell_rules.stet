@@ -31,19 +31,19 @@ spec fn is_borne_out(spell: Spell, points: [Point], threshold: Ppt) -> Bool {
     })
 }
 
-// The spell never covers more than an hour without readings.
+// The spell never covers more than 70 minutes without readings.
 spec fn has_no_gap(spell: Spell, points: [Point]) -> Bool {
   every i in 1..points.size {
     if spell.start < points[i].at and points[i - 1].at < spell.end {
-      points[i].at - points[i - 1].at <= 1h
+      points[i].at - points[i - 1].at <= 70m
     }
   }
 }
 
-// After each of its readings, the spell lasts until the next, if there's one within an hour.
+// After each of its readings, the spell lasts until the next, if there's one within 70 minutes.
 spec fn is_whole(spell: Spell, points: [Point], threshold: Ppt) -> Bool {
   every i in 1..points.size {
-    if spell.includes(points[i - 1], threshold) and points[i].at - points[i - 1].at <= 1h {
+    if spell.includes(points[i - 1], threshold) and points[i].at - points[i - 1].at <= 70m {
       points[i].at <= spell.end
     }
   }
@@ -62,7 +62,7 @@ spec fn names_its_edges(spell: Spell, points: [Point], threshold: Ppt) -> Bool {
 
 spec fn describes(edge: Edge, low: Point, outside: Point?, threshold: Ppt) -> Bool {
   other = outside else return edge is :open
-  is_near = -1h <= other.at - low.at <= 1h
+  is_near = -70m <= other.at - low.at <= 70m
   match edge {
     :sea => shows_crossing(low, other, threshold)
     :unconfirmed => is_near
@@ -100,7 +100,7 @@ spec fn shows_crossing(low: Point, high: Point, threshold: Ppt) -> Bool {
   low.salinity < threshold <= high.salinity
     and low.status is :corrected
     and high.status is :corrected
-    and -1h <= high.at - low.at <= 1h
+    and -70m <= high.at - low.at <= 70m
 }
 
 // ## Totals, in microseconds
@@ -108,12 +108,12 @@ spec fn shows_crossing(low: Point, high: Point, threshold: Ppt) -> Bool {
 // A step goes from one point to the next, and is named by the position of the later one.
 spec fn steps(points: [Point]) -> [Int] { range_list(1, points.size) }
 
-// A step is watched if it's an hour or less, and is corrected only if both of its points are.
+// A step is watched if it's 70 minutes or less, and is corrected only if both of its points are.
 spec fn watched_before(points: [Point], step: Int, status: Status) -> Int {
   from = points.get(step - 1) else return 0
   to = points.get(step) else return 0
   is_provisional = from.status is :provisional or to.status is :provisional
-  if to.at - from.at > 1h or is_provisional != (status is :provisional) { return 0 }
+  if to.at - from.at > 70m or is_provisional != (status is :provisional) { return 0 }
   to.at.micros() - from.at.micros()
 }
 
@@ -125,7 +125,7 @@ spec fn low_before(points: [Point], step: Int, threshold: Ppt, status: Status) -
 spec fn gap_before(points: [Point], step: Int) -> Int {
   from = points.get(step - 1) else return 0
   to = points.get(step) else return 0
-  if to.at - from.at > 1h { to.at.micros() - from.at.micros() } else { 0 }
+  if to.at - from.at > 70m { to.at.micros() - from.at.micros() } else { 0 }
 }
 
 // The two totals and the gaps add up to the time from the first point to the last. So no time is

@@ -1,4 +1,5 @@
-import ./helpers { at, record, send, visit, with_reef }
+import ./helpers { at, hour, record, send, visit, with_reef }
+import ./measures { format_time, Reading }
 import ./state { State }
 
 fn with_plot(readings: Str) -> State {
@@ -81,6 +82,36 @@ test "a gap splits a spell, and isn't counted as watched" {
     spell {at(3)} {at(4)} 60 22.00 provisional gap unconfirmed
     spell {at(5)} {at(5)} 0 27.99 provisional unconfirmed open
     """
+}
+
+// How many seconds after the hour a reading is stamped.
+type Delay = Int where 0 <= it <= 600
+
+test "an hourly buoy that's up to ten minutes late loses no low time, and no hand check" (
+  delays: List<Delay>,
+  last: Delay,
+) {
+  var state = with_plot("24")
+  for index, delay in delays + [last] {
+    state.add_reading("reef", Reading { at: hour(index + 1) + 1s * delay, raw: 24 })
+  }
+
+  hours = delays.size + 1
+  (end, minutes) = (format_time(hour(hours) + 1s * last), 60 * hours + last / 60)
+  expect send(edit state, "SPELLS north {at(0)} {at(hours + 1)}") == """
+    OK 3
+    corrected watched 0 low 0
+    provisional watched {minutes} low {minutes}
+    spell {at(0)} {end} {minutes} 24.00 provisional open open
+    """
+
+  // A cleaning just after a reading, or just before one, has a check that's far from its own.
+  first = hour(1) + 1s * (delays.first() else last)
+  for begun in [hour(0) + 1s, first - 2s] {
+    checks = "{format_time(begun)} 24 {format_time(begun + 1s)} 24"
+    expect send(edit state, "VISIT reef {checks}") == "OK 0.00 0.00"
+    expect send(edit state, "WITHDRAW reef {format_time(begun)}") == "OK"
+  }
 }
 
 test "a window cuts a spell, and says so" {
