@@ -13,6 +13,7 @@ None.
 5. No low reading is left out of a plot's spells, and time without readings is never counted as known.
 6. Only the gateway adds readings, and no family can change what another reported.
 7. No new visit of more than six hours is stored unless its family said `ashore`.
+8. Time between neighbouring usable readings counts as watched just when they're at most 70 minutes apart.
 
 ## Other rules
 
@@ -36,7 +37,8 @@ And these follow from the program's design:
 - The word `ashore` isn't stored, and any other word in its place is `bad`. A long visit that's stored stays until it's withdrawn, whether or not it came with that word.
 - If a period has just one reading, and both of its checks are near that, the closing check wins.
 - A corrected salinity is never below 0.
-- The time from one reading to the next counts as watched if it's an hour or less, even during a cleaning. It's low if the earlier reading is, and provisional if either is.
+- One limit of 70 minutes, with exactly 70 inside it, decides watched and low time, spells and their edges, and whether a hand check is compared with a reading. It applies to all stored history.
+- The time from one usable reading to the next can be watched even during a cleaning. It's low if the earlier reading is, and provisional if either is.
 - Only the steps between a window's own readings are counted, so a day of hourly readings has 23 watched hours.
 - Minutes are rounded down, as is the time until a buoy is due. Buoys that are due together are listed in order of name.
 - Times are kept to the microsecond.

@@ -41,7 +41,7 @@ The visit finds that the sensor read 6 too low, and only the real dip is left:
 
 ## How readings are corrected
 
-A buoy's launch and its visits cut its time into periods. The check after a cleaning is compared with the next period's first reading, and the check before a cleaning with the last reading of the period that it closes. That gives the sensor's error at each end, and each reading has the error on the straight line between them taken off. A check and a reading are only compared if they're within an hour, so **readings must be at most an hour apart**. Every few minutes is much better. At the launch, the sensor is taken to be right. So is a cleaned one whose check has no reading near it, but that period stays provisional.
+A buoy's launch and its visits cut its time into periods. The check after a cleaning is compared with the next period's first reading, and the check before a cleaning with the last reading of the period that it closes. That gives the sensor's error at each end, and each reading has the error on the straight line between them taken off. A check and a reading are only compared if they're within 70 minutes, so **readings must be at most 70 minutes apart**, which lets an hourly one be ten minutes late. Every few minutes is much better. At the launch, the sensor is taken to be right. So is a cleaned one whose check has no reading near it, but that period stays provisional.
 
 | A reading is | when |
 |-|-|
@@ -89,11 +89,11 @@ A listing is `OK n` and then n lines, with `-` for what isn't known. A window in
 | `SPELLS plot from to` | `spell start end minutes lowest status onset ending`, after two lines of totals: the minutes that were watched and that were low, first on corrected readings and then on provisional ones. |
 | `CLEANING` | `buoy due\|later due-time last-cleaned drift-per-day last-reading`, with the buoy to clean next at the top. |
 
-A spell runs from its first low reading to the reading that shows it's over, or to its last low one if there's none within an hour. Its `onset` and `ending` say what's known of each end:
+A spell runs from its first low reading to the reading that shows it's over, or to its last low one if there's none within 70 minutes. Its `onset` and `ending` say what's known of each end:
 
 - `sea`: salinity crossed the threshold between two corrected readings.
 - `unconfirmed`: it crossed at a provisional reading, so the cause may be growth, or a cleaning that hasn't been corrected for.
-- `gap`: there's no reading for over an hour on that side.
+- `gap`: there's no reading for over 70 minutes on that side.
 - `open`: the window has no more readings on that side, so the spell may run on.
 
 A buoy is due once it's expected to have drifted by 1, at the rate of its latest corrected period of a day or more. That's at most 30 days after its last cleaning, and 14 days if it has no such period.
@@ -118,14 +118,14 @@ These hold for any stored data. They take the store and the other libraries to w
 - A reading's correction depends only on the visits on either side of it, and on that period's first and last stored readings, whatever the window. Once the closing check is compared, the error that's taken off is on the straight line between those at the period's ends, and never beyond them. Until then, it's the error at the period's start. Either way, the salinity stops at 0.
 - Reporting or withdrawing a visit changes no reading outside the period between the visits on either side of it, and none of another buoy's.
 - Readings since the last check are provisional, and those from before the launch or during a reported cleaning get no salinity.
-- If the readings on the two sides of a reported cleaning are within an hour of each other, or are both corrected, each is given the value of a hand check within an hour of it, whatever the sensor read. Otherwise the jump may show, in provisional readings and their spells, but no spell or total runs across it.
+- If the readings on the two sides of a reported cleaning are within 70 minutes of each other, or are both corrected, each is given the value of a hand check within 70 minutes of it, whatever the sensor read. Otherwise the jump may show, in provisional readings and their spells, but no spell or total runs across it.
 
 **Spells,** for the readings and the threshold that they're worked out from
 
-- Every low reading is in just one spell, and every reading during a spell is low. A spell starts at a low reading, lasts until the reading that shows it's over, and never covers more than an hour without readings.
+- Every low reading is in just one spell, and every reading during a spell is low. A spell starts at a low reading, lasts until the reading that shows it's over, and never covers more than 70 minutes without readings.
 - A spell's `lowest` is that of its lowest reading, and it's provisional just when one of its readings is.
-- Each edge is what this page says. It's `sea` only where two corrected readings, at most an hour apart, cross the threshold.
-- The totals add up the steps of an hour or less from one reading to the next. A longer gap is never counted as watched or low, and no time is counted twice.
+- Each edge is what this page says. It's `sea` only where two corrected readings, at most 70 minutes apart, cross the threshold.
+- The totals add up the steps from one usable reading to the next. A step counts as watched just when it's at most 70 minutes. A longer gap is never counted as low either, and no time is counted twice.
 
 **Cleaning**
 

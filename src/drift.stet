@@ -3,8 +3,9 @@
 import ./buoys { Buoy, Span }
 import ./measures { Ppt, Reading, Salinity }
 
-// Measurements that are further apart than this say nothing about each other.
-pub const max_gap = 1h
+// Measurements that are further apart than this say nothing about each other. It leaves room for
+// an hourly reading to be late.
+pub const max_gap = 70m
 
 // How much more the sensor reads than the sea has. Growth usually makes it negative.
 pub type SensorError = Ppt where -100 <= it <= 100

@@ -457,3 +457,41 @@ test "an hourly buoy that's a second late each time has one whole spell" {
       """
   })
 }
+
+test "readings 70 minutes apart are in one spell, and a second more is a gap" {
+  with_server(() => {
+    set_up_november(["00:00:00 24", "01:10:00 24", "02:20:01 24"])
+    expect send("sari", "SPELLS north {november}") == """
+      OK 4
+      corrected watched 0 low 0
+      provisional watched 70 low 70
+      spell 2026-11-10T00:00:00Z 2026-11-10T01:10:00Z 70 24.00 provisional open gap
+      spell 2026-11-10T02:20:01Z 2026-11-10T02:20:01Z 0 24.00 provisional gap open
+      """
+  })
+}
+
+test "a check is compared with a reading 70 minutes away, and no further" {
+  with_server(() => {
+    set_up_november(["01:00:00 26", "03:30:00 31"])
+    expect send("sari", "VISIT reef 2026-11-10T02:10:00Z 32 2026-11-10T02:20:00Z 32")
+      == "OK -6.00 -1.00"
+    expect send("sari", "WITHDRAW reef 2026-11-10T02:10:00Z") == "OK"
+    expect send("sari", "VISIT reef 2026-11-10T02:10:01Z 32 2026-11-10T02:19:59Z 32") == "OK - -"
+  })
+}
+
+test "a cleaning between readings 65 minutes apart is watched, and shows no jump" {
+  with_server(() => {
+    set_up_november(["01:00:00 26", "02:05:00 27"])
+    expect send("sari", "VISIT reef 2026-11-10T01:01:00Z 32 2026-11-10T01:02:00Z 32")
+      == "OK -6.00 -5.00"
+    expect send("sari", "READINGS reef {november}") == """
+      OK 2
+      2026-11-10T01:00:00Z 26.00 32.00 corrected
+      2026-11-10T02:05:00Z 27.00 32.00 provisional
+      """
+    expect send("sari", "SPELLS north {november}")
+      == "OK 2\ncorrected watched 0 low 0\nprovisional watched 65 low 0"
+  })
+}
