@@ -29,7 +29,7 @@ The owner has settled these rules and limits:
 8. Replies to the gateway aren't signed.
 9. Families with a token are neighbours, and aren't limited in rate. Each may use half of the room, so two can fill it, and one can slow the others' reads. The store's own upkeep is an exception to the rules on who may read and change it.
 
-And these follow from the program's design:
+These hold too:
 
 - Corrections are worked out when they're read, so a late reading or visit can still change a corrected period.
 - A hand check is believed however far it is from the sensor. A mistaken one has to be withdrawn.

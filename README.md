@@ -77,7 +77,7 @@ A request is one line, and the first has to be `LOGIN token`. A reply is `OK …
 | `VISIT buoy time salinity time salinity [ashore]` | Report the hand checks before and after a cleaning. The reply has the sensor's error at each, so that a slip stands out. |
 | `WITHDRAW buoy time` | Take back your own visit, by the time of its first check. |
 
-A visit whose checks are more than six hours apart gets `ERR long`, since a mistyped date would hide every reading between them. If the buoy really was out for that long, end the line with `ashore`, which lifts that limit and does nothing else.
+A visit whose checks are more than six hours apart gets `ERR long`, since a mistyped date would hide every reading between them. If the buoy really was out for that long, end the line with `ashore`, which lifts that limit and does nothing else. A date that's wrong in both checks isn't caught this way.
 
 A listing is `OK n` and then n lines, with `-` for what isn't known. A window includes `from` and not `to`, and may have up to 100,000 readings.
 
@@ -109,7 +109,7 @@ These hold for any stored data. They take the store and the other libraries to w
 - A datagram's readings are saved only after its signature is verified, and acknowledged only after they're saved. Each line that's answered with `ok` is stored, and a datagram changes no buoy, visit or plot.
 - No command adds a reading, removes a buoy or a plot, or adds, changes or removes another family's visit, plot or launch time. One that succeeds has done what it asked, and changes no launch time, visit or plot that it doesn't name.
 - No command takes a family past half of the room for buoys, for plots, or for a buoy's visits.
-- No new visit of more than six hours is stored unless its line ended with `ashore`. A command is refused as `long` just when it's such a visit without that word and isn't in the future, whatever is stored, and then it changes nothing.
+- No new visit of more than six hours is stored unless its line had `ashore` after the checks. A command is refused as `long` just when it's such a visit without that word and isn't in the future, whatever is stored, and then it changes nothing.
 - A buoy's visits never overlap. Reporting one adds just that one, and withdrawing one removes just that one.
 
 **Readings**
