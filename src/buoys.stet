@@ -8,8 +8,8 @@ const max_visits = 10_000
 // So that no family can stop the others from reporting a cleaning.
 const max_visits_per_family = max_visits / 2
 
-// The sea's salinity beside the buoy, measured by hand.
-pub data HandCheck { at: Moment, salinity: Salinity }
+// The sea's salinity beside the buoy, measured by hand. There's none if the family had no meter.
+pub data HandCheck { at: Moment, salinity: Salinity? }
 
 // The sensor is cleaned between the two checks, and may be out of the water then.
 pub data Visit { reporter: Family, before: HandCheck, after: HandCheck } where before.at < after.at
@@ -17,7 +17,7 @@ pub data Visit { reporter: Family, before: HandCheck, after: HandCheck } where b
 // The time from one visit to the next, including both ends.
 pub data Span {
   start: Moment,
-  opening: Salinity?,   // The hand check at `start`. The launch has none.
+  opening: HandCheck?,  // The hand check at `start`. The launch has none.
   closing: HandCheck?,  // The hand check before the next cleaning, once that's reported.
 }
 
@@ -126,14 +126,13 @@ pub fn Buoy.span(self, index: Int) -> Span {
   claim if index == 0 {
     result.start == @launched and result.opening is none
   } else {
-    result.start == @visits[index - 1].after.at
-      and result.opening == @visits[index - 1].after.salinity
+    result.start == @visits[index - 1].after.at and result.opening == @visits[index - 1].after
   }
 
   closing = @visits.get(index)?.before
   if index == 0 { return Span { start: @launched, opening: none, closing } }
   opening = @visits[index - 1].after
-  Span { start: opening.at, opening: opening.salinity, closing }
+  Span { start: opening.at, opening, closing }
 }
 
 // Returns every span that has some of the window's time, and perhaps one more.
@@ -159,16 +158,23 @@ pub fn Buoy.spans_during(self, window: Window) -> List<Span> {
 }
 
 pub spec fn Buoy.is_unchecked_since(self, at: Moment) -> Bool {
-  every visit in @visits { visit.before.at < at }
+  every visit in @visits { visit.before.at < at or visit.before.salinity is none }
+}
+
+// Whether a visit that lacks a salinity lies between these two times.
+pub spec fn Buoy.has_dash_between(self, from: Moment, to: Moment) -> Bool {
+  any visit in @visits {
+    from <= visit.before.at
+      and visit.after.at <= to
+      and (visit.before.salinity is none or visit.after.salinity is none)
+  }
 }
 
 // Whether the span runs from the launch or a visit to the next visit, if there's been one.
 pub spec fn Buoy.has_span(self, span: Span) -> Bool {
   is_opened = match span.opening {
     none => span.start == @launched
-    some(hand) => any visit in @visits {
-      visit.after.at == span.start and visit.after.salinity == hand
-    }
+    some(hand) => any visit in @visits { visit.after.at == span.start and visit.after == hand }
   }
 
   is_opened
@@ -182,7 +188,9 @@ pub spec fn Buoy.has_span(self, span: Span) -> Bool {
 pub fn Buoy.span_at(self, at: Moment) -> Span? {
   claim (result is none)
     == (at < @launched or any visit in @visits { visit.before.at < at < visit.after.at })
-  claim if result is some(span) { (span.closing is none) == @is_unchecked_since(at) }
+  claim if result is some(span) {
+    (span.closing is none) == every visit in @visits { visit.before.at < at }
+  }
 
   claim if result is some(span) { span.contains(at) and @has_span(span) }
 

@@ -46,7 +46,12 @@ test "the sensor is in the sea at each hand check, and out of it between the two
   expect send(edit state, "VISIT reef {at(10)} 30 {at(12)} 31").starts_with("OK")
   buoy = state.buoy("reef")
   first = Span { start: hour(0), opening: none, closing: HandCheck { at: hour(10), salinity: 30 } }
-  second = Span { start: hour(12), opening: 31, closing: none }
+  second = Span {
+    start: hour(12),
+    opening: HandCheck { at: hour(12), salinity: 31 },
+    closing: none,
+  }
+
   expect [-1, 0, 10, 11, 12, 99].map(hours => buoy.span_at(hour(hours)))
     == [none, first, first, none, second, second]
 }
@@ -65,6 +70,18 @@ test "long comes after what the line and the clock decide, and ashore lifts noth
     expect send(edit state, "VISIT {line}") == "ERR {plain}"
     expect send(edit state, "VISIT {line} ashore") == "ERR {ashore}"
   }
+}
+
+test "a visit with a dash is refused, repeated and withdrawn as any other is" {
+  var state = with_reef()
+  unmetered = "VISIT reef {at(10)} - {at(11)} 32"
+  expect [send(edit state, unmetered), send(edit state, unmetered)] == ["OK - -", "OK - -"]
+  expect send(edit state, "VISIT reef {at(10)} 32 {at(11)} 32") == "ERR overlap"
+  expect send(edit state, "VISIT reef {at(20)} - {at(27)} -") == "ERR long"
+  expect send(edit state, "VISIT reef {at(20)} -- {at(21)} -") == "ERR bad"
+  expect send(edit state, "VISIT reef - - {at(21)} -") == "ERR bad"
+  expect send(edit state, "BUOY reef {at(10)}") == "ERR order"
+  expect send(edit state, "WITHDRAW reef {at(10)}") == "OK"
 }
 
 test "a long visit that's already stored stays as others come and go, and can be withdrawn" {

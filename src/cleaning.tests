@@ -107,10 +107,10 @@ table Level | hundredths: Int {
   high      | 3_300
 }
 
-data Check { hand: Level, raw: Level, lag: Lag }
+data Check { hand: Level?, raw: Level, lag: Lag }
 type Step = visit(Site, Slot, Check, Check) | withdraw(Site, Slot)
 
-data ModelVisit { begun: Int, before: Int, ended: Int, after: Int }
+data ModelVisit { begun: Int, before: Int?, ended: Int, after: Int? }
 data ModelBuoy { raw: Map<Int, Int> = Map(), visits: List<ModelVisit> = [] }
 data ModelError { minute: Int, hundredths: Int }
 
@@ -120,18 +120,20 @@ fn ppt(hundredths: Int) -> Text {
   "{if hundredths < 0 { "-" } else { "" }}{hundredths.abs() / 100}.{(hundredths.abs() % 100).zero_pad(2)}"
 }
 
+fn ppt_or_dash(hundredths: Int?) -> Text { hundredths.map(it => ppt(it)) else "-" }
+
 // The errors at the two ends of the period that follows this many visits.
 fn ModelBuoy.errors(self, count: Int) -> (ModelError?, ModelError?) {
   (previous, next) = (@visits.get(count - 1), @visits.get(count))
   (start, end) = (previous?.ended else 0, next?.begun else 1_000_000)
   times = @raw.keys().filter(minute => start <= minute <= end)
   var opening: ModelError? = none, closing: ModelError? = none
-  if previous is some(v) and times.min() is some(first) and first - start <= 70 {
-    opening = ModelError { minute: first, hundredths: @raw[first] - v.after }
+  if previous?.after is some(sea) and times.min() is some(first) and first - start <= 70 {
+    opening = ModelError { minute: first, hundredths: @raw[first] - sea }
   }
 
-  if next is some(v) and times.max() is some(last) and end - last <= 70 {
-    closing = ModelError { minute: last, hundredths: @raw[last] - v.before }
+  if next?.before is some(sea) and times.max() is some(last) and end - last <= 70 {
+    closing = ModelError { minute: last, hundredths: @raw[last] - sea }
   }
 
   (opening, closing)
@@ -164,13 +166,13 @@ fn ModelBuoy.visit_lines(self) -> List<Text> {
   List.filled_by(@visits.size, index => {
     v = @visits[index]
     errors = [@errors(index).1, @errors(index + 1).0]
-    words = errors.map(error => error.map(it => ppt(it.hundredths)) else "-")
+    words = errors.map(error => ppt_or_dash(error?.hundredths))
     "{v.words()} {words.join(" ")} sari"
   })
 }
 
 fn ModelVisit.words(self) -> Text {
-  "{time_of(@begun)} {ppt(@before)} {time_of(@ended)} {ppt(@after)}"
+  "{time_of(@begun)} {ppt_or_dash(@before)} {time_of(@ended)} {ppt_or_dash(@after)}"
 }
 
 fn take_step(edit state: State, edit model: List<ModelBuoy>, step: Step) {
@@ -187,7 +189,13 @@ fn take_step(edit state: State, edit model: List<ModelBuoy>, step: Step) {
       }
 
       if buoy.visits.any(v => v.begun == begun) { return }
-      v = ModelVisit { begun, before: before.hand.hundredths, ended, after: after.hand.hundredths }
+      v = ModelVisit {
+        begun,
+        before: before.hand?.hundredths,
+        ended,
+        after: after.hand?.hundredths,
+      }
+
       expect send(edit state, "VISIT {site.name} {v.words()}").starts_with("OK")
       buoy.visits.push(v)
       buoy.visits.sort_by(other => other.begun)

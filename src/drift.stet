@@ -1,7 +1,7 @@
 // Corrects readings for drift. The sensor's error is measured at each end of a span, by comparing a
 // hand check with the nearest reading, and is taken to change evenly in between.
-import ./buoys { Buoy, Span }
-import ./measures { Ppt, Reading, Salinity }
+import ./buoys { Buoy, HandCheck, Span }
+import ./measures { Ppt, Reading }
 
 // Measurements that are further apart than this say nothing about each other. It leaves room for
 // an hourly reading to be late.
@@ -24,36 +24,38 @@ pub data Sample { reading: Reading, estimate: Estimate? }
 // A span's first and last readings.
 pub data Ends { first: Reading, last: Reading }
 
-// A span, and the errors that its hand checks found. A check with no reading near it finds none.
+// A span, and the errors that its hand checks found. A check with no salinity, or no reading near
+// it, finds none.
 pub data Period { span: Span, opening: Anchor?, closing: Anchor? }
 
 pub fn Period.new(span: Span, ends: Ends?) -> Period {
   claim result.span == span
-  claim is_comparison(result.opening, ends?.first, span.start, span.opening)
-  claim match span.closing {
-    some(hand) => is_comparison(result.closing, ends?.last, hand.at, hand.salinity)
-    none => result.closing is none
-  }
+  claim is_comparison(result.opening, ends?.first, span.opening)
+  claim is_comparison(result.closing, ends?.last, span.closing)
 
   Ends { first, last } = ends else return Period { span, opening: none, closing: none }
-  opening = if span.opening is some(hand) { compare(first, span.start, hand) } else { none }
-  closing = if span.closing is some(hand) { compare(last, hand.at, hand.salinity) } else { none }
+  opening = if span.opening is some(hand) { compare(first, hand) } else { none }
+  closing = if span.closing is some(hand) { compare(last, hand) } else { none }
   Period { span, opening, closing }
 }
 
-// A check finds an error just when there's a reading within 70 minutes of it. The error is how
-// much more that reading shows.
-spec fn is_comparison(found: Anchor?, near: Reading?, checked_at: Moment, hand: Salinity?) -> Bool {
-  if near is some(reading) and hand is some(sea) and -70m <= reading.at - checked_at <= 70m {
+// A check finds an error just when it has a salinity, and there's a reading within 70 minutes of
+// it. The error is how much more that reading shows.
+spec fn is_comparison(found: Anchor?, near: Reading?, check: HandCheck?) -> Bool {
+  if near is some(reading)
+      and check is some(hand)
+      and hand.salinity is some(sea)
+      and -70m <= reading.at - hand.at <= 70m {
     found is some(anchor) and anchor.at == reading.at and sea + anchor.error == reading.raw
   } else {
     found is none
   }
 }
 
-fn compare(reading: Reading, checked_at: Moment, hand: Salinity) -> Anchor? {
-  if (reading.at - checked_at).abs() > max_gap { return none }
-  Anchor { at: reading.at, error: reading.raw - hand }
+fn compare(reading: Reading, check: HandCheck) -> Anchor? {
+  sea = try check.salinity
+  if (reading.at - check.at).abs() > max_gap { return none }
+  Anchor { at: reading.at, error: reading.raw - sea }
 }
 
 // A clean sensor is taken to be right, unless a hand check showed otherwise.
@@ -142,7 +144,8 @@ pub fn correct(buoy: Buoy, ends: Map<Moment, Ends>, reading: Reading) -> Sample 
 }
 
 // Where the readings on the two sides of a cleaning are close enough to be compared, they're
-// reported as the hand checks, whatever the sensor read. So the sensor's jump can't show.
+// reported as the hand checks, whatever the sensor read. So the sensor's jump can't show, unless a
+// side wasn't measured.
 pub proof fn cleaning_makes_no_jump(buoy: Buoy, index: Size, earlier: Ends, later: Ends) {
   require index < buoy.visits.size
   require earlier.last.at <= buoy.visits[index].before.at
@@ -153,12 +156,15 @@ pub proof fn cleaning_makes_no_jump(buoy: Buoy, index: Size, earlier: Ends, late
   spec before = Period(buoy.span(index), earlier).estimate(earlier.last)
   spec after = Period(buoy.span(index + 1), later).estimate(later.first)
 
-  claim before.salinity == visit.before.salinity
+  claim visit.before.salinity is none or before.salinity == visit.before.salinity
 
   // A period's only reading may take the next visit's check instead.
-  claim after.salinity == visit.after.salinity
+  claim visit.after.salinity is none
+    or after.salinity == visit.after.salinity
     or (later.last.at <= later.first.at and index + 1 < buoy.visits.size)
-  claim if later.last == later.first and after.salinity != visit.after.salinity {
+  claim if later.last == later.first
+      and visit.after.salinity is some(sea)
+      and after.salinity != sea {
     after.salinity == buoy.visits[index + 1].before.salinity
   }
 }

@@ -495,3 +495,53 @@ test "a cleaning between readings 65 minutes apart is watched, and shows no jump
       == "OK 2\ncorrected watched 0 low 0\nprovisional watched 65 low 0"
   })
 }
+
+// ## Cleanings without a meter
+
+// A time on 1 November, such as "02:05" or "05:40:01".
+fn nov1(time: Str) -> Text {
+  "2026-11-01T{time}{if time.size == 5 { ":00" } else { "" }}Z"
+}
+
+// Forwards a reading for each hour of 1 November, from midnight on.
+fn forward_hourly(values: Str) {
+  for hour, raw in values.words().list() {
+    expect forward(["reef {nov1("{hour.zero_pad(2)}:00")} {raw}"]) == "ok"
+  }
+}
+
+fn send_visit(begun: Str, before: Str, ended: Str, after: Str) -> Text {
+  send("sari", "VISIT reef {nov1(begun)} {before} {nov1(ended)} {after}")
+}
+
+// Returns each reading's salinity, with a ? if it's provisional.
+fn salinities(connection: Str = "sari") -> Text {
+  send(connection, "READINGS reef {november}")
+    .lines()[1..]
+    .map(line => {
+      [_, _, salinity, status] = line.words().list()[..] else panic("a reading has four words")
+      if status == "provisional" { "{salinity}?" } else { "{salinity}" }
+    })
+    .join(" ")
+}
+
+test "a cleaning with no meter is listed with its dashes, and corrects nothing" {
+  with_server(() => {
+    set_up_november([])
+    forward_hourly("30 27 26 32 31")
+    expect send_visit("02:10", "-", "02:20", "-") == "OK - -"
+    expect send("sari", "VISITS reef")
+      == "OK 1\n2026-11-01T02:10:00Z - 2026-11-01T02:20:00Z - - - sari"
+    expect salinities() == "30.00? 27.00? 26.00? 32.00? 31.00?"
+  })
+}
+
+test "a side of a visit that wasn't measured starts the next period from no error" {
+  with_server(() => {
+    set_up_november([])
+    forward_hourly("30 27 26 32 31")
+    expect send_visit("02:10", "32", "02:20", "-") == "OK -6.00 -"
+    expect send_visit("04:05", "33", "04:20", "-") == "OK -2.00 -"
+    expect salinities() == "30.00 30.00 32.00 32.80? 33.00?"
+  })
+}

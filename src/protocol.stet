@@ -64,5 +64,6 @@ fn parse_window(from_word: Str, to_word: Str) -> Window {
 }
 
 fn parse_check(at: Str, salinity: Str) -> HandCheck {
+  if salinity == "-" { return HandCheck { at: parse_time(at), salinity: none } }
   HandCheck { at: parse_time(at), salinity: parse_salinity(salinity) }
 }

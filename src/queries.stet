@@ -49,7 +49,10 @@ fn visit_lines(state: State, name: Name) -> List<Text> {
   lines
 }
 
-fn check_words(check: HandCheck) -> Text { "{format_time(check.at)} {check.salinity}" }
+fn check_words(check: HandCheck) -> Text {
+  salinity = check.salinity.map(sea => sea.text()) else "-"
+  "{format_time(check.at)} {salinity}"
+}
 
 // Returns the sensor's error before and after one of the buoy's cleanings.
 pub fn errors_found(state: State, name: Name, buoy: Buoy, visit_index: Int) -> Text {

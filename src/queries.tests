@@ -32,15 +32,17 @@ table Stay    | minutes: Int {
 
 type Step =
   | readings(Slot, Pace, List<Level>)
-  | visit(Slot, Stay, Level, Level, is_ashore: Bool)
+  | visit(Slot, Stay, Level?, Level?, is_ashore: Bool)
   | withdraw(Slot)
 
-data ModelVisit { begun: Int, before: Int, ended: Int, after: Int }
+data ModelVisit { begun: Int, before: Int?, ended: Int, after: Int? }
 data ModelPoint { minute: Int, value: Int, is_corrected: Bool }
 type Model { raw: Map<Int, Int> = Map(), visits: List<ModelVisit> = [] }
 
 fn time_of(minute: Int) -> Text { format_time(hour(0) + 1m * minute) }
 fn ppt(hundredths: Int) -> Text { "{hundredths / 100}.{(hundredths % 100).zero_pad(2)}" }
+
+fn hand_word(hundredths: Int?) -> Text { hundredths.map(it => ppt(it)) else "-" }
 
 fn status(is_corrected: Bool) -> Text {
   if is_corrected { "corrected" } else { "provisional" }
@@ -54,15 +56,16 @@ fn Model.point(self, minute: Int) -> ModelPoint? {
   times = @raw.keys().filter(other => start <= other <= end).sorted()
   (first, last) = (times[0], times[times.size - 1])
 
-  var from = start, error = 0, is_corrected = false
-  if previous is some(v) and first - v.ended <= 70 {
+  var from = start, error = 0, is_start_known = previous is none, is_corrected = false
+  if previous?.after is some(sea) and first - start <= 70 {
     from = first
-    error = @raw[first] - v.after
+    error = @raw[first] - sea
+    is_start_known = true
   }
 
-  if next is some(v) and v.begun - last <= 70 {
-    is_corrected = previous is none or first - start <= 70
-    drift = @raw[last] - v.before - error
+  if next?.before is some(sea) and end - last <= 70 {
+    is_corrected = is_start_known
+    drift = @raw[last] - sea - error
     error += if minute == last { drift } else { nearest(drift * (minute - from), last - from) }
   }
 
@@ -146,8 +149,15 @@ fn take_step(edit state: State, edit model: Model, step: Step) {
     }
     :visit(slot, stay, before, after, is_ashore) => {
       (begun, ended) = (20 * slot, 20 * slot + stay.minutes)
-      visit = ModelVisit { begun, before: levels[before], ended, after: levels[after] }
-      checks = "{time_of(begun)} {ppt(visit.before)} {time_of(ended)} {ppt(visit.after)}"
+      visit = ModelVisit {
+        begun,
+        before: before.map(it => levels[it]),
+        ended,
+        after: after.map(it => levels[it]),
+      }
+
+      checks =
+        "{time_of(begun)} {hand_word(visit.before)} {time_of(ended)} {hand_word(visit.after)}"
       reply = send(edit state, "VISIT reef {checks}{if is_ashore { " ashore" } else { "" }}")
       if ended - begun > 360 and not is_ashore {
         expect reply == "ERR long"
@@ -187,7 +197,7 @@ test "readings and spells agree with the model" (steps: List<Step>, slot: Slot, 
   }
 }
 
-test "a visit changes nothing beyond its neighbors" (steps: List<Step>, slot: Slot, level: Level) {
+test "a visit changes nothing beyond its neighbors" (steps: List<Step>, slot: Slot, level: Level?) {
   var state = with_plot(), model = Model {}
   for step in steps { take_step(edit state, edit model, step) }
 

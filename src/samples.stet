@@ -92,12 +92,14 @@ spec fn hides_jumps(samples: [Sample], buoy: Buoy) -> Bool {
 }
 
 // Whether these two are on opposite sides of a reported cleaning, with no reading from the sea
-// between them, and would be compared: they're at most 70 minutes apart, or both are corrected.
+// between them, and would be compared: both are corrected, or they're at most 70 minutes apart and
+// no visit between them has a `-`.
 spec fn straddle_cleaning(earlier: Sample, later: Sample, samples: [Sample], buoy: Buoy) -> Bool {
   (from, to) = (earlier.reading.at, later.reading.at)
   earlier.estimate is some(before)
     and later.estimate is some(after)
-    and (to - from <= 70m or (before.status is :corrected and after.status is :corrected))
+    and ((before.status is :corrected and after.status is :corrected)
+      or (to - from <= 70m and not buoy.has_dash_between(from, to)))
     and (any visit in buoy.visits { from <= visit.before.at and visit.after.at <= to })
     and every sample in samples {
       sample.estimate is none or not (from < sample.reading.at < to)
@@ -112,5 +114,7 @@ spec fn shows_hand_check(sample: Sample, buoy: Buoy) -> Bool {
 }
 
 spec fn repeats(sample: Sample, check: HandCheck) -> Bool {
-  sample.estimate?.salinity == check.salinity and -70m <= sample.reading.at - check.at <= 70m
+  check.salinity is some(sea)
+    and sample.estimate?.salinity == sea
+    and -70m <= sample.reading.at - check.at <= 70m
 }

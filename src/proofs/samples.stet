@@ -26,7 +26,8 @@ proof fn jump_is_hidden(state: State, name: Name, buoy: Buoy, earlier: Sample, l
     earlier.reading.at <= visit.before.at and visit.after.at <= later.reading.at
   }
 
-  require later.reading.at - earlier.reading.at <= 70m
+  require (later.reading.at - earlier.reading.at <= 70m
+      and not buoy.has_dash_between(earlier.reading.at, later.reading.at))
     or (earlier.estimate?.status == Status.corrected and later.estimate?.status == Status.corrected)
   require every at: Moment {
     if earlier.reading.at < at < later.reading.at and state.raw_at(name, at) is not none {
