@@ -161,7 +161,17 @@ pub spec fn Buoy.is_unchecked_since(self, at: Moment) -> Bool {
   every visit in @visits { visit.before.at < at or visit.before.salinity is none }
 }
 
-// Whether a visit that lacks a salinity lies between these two times.
+// Whether the sensor was cleaned between these two times, with a side that wasn't measured.
+pub fn Buoy.was_cleaned_unmetered(self, from: Moment, to: Moment) -> Bool {
+  require from <= to
+
+  claim result == @has_dash_between(from, to)
+
+  @visits[@visits_begun_before(from)..@visits_begun_before(to)].any(visit => {
+    visit.after.at <= to and (visit.before.salinity is none or visit.after.salinity is none)
+  })
+}
+
 pub spec fn Buoy.has_dash_between(self, from: Moment, to: Moment) -> Bool {
   any visit in @visits {
     from <= visit.before.at

@@ -514,6 +514,10 @@ fn send_visit(begun: Str, before: Str, ended: Str, after: Str) -> Text {
   send("sari", "VISIT reef {nov1(begun)} {before} {nov1(ended)} {after}")
 }
 
+fn first_day_spells() -> Text {
+  send("sari", "SPELLS north 2026-11-01T00:00:00Z 2026-11-02T00:00:00Z")
+}
+
 // Returns each reading's salinity, with a ? if it's provisional.
 fn salinities(connection: Str = "sari") -> Text {
   send(connection, "READINGS reef {november}")
@@ -525,7 +529,7 @@ fn salinities(connection: Str = "sari") -> Text {
     .join(" ")
 }
 
-test "a cleaning with no meter is listed with its dashes, and corrects nothing" {
+test "a cleaning with no meter corrects nothing, and is named as the end of a spell" {
   with_server(() => {
     set_up_november([])
     forward_hourly("30 27 26 32 31")
@@ -533,6 +537,12 @@ test "a cleaning with no meter is listed with its dashes, and corrects nothing" 
     expect send("sari", "VISITS reef")
       == "OK 1\n2026-11-01T02:10:00Z - 2026-11-01T02:20:00Z - - - sari"
     expect salinities() == "30.00? 27.00? 26.00? 32.00? 31.00?"
+    expect first_day_spells() == """
+      OK 3
+      corrected watched 0 low 0
+      provisional watched 240 low 120
+      spell 2026-11-01T01:00:00Z 2026-11-01T03:00:00Z 120 26.00 provisional unconfirmed cleaning
+      """
   })
 }
 

@@ -81,7 +81,8 @@ fn exposure_lines(state: State, name: Name, window: Window) -> List<Text> {
     "{status.name} watched {exposure.watched / 1m} low {exposure.low / 1m}"
   })
 
-  totals + spells.find(points, plot.threshold).map(spell => spell_line(spell))
+  found = spells.find(points, plot.threshold, state.buoy(plot.buoy))
+  totals + found.map(spell => spell_line(spell))
 }
 
 fn spell_line(spell: Spell) -> Text {

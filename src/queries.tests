@@ -90,11 +90,16 @@ fn Model.reading_lines(self, from: Int, to: Int) -> List<Text> {
   })
 }
 
-fn model_edge(low: ModelPoint, other: ModelPoint?) -> Text {
+fn Model.has_dash(self, from: Int, to: Int) -> Bool {
+  @visits.any(v => from <= v.begun and v.ended <= to and (v.before is none or v.after is none))
+}
+
+fn Model.edge(self, low: ModelPoint, other: ModelPoint?) -> Text {
   match other {
     none => "open"
     some(it) if (it.minute - low.minute).abs() > 70 => "gap"
     some(it) if it.is_corrected and low.is_corrected => "sea"
+    some(it) if @has_dash(it.minute, low.minute) or @has_dash(low.minute, it.minute) => "cleaning"
     else => "unconfirmed"
   }
 }
@@ -120,9 +125,9 @@ fn Model.spell_lines(self, from: Int, to: Int) -> List<Text> {
   var lows = List<ModelPoint>(), onset = ""
   for i, point in points {
     if point.value >= threshold { continue }
-    if lows.is_empty() { onset = model_edge(point, points.get(i - 1)) }
+    if lows.is_empty() { onset = @edge(point, points.get(i - 1)) }
     lows.push(point)
-    ending = model_edge(point, points.get(i + 1))
+    ending = @edge(point, points.get(i + 1))
     is_cut = ending == "open" or ending == "gap"
     if not is_cut and points[i + 1].value < threshold { continue }
 

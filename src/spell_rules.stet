@@ -50,24 +50,27 @@ spec fn is_whole(spell: Spell, points: [Point], threshold: Ppt) -> Bool {
 }
 
 // Each edge is named for what's next to the spell's first or last reading.
-spec fn names_its_edges(spell: Spell, points: [Point], threshold: Ppt) -> Bool {
+spec fn names_its_edges(spell: Spell, points: [Point], threshold: Ppt, buoy: Buoy) -> Bool {
   every i, point in points {
     is_last = spell.includes(point, threshold)
       and not (points.get(i + 1) is some(next) and spell.includes(next, threshold))
 
-    (point.at != spell.start or describes(spell.onset, point, points.get(i - 1), threshold))
-      and (not is_last or describes(spell.ending, point, points.get(i + 1), threshold))
+    (point.at != spell.start or describes(spell.onset, point, points.get(i - 1), threshold, buoy))
+      and (not is_last or describes(spell.ending, point, points.get(i + 1), threshold, buoy))
   }
 }
 
-spec fn describes(edge: Edge, low: Point, outside: Point?, threshold: Ppt) -> Bool {
+spec fn describes(edge: Edge, low: Point, outside: Point?, threshold: Ppt, buoy: Buoy) -> Bool {
   other = outside else return edge is :open
   is_near = -70m <= other.at - low.at <= 70m
+  is_in_doubt = is_near
+    and other.salinity >= threshold
+    and (low.status is :provisional or other.status is :provisional)
+  has_dash = buoy.has_dash_between(min(low.at, other.at), max(low.at, other.at))
   match edge {
     :sea => shows_crossing(low, other, threshold)
-    :unconfirmed => is_near
-      and other.salinity >= threshold
-      and (low.status is :provisional or other.status is :provisional)
+    :unconfirmed => is_in_doubt and not has_dash
+    :cleaning => is_in_doubt and has_dash
     :gap => not is_near
     :open => false
   }

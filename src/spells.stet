@@ -1,6 +1,7 @@
 // Finds the spells of low salinity in a buoy's corrected readings.
 part spell_rules
 
+import ./buoys { Buoy }
 import ./drift { max_gap, Sample, Status }
 import ./measures { Ppt }
 
@@ -11,6 +12,7 @@ pub data Point { at: Moment, salinity: Ppt, status: Status }
 pub type Edge =
   | sea          // Salinity crossed the threshold between two corrected readings.
   | unconfirmed  // It crossed at a provisional one, so growth or a cleaning may be the cause.
+  | cleaning     // The same, across a cleaning that wasn't measured on both sides.
   | gap          // Readings are missing next to the spell.
   | open         // The window has no more readings on that side.
 
@@ -49,7 +51,7 @@ pub fn points_of(samples: [Sample]) -> List<Point> {
   })
 }
 
-pub fn find(points: [Point], threshold: Ppt) -> List<Spell> {
+pub fn find(points: [Point], threshold: Ppt, buoy: Buoy) -> List<Spell> {
   proved require is_in_order(points)
 
   // No low reading is left out.
@@ -64,7 +66,7 @@ pub fn find(points: [Point], threshold: Ppt) -> List<Spell> {
   claim every spell in result { is_borne_out(spell, points, threshold) }
   claim every spell in result { has_no_gap(spell, points) }
   claim every spell in result { is_whole(spell, points, threshold) }
-  claim every spell in result { names_its_edges(spell, points, threshold) }
+  claim every spell in result { names_its_edges(spell, points, threshold, buoy) }
 
   // Spells come in order, and no time is in two of them.
   claim every i in 0..result.size {
@@ -87,7 +89,7 @@ pub fn find(points: [Point], threshold: Ppt) -> List<Spell> {
     }
 
     last = last_of_spell(points, next, threshold)
-    spells.push(spell_of(points, next, last, threshold))
+    spells.push(spell_of(points, next, last, threshold, buoy))
     next = last + 1
   }
 
@@ -121,7 +123,7 @@ fn last_of_spell(points: [Point], first: Size, threshold: Ppt) -> Size {
   last
 }
 
-fn spell_of(points: [Point], from: Size, through: Size, threshold: Ppt) -> Spell {
+fn spell_of(points: [Point], from: Size, through: Size, threshold: Ppt, buoy: Buoy) -> Spell {
   proved require is_in_order(points) and from <= through < points.size
   proved require every i in from..=through { points[i].salinity < threshold }
   proved require every i in from + 1..=through { adjoin(points[i - 1], points[i]) }
@@ -135,7 +137,7 @@ fn spell_of(points: [Point], from: Size, through: Size, threshold: Ppt) -> Spell
   claim is_borne_out(result, points, threshold)
   claim has_no_gap(result, points)
   claim is_whole(result, points, threshold)
-  claim names_its_edges(result, points, threshold)
+  claim names_its_edges(result, points, threshold, buoy)
   claim every i in through + 1..points.size {
     if points[i].salinity < threshold { result.end < points[i].at }
   }
@@ -147,15 +149,17 @@ fn spell_of(points: [Point], from: Size, through: Size, threshold: Ppt) -> Spell
     end: if next is some(point) and adjoin(last, point) { point.at } else { last.at },
     lowest: lows.map(point => point.salinity).min() else panic("a run isn't empty"),
     status: if lows.all(point => point.status is :corrected) { :corrected } else { :provisional },
-    onset: edge_between(first, points.get(from - 1)),
-    ending: edge_between(last, next),
+    onset: edge_between(first, points.get(from - 1), buoy),
+    ending: edge_between(last, next, buoy),
   }
 }
 
-fn edge_between(low: Point, outside: Point?) -> Edge {
+fn edge_between(low: Point, outside: Point?, buoy: Buoy) -> Edge {
   neighbor = outside else return :open
   if not adjoin(low, neighbor) { return :gap }
-  if joint_status(low, neighbor) is :corrected { :sea } else { :unconfirmed }
+  if joint_status(low, neighbor) is :corrected { return :sea }
+  (from, to) = (min(low.at, neighbor.at), max(low.at, neighbor.at))
+  if buoy.was_cleaned_unmetered(from, to) { :cleaning } else { :unconfirmed }
 }
 
 // Adds up the steps from one point to the next that have this status. A gap counts as neither

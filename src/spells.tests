@@ -72,6 +72,30 @@ test "a cleaning's jump makes no corrected spell when the reading after it is lo
     == "OK 2\ncorrected watched 360 low 0\nprovisional watched 0 low 0"
 }
 
+test "an edge is named for a cleaning with a dash on either side, and only if it's right there" {
+  var state = with_plot("32 32 26 26 32")
+  (before, after) = each(("-", "-"), ("32", "-"), ("-", "26"))
+  expect visit(edit state, 1, before, 2, after).starts_with("OK")
+  expect spells_of(edit state)
+    == ["spell {at(2)} {at(4)} 120 26.00 provisional cleaning unconfirmed"]
+}
+
+test "a cleaning with a dash is named even if a measured one lies between the same readings" {
+  var state = with_plot("32 26 32")
+  for (minute, hand) in [(10, "26"), (30, "-")] {
+    (begun, ended) = (format_time(hour(1) + 1m * minute), format_time(hour(1) + 1m * (minute + 5)))
+    expect send(edit state, "VISIT reef {begun} {hand} {ended} {hand}").starts_with("OK")
+  }
+
+  expect spells_of(edit state) == ["spell {at(1)} {at(2)} 60 26.00 corrected sea cleaning"]
+}
+
+test "a gap stays a gap, whatever cleaning lies in it" {
+  var state = with_plot("32 26 - 32")
+  expect visit(edit state, 1, "-", 2, "-") == "OK - -"
+  expect spells_of(edit state) == ["spell {at(1)} {at(1)} 0 26.00 provisional unconfirmed gap"]
+}
+
 test "a gap splits a spell, and isn't counted as watched" {
   var state = with_plot("20 21 - 22 28 27.99")
   expect send(edit state, "SPELLS north {at(0)} {at(99)}") == """
