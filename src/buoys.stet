@@ -1,4 +1,4 @@
-// One buoy and its cleaning visits, which cut its time in the sea into spans.
+// One buoy, its cleaning visits, which cut its time in the sea into spans, and its lone checks.
 import server/store
 import ./measures { Family, Salinity, Window }
 import ./rejection { Rejection }
@@ -8,11 +8,17 @@ const max_visits = 10_000
 // So that no family can stop the others from reporting a cleaning.
 const max_visits_per_family = max_visits / 2
 
+const max_checks = 10_000
+const max_checks_per_family = max_checks / 2
+
 // The sea's salinity beside the buoy, measured by hand. There's none if the family had no meter.
 pub data HandCheck { at: Moment, salinity: Salinity? }
 
 // The sensor is cleaned between the two checks, and may be out of the water then.
 pub data Visit { reporter: Family, before: HandCheck, after: HandCheck } where before.at < after.at
+
+// A hand measurement with no cleaning.
+pub data LoneCheck { reporter: Family, at: Moment, salinity: Salinity }
 
 // The time from one visit to the next, including both ends.
 pub data Span {
@@ -29,10 +35,14 @@ pub type Buoy {
   pub readonly owner: Family,
   pub readonly launched: Moment,
   pub readonly visits: List<Visit> = [],
+  pub readonly checks: List<LoneCheck> = [],
 }
   // Visits come after the launch, in order of time, and never overlap.
   claim every visit in @visits { @launched < visit.before.at }
   claim every i in 1..@visits.size { @visits[i - 1].after.at < @visits[i].before.at }
+
+  // Lone checks are in order of time too, but may be from before the launch or during a visit.
+  claim every i in 1..@checks.size { @checks[i - 1].at < @checks[i].at }
 
 pub Buoy is store.Row
 
@@ -47,6 +57,16 @@ proof fn in_order(visits: [Visit]) {
   if visits.size > 1 { in_order(visits[..visits.size - 1]) }
 }
 
+proof fn checks_in_order(checks: [LoneCheck]) {
+  require every i in 1..checks.size { checks[i - 1].at < checks[i].at }
+
+  claim every i in 0..checks.size {
+    every j in 0..i { checks[j].at < checks[i].at }
+  }
+
+  if checks.size > 1 { checks_in_order(checks[..checks.size - 1]) }
+}
+
 pub fn Buoy.new(owner: Family, launched: Moment) -> Buoy { Buoy { owner, launched } }
 
 // Mends a launch time that was reported wrongly.
@@ -54,7 +74,7 @@ pub fn Buoy.set_launch(edit self, family: Family, launched: Moment) {
   claim succeeds
     == (family == old @owner and every visit in old @visits { launched < visit.before.at })
   claim @launched == if succeeds { launched } else { old @launched }
-  claim @owner == old @owner and @visits == old @visits
+  claim @owner == old @owner and @visits == old @visits and @checks == old @checks
 
   if family != @owner { fail Rejection.owner }
   if @visits.first() is some(first) and first.before.at <= launched { fail Rejection.order }
@@ -66,7 +86,7 @@ pub fn Buoy.add_visit(edit self, visit: Visit) {
   claim if succeeds { @visits.has(visit) }
   claim every earlier in old @visits { @visits.has(earlier) }
   claim every other in @visits { other == visit or (old @visits).has(other) }
-  claim @owner == old @owner and @launched == old @launched
+  claim @owner == old @owner and @launched == old @launched and @checks == old @checks
   claim if fails or (old @visits).has(visit) { @visits == old @visits }
 
   // A visit that could have happened is never refused, while there's room.
@@ -102,13 +122,67 @@ pub fn Buoy.withdraw_visit(edit self, family: Family, begun: Moment) {
   }
 
   claim every visit in @visits { (old @visits).has(visit) }
-  claim @owner == old @owner and @launched == old @launched
+  claim @owner == old @owner and @launched == old @launched and @checks == old @checks
   claim if fails { @visits == old @visits }
 
   proof in_order(@visits)
   index = @visits.find_where(visit => visit.before.at == begun) else fail Rejection.missing
   if @visits[index].reporter != family { fail Rejection.owner }
   _ = @visits.remove(index)
+}
+
+// Checks may be reported in any order. One that's sent again is accepted, and changes nothing.
+pub fn Buoy.add_check(edit self, check: LoneCheck) {
+  claim if succeeds { @checks.has(check) }
+  claim every earlier in old @checks { @checks.has(earlier) }
+  claim every other in @checks { other == check or (old @checks).has(other) }
+  claim @owner == old @owner and @launched == old @launched and @visits == old @visits
+  claim if fails or (old @checks).has(check) { @checks == old @checks }
+
+  // While there's room, only another lone check at the same time stands in its way.
+  spec is_free = every other in old @checks { other.at != check.at }
+  spec has_room = old @checks.size < 10_000
+    and (old @checks).count(other => other.reporter == check.reporter) < 5_000
+
+  claim succeeds == ((old @checks).has(check) or (is_free and has_room))
+
+  proof checks_in_order(@checks)
+  index = @checks_before(check.at)
+  if @checks.get(index) is some(other) and other.at == check.at {
+    if other == check { return }
+    fail Rejection.conflict
+  }
+
+  reported = @checks.count(other => other.reporter == check.reporter)
+  if @checks.size >= max_checks or reported >= max_checks_per_family { fail Rejection.full }
+  @checks.insert(index, check)
+}
+
+pub fn Buoy.withdraw_check(edit self, family: Family, at: Moment) {
+  claim every check in old @checks {
+    if check.reporter != family or check.at != at { @checks.has(check) }
+  }
+
+  claim succeeds == any check in old @checks { check.reporter == family and check.at == at }
+  claim if succeeds {
+    every check in @checks { check.at != at }
+  }
+
+  claim every check in @checks { (old @checks).has(check) }
+  claim @owner == old @owner and @launched == old @launched and @visits == old @visits
+  claim if fails { @checks == old @checks }
+
+  proof checks_in_order(@checks)
+  index = @checks.find_where(check => check.at == at) else fail Rejection.missing
+  if @checks[index].reporter != family { fail Rejection.owner }
+  _ = @checks.remove(index)
+}
+
+fn Buoy.checks_before(self, at: Moment) -> Int {
+  claim 0 <= result <= @checks.size
+  claim every i, check in @checks { (i < result) == (check.at < at) }
+
+  @checks.partition_point(check => check.at < at)
 }
 
 fn Buoy.visits_begun_before(self, at: Moment) -> Int {

@@ -136,3 +136,74 @@ test "a family that reports all the visits that it can leaves room for another's
   expect buoy.visits.size == 5_000
   expect buoy.add_visit(visit_at(10_001, "budi")) succeeds
 }
+
+// ## Lone checks
+
+test "lone checks are listed in order, and neither block nor are blocked by a visit or a launch" {
+  var state = with_reef()
+  record(edit state, -1, "30 30 30 30 30 30")
+  for hours in [3, -1, 1] {
+    expect send(edit state, "CHECK reef {at(hours)} 32").starts_with("OK")
+  }
+
+  expect send(edit state, "VISIT reef {at(2)} 31 {at(4)} 31") == "OK -1.00 -1.00"
+  for hours in [4, 2, 0] {
+    expect send(edit state, "CHECK reef {at(hours)} 33", "budi") == "OK -3.00"
+  }
+
+  expect send(edit state, "BUOY reef {at(1)}") == "OK"
+  expect send(edit state, "CHECKS reef") == """
+    OK 6
+    {at(-1)} 32.00 - sari
+    {at(0)} 33.00 - budi
+    {at(1)} 32.00 -2.00 sari
+    {at(2)} 33.00 -3.00 budi
+    {at(3)} 32.00 - sari
+    {at(4)} 33.00 -3.00 budi
+    """
+}
+
+test "taking back a check leaves a visit of the same time alone, and the other way round" {
+  var state = with_reef()
+  expect send(edit state, "VISIT reef {at(1)} 32 {at(2)} 32") == "OK - -"
+  expect send(edit state, "UNCHECK reef {at(1)}") == "ERR missing"
+  expect send(edit state, "CHECK reef {at(1)} 32") == "OK -"
+  expect send(edit state, "WITHDRAW reef {at(1)}") == "OK"
+  expect send(edit state, "UNCHECK reef {at(1)}") == "OK"
+}
+
+test "a request about checks is refused for its line, then for the clock, then for what's stored" {
+  var state = with_reef()
+  for (line, rejection) in [
+    ("CHECK reef {at(1)} 32 ashore", "args"),
+    ("CHECK bay {at(10_001)} 320", "bad"),
+    ("CHECK bay {at(10_001)} 32", "future"),
+    ("UNCHECK reef", "args"),
+    ("UNCHECK reef noon", "bad"),
+    ("UNCHECK bay {at(1)}", "missing"),
+    ("CHECKS", "args"),
+    ("CHECKS bay", "missing"),
+  ] {
+    expect send(edit state, line) == "ERR {rejection}"
+  }
+}
+
+fn check_at(hours: Int, family: Str) -> LoneCheck {
+  LoneCheck { reporter: Family(family), at: hour(hours), salinity: 32 }
+}
+
+test "a buoy has room for 10,000 lone checks beside its visits, and a family for half" {
+  checks = List.filled_by(4_999, index => check_at(index, "sari"))
+  var buoy = Buoy { owner: Family("sari"), launched: hour(0), checks }
+  expect buoy.add_check(check_at(4_999, "sari")) succeeds
+  expect buoy.add_check(check_at(5_000, "sari")) fails :full
+  expect buoy.add_visit(visit_at(1)) succeeds
+
+  for hours in 5_000..10_000 { buoy.add_check(check_at(hours, "budi")) }
+  expect buoy.add_check(check_at(10_000, "wayan")) fails :full
+  expect buoy.add_check(check_at(1, "wayan")) fails :conflict
+  expect buoy.add_check(check_at(1, "sari")) succeeds
+
+  buoy.withdraw_check(Family("sari"), hour(1))
+  expect buoy.add_check(check_at(10_000, "wayan")) succeeds
+}

@@ -1,5 +1,5 @@
 // The requests that write. Each edits a draft of the State, which is discarded if it's rejected.
-import ./buoys { Visit }
+import ./buoys { LoneCheck, Visit }
 import ./measures { check_not_future, Family, Name }
 import ./plots { Plot }
 import ./protocol { Command }
@@ -47,6 +47,14 @@ pub fn run(edit state: State, family: Family, command: Command, now: Moment) -> 
       state.edit_buoy(name, buoy => buoy.withdraw_visit(family, begun))
       "OK"
     }
+    :check(name, at, salinity) => {
+      check_not_future(at, now)
+      report_check(edit state, name, LoneCheck { reporter: family, at, salinity })
+    }
+    :uncheck(name, at) => {
+      state.edit_buoy(name, buoy => buoy.withdraw_check(family, at))
+      "OK"
+    }
   }
 }
 
@@ -60,6 +68,10 @@ pub spec fn is_carried_out(command: Command, family: Family, state: State) -> Bo
     :plot(name, buoy, threshold) => state.plots.row(name) == Plot { owner: family, buoy, threshold }
     :withdraw(name, begun) => state.buoys.row(name) is some(buoy)
       and every visit in buoy.visits { visit.before.at != begun }
+    :check(name, at, salinity) => state.buoys.row(name) is some(buoy)
+      and buoy.checks.has(LoneCheck { reporter: family, at, salinity })
+    :uncheck(name, at) => state.buoys.row(name) is some(buoy)
+      and every check in buoy.checks { check.at != at }
   }
 }
 
@@ -69,4 +81,9 @@ fn report_visit(edit state: State, name: Name, visit: Visit) -> Text {
   buoy = state.buoy(name)
   index = buoy.visits.find(visit) else panic("the visit was just added")
   "OK {queries.errors_found(state, name, buoy, index)}"
+}
+
+fn report_check(edit state: State, name: Name, check: LoneCheck) -> Text {
+  state.edit_buoy(name, buoy => buoy.add_check(check))
+  "OK {queries.check_error(state, name, state.buoy(name), check)}"
 }

@@ -52,7 +52,7 @@ spec fn is_comparison(found: Anchor?, near: Reading?, check: HandCheck?) -> Bool
   }
 }
 
-fn compare(reading: Reading, check: HandCheck) -> Anchor? {
+pub fn compare(reading: Reading, check: HandCheck) -> Anchor? {
   sea = try check.salinity
   if (reading.at - check.at).abs() > max_gap { return none }
   Anchor { at: reading.at, error: reading.raw - sea }

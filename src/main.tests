@@ -555,3 +555,59 @@ test "a side of a visit that wasn't measured starts the next period from no erro
     expect salinities() == "30.00 30.00 32.00 32.80? 33.00?"
   })
 }
+
+// ## Lone checks
+
+fn send_check(time: Str, salinity: Str, connection: Str = "sari") -> Text {
+  send(connection, "CHECK reef {nov1(time)} {salinity}")
+}
+
+test "a check with no reading is kept, and only the same one can be sent again" {
+  with_server(() => {
+    set_up_november([])
+    sign_in("budi", "budi")
+    expect send_check("02:00", "32") == "OK -"
+    expect send_check("02:00", "32") == "OK -"
+    expect send_check("02:00", "31") == "ERR conflict"
+    expect send_check("02:00", "32", "budi") == "ERR conflict"
+    expect send_check("02:00", "-") == "ERR bad"
+    expect send_check("02:00", "100.01") == "ERR bad"
+    expect send_check("02:00", "") == "ERR args"
+    expect send("sari", "CHECK reef 2099-01-01T00:00:00Z 32") == "ERR future"
+    expect send("sari", "CHECK bay {nov1("02:00")} 32") == "ERR missing"
+    expect send("sari", "WITHDRAW reef {nov1("02:00")}") == "ERR missing"
+    expect send_visit("01:00:00", "-", "07:00:01", "-") == "ERR long"
+    expect send_visit("01:00:00", "-", "07:00:01", "- ashore") == "OK - -"
+    expect send("sari", "CHECKS reef") == "OK 1\n2026-11-01T02:00:00Z 32.00 - sari"
+  })
+}
+
+test "when two families report a check for one time at once, the one that's told so has it" {
+  with_server(() => {
+    set_up_november([])
+    forward_hourly("30")
+    sign_in("budi", "budi")
+    replies =
+      simulate(only: [], () => tasks.map(["sari", "budi"], name => send_check("00:05", "32", name)))
+    expect replies.sorted() == ["ERR conflict", "OK -2.00"]
+    winner = if replies[0] == "OK -2.00" { "sari" } else { "budi" }
+    expect send("sari", "CHECKS reef") == "OK 1\n2026-11-01T00:05:00Z 32.00 -2.00 {winner}"
+  })
+}
+
+test "whatever fails, a confirmed check is kept, and so is its taking back" {
+  with_server(() => {
+    set_up_november([])
+    expect send_check("01:00", "32") == "OK -"
+    kept = "2026-11-01T01:00:00Z 32.00 - sari"
+    (request, confirmation, changed) = each(
+      ("CHECK reef {nov1("02:00")} 31", "OK -", "OK 2\n{kept}\n2026-11-01T02:00:00Z 31.00 - sari"),
+      ("UNCHECK reef {nov1("01:00")}", "OK", "OK 0"),
+    )
+    reply = simulate(() => send("sari", request))
+
+    sign_in("reader", "budi")
+    checks = send("reader", "CHECKS reef")
+    expect checks == changed or (checks == "OK 1\n{kept}" and reply != confirmation)
+  })
+}

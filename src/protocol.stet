@@ -10,6 +10,7 @@ pub type Query =
   | plots
   | cleaning
   | visits(buoy: Name)
+  | checks(buoy: Name)
   | readings(buoy: Name, window: Window)
   | spells(plot: Name, window: Window)
 
@@ -17,6 +18,8 @@ pub type Command =
   | launch(buoy: Name, at: Moment)
   | visit(buoy: Name, before: HandCheck, after: HandCheck, is_ashore: Bool)
   | withdraw(buoy: Name, begun: Moment)
+  | check(buoy: Name, at: Moment, salinity: Salinity)
+  | uncheck(buoy: Name, at: Moment)
   | plot(name: Name, buoy: Name, threshold: Salinity)
 
 // Returns the token.
@@ -39,12 +42,16 @@ pub fn parse(line: [u8]) -> Request {
     )
     ["VISIT", _, _, _, _, _, _] => fail Rejection.bad
     ["WITHDRAW", buoy, begun] => :command(:withdraw(parse_name(buoy), parse_time(begun)))
+    ["CHECK", buoy, at, salinity] =>
+      :command(:check(parse_name(buoy), parse_time(at), parse_salinity(salinity)))
+    ["UNCHECK", buoy, at] => :command(:uncheck(parse_name(buoy), parse_time(at)))
     ["PLOT", name, buoy] => :command(:plot(parse_name(name), parse_name(buoy), usual_threshold))
     ["PLOT", name, buoy, threshold] =>
       :command(:plot(parse_name(name), parse_name(buoy), parse_salinity(threshold)))
     ["PLOTS"] => :query(:plots)
     ["CLEANING"] => :query(:cleaning)
     ["VISITS", buoy] => :query(:visits(parse_name(buoy)))
+    ["CHECKS", buoy] => :query(:checks(parse_name(buoy)))
     ["READINGS", buoy, from, to] => :query(:readings(parse_name(buoy), parse_window(from, to)))
     ["SPELLS", plot, from, to] => :query(:spells(parse_name(plot), parse_window(from, to)))
     [word, ..] if is_command(word) => fail Rejection.args
@@ -54,7 +61,7 @@ pub fn parse(line: [u8]) -> Request {
 
 fn is_command(word: Str) -> Bool {
   word is "BUOY" | "VISIT" | "WITHDRAW" | "PLOT" | "PLOTS" | "VISITS" | "READINGS" | "SPELLS"
-    | "CLEANING"
+    | "CLEANING" | "CHECK" | "UNCHECK" | "CHECKS"
 }
 
 fn parse_window(from_word: Str, to_word: Str) -> Window {

@@ -1,5 +1,5 @@
 // The requests that only read.
-import ./buoys { Buoy, HandCheck }
+import ./buoys { Buoy, HandCheck, LoneCheck }
 import ./cleaning { Forecast }
 import ./drift { Anchor, Sample, Status }
 import ./measures { format_time, Name, Window }
@@ -14,6 +14,7 @@ pub fn run(state: State, query: Query, now: Moment) -> Text {
     :plots => listing(plot_lines(state))
     :cleaning => listing(cleaning_lines(state, now))
     :visits(buoy) => listing(visit_lines(state, buoy))
+    :checks(buoy) => listing(check_lines(state, buoy))
     :readings(buoy, window) =>
       listing(samples_in(state, buoy, window).map(sample => sample_line(sample)))
     :spells(plot, window) => listing(exposure_lines(state, plot, window))
@@ -63,6 +64,22 @@ pub fn errors_found(state: State, name: Name, buoy: Buoy, visit_index: Int) -> T
 
 fn error_word(anchor: Anchor?) -> Text {
   if anchor is some(it) { "{it.error}" } else { "-" }
+}
+
+// ## Lone checks
+
+fn check_lines(state: State, name: Name) -> List<Text> {
+  buoy = state.buoy(name)
+  buoy.checks.map(check => {
+    error = check_error(state, name, buoy, check)
+    "{format_time(check.at)} {check.salinity} {error} {check.reporter}"
+  })
+}
+
+// Returns the error that the check finds, even if another check wins its reading.
+pub fn check_error(state: State, name: Name, buoy: Buoy, check: LoneCheck) -> Text {
+  span = buoy.span_at(check.at) else return "-"
+  error_word(state.error_found(name, span, check))
 }
 
 // ## Plots

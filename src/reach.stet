@@ -22,7 +22,7 @@ pub fn visit_stays_in_its_period(
   (visited, begun) = match command {
     :visit(buoy, before, _, _) => (buoy, before.at)
     :withdraw(buoy, at) => (buoy, at)
-    :launch(_, _) | :plot(_, _, _) => return proof_only(true)
+    :launch(_, _) | :plot(_, _, _) | :check(_, _, _) | :uncheck(_, _) => return proof_only(true)
   }
 
   var changed = copy state

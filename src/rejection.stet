@@ -7,9 +7,9 @@ pub type Rejection =
   | bad       // An argument is malformed or out of range.
   | future    // A time hasn't come yet.
   | order     // Times are in the wrong order.
-  | missing   // There's no such buoy, visit or plot.
+  | missing   // There's no such buoy, visit, lone check or plot.
   | overlap   // The buoy has another visit during that time.
-  | conflict  // The buoy has a different reading for that time.
+  | conflict  // The buoy has a different reading, or another lone check, for that time.
   | long      // The window has too many readings, or a visit of over six hours isn't `ashore`.
   | owner     // It belongs to another family.
   | full      // A quota is used up.

@@ -16,11 +16,13 @@ pub spec fn changes_only_own(family: Family, before: State, after: State) -> Boo
 
 spec fn may_change_buoy(family: Family, before: Buoy?, after: Buoy?) -> Bool {
   now = after else return before is none
-  was = before else return now.owner == family and now.visits.is_empty()
+  was = before else return now.owner == family and now.visits.is_empty() and now.checks.is_empty()
   now.owner == was.owner
     and (now.launched == was.launched or was.owner == family)
     and (every visit in was.visits { visit.reporter == family or now.visits.has(visit) })
     and (every visit in now.visits { visit.reporter == family or was.visits.has(visit) })
+    and (every check in was.checks { check.reporter == family or now.checks.has(check) })
+    and (every check in now.checks { check.reporter == family or was.checks.has(check) })
 }
 
 spec fn may_change_plot(family: Family, before: Plot?, after: Plot?) -> Bool {
@@ -41,17 +43,26 @@ spec fn asks_for_change(command: Command, name: Name, before: Buoy?, after: Buoy
   now = after else return false
   was = before else return command is :launch(named, _) and named == name
   match command {
-    :launch(named, _) => named == name and now.visits == was.visits
+    :launch(named, _) => named == name and now.visits == was.visits and now.checks == was.checks
     :visit(named, check, _, _) => named == name and differ_by_visit(was, now, check.at)
     :withdraw(named, begun) => named == name and differ_by_visit(was, now, begun)
+    :check(named, at, _) | :uncheck(named, at) => named == name and differ_by_check(was, now, at)
     :plot(_, _, _) => false
   }
 }
 
 pub spec fn differ_by_visit(buoy: Buoy, other: Buoy, begun: Moment) -> Bool {
   buoy.launched == other.launched
+    and buoy.checks == other.checks
     and (every visit in buoy.visits { visit.before.at == begun or other.visits.has(visit) })
     and (every visit in other.visits { visit.before.at == begun or buoy.visits.has(visit) })
+}
+
+pub spec fn differ_by_check(buoy: Buoy, other: Buoy, at: Moment) -> Bool {
+  buoy.launched == other.launched
+    and buoy.visits == other.visits
+    and (every check in buoy.checks { check.at == at or other.checks.has(check) })
+    and (every check in other.checks { check.at == at or buoy.checks.has(check) })
 }
 
 // Whether every visit of over six hours was stored before, or is the one that's reported as ashore.
@@ -67,12 +78,14 @@ pub spec fn adds_long_visit_only_ashore(command: Command, before: State, after: 
   }
 }
 
-// Whether the family took no more than half of the room for buoys, plots, or any buoy's visits.
+// Whether the family took no more than half of the room for buoys, plots, or any buoy's visits
+// or lone checks.
 pub spec fn leaves_room(family: Family, before: State, after: State) -> Bool {
   buoys_of(family, after) <= max(buoys_of(family, before), 500)
     and plots_of(family, after) <= max(plots_of(family, before), 25_000)
     and every name: Name {
       visits_of(family, after, name) <= max(visits_of(family, before, name), 5_000)
+        and checks_of(family, after, name) <= max(checks_of(family, before, name), 5_000)
     }
 }
 
@@ -87,4 +100,9 @@ spec fn plots_of(family: Family, state: State) -> Int {
 spec fn visits_of(family: Family, state: State, name: Name) -> Int {
   buoy = state.buoys.row(name) else return 0
   buoy.visits.count(visit => visit.reporter == family)
+}
+
+spec fn checks_of(family: Family, state: State, name: Name) -> Int {
+  buoy = state.buoys.row(name) else return 0
+  buoy.checks.count(check => check.reporter == family)
 }

@@ -1,8 +1,8 @@
 // The stored data, and the rules that every change to it has to follow.
 import server/saved_state
 import server/store
-import ./buoys { Buoy, Span }
-import ./drift { Ends, Period }
+import ./buoys { Buoy, HandCheck, LoneCheck, Span }
+import ./drift { Anchor, Ends, Period }
 import ./measures { Family, Name, Reading, Salinity, Window }
 import ./plots { Plot }
 import ./rejection { Rejection }
@@ -209,6 +209,29 @@ pub fn State.ends_of(self, buoy: Name, span: Span) -> Ends? {
 }
 
 pub fn State.period(self, buoy: Name, span: Span) -> Period { Period(span, @ends_of(buoy, span)) }
+
+// Whether the check finds this error, at the span's latest reading that isn't after it.
+pub spec fn State.finds(self, buoy: Name, span: Span, check: LoneCheck, anchor: Anchor) -> Bool {
+  span.contains(check.at)
+    and span.start <= anchor.at <= check.at
+    and check.at - anchor.at <= 70m
+    and @raw_at(buoy, anchor.at) is some(raw)
+    and check.salinity + anchor.error == raw
+    and every at: Moment {
+      if anchor.at < at <= check.at { @raw_at(buoy, at) is none }
+    }
+}
+
+// A lone check is compared as if it closed its span.
+pub fn State.error_found(self, buoy: Name, span: Span, check: LoneCheck) -> Anchor? {
+  proved require span.contains(check.at)
+
+  claim every anchor: Anchor { @finds(buoy, span, check, anchor) == (result == anchor) }
+
+  hand = HandCheck { at: check.at, salinity: check.salinity }
+  latest = try first_reading(@readings_during(buoy, Span { ..span, closing: hand }).reversed())
+  drift.compare(latest, hand)
+}
 
 fn State.readings_during(self, buoy: Name, span: Span) -> ReadingWalk {
   claim not result.has_started and result.plan.is_exact and not result.plan.is_reversed
