@@ -178,6 +178,23 @@ pub fn Buoy.withdraw_check(edit self, family: Family, at: Moment) {
   _ = @checks.remove(index)
 }
 
+pub fn Buoy.checks_during(self, span: Span) -> [LoneCheck] {
+  require span.contains(span.start)
+
+  claim every check in result { span.contains(check.at) and @checks.has(check) }
+  claim every check in @checks {
+    if span.contains(check.at) { result.has(check) }
+  }
+
+  claim every i in 0..result.size {
+    every j in 0..i { result[j].at < result[i].at }
+  }
+
+  proof checks_in_order(@checks)
+  closing = span.closing else return @checks[@checks_before(span.start)..]
+  @checks[@checks_before(span.start)..@checks.partition_point(check => check.at <= closing.at)]
+}
+
 fn Buoy.checks_before(self, at: Moment) -> Int {
   claim 0 <= result <= @checks.size
   claim every i, check in @checks { (i < result) == (check.at < at) }
@@ -232,7 +249,8 @@ pub fn Buoy.spans_during(self, window: Window) -> List<Span> {
 }
 
 pub spec fn Buoy.is_unchecked_since(self, at: Moment) -> Bool {
-  every visit in @visits { visit.before.at < at or visit.before.salinity is none }
+  (every visit in @visits { visit.before.at < at or visit.before.salinity is none })
+    and every check in @checks { check.at < at }
 }
 
 // Whether the sensor was cleaned between these two times, with a side that wasn't measured.

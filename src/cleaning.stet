@@ -1,7 +1,8 @@
 // Works out when a buoy should next be cleaned, from how fast its sensor has drifted before.
 import ./buoys { Buoy, Span }
-import ./drift { Ends, Period }
+import ./drift { Period }
 import ./measures { Name, Ppt }
+import ./periods { is_period, period_of }
 import ./state { State }
 
 const day = 24h
@@ -94,9 +95,11 @@ fn latest_rate(state: State, name: Name, buoy: Buoy) -> Rate? {
   claim is_latest_rate(result, state, name, buoy)
 
   for index in reverse 0..buoy.visits.size {
-    invariant every later in index..buoy.visits.size { shows(none, state, name, buoy.span(later)) }
+    invariant every later in index..buoy.visits.size {
+      shows(none, state, name, buoy, buoy.span(later))
+    }
 
-    if rate_of(state.period(name, buoy.span(index))) is some(rate) { return rate }
+    if rate_of(period_of(state, name, buoy, buoy.span(index))) is some(rate) { return rate }
   }
 
   none
@@ -104,36 +107,37 @@ fn latest_rate(state: State, name: Name, buoy: Buoy) -> Rate? {
 
 spec fn is_latest_rate(rate: Rate?, state: State, name: Name, buoy: Buoy) -> Bool {
   if rate is none {
-    every index in 0..buoy.visits.size { shows(none, state, name, buoy.span(index)) }
+    every index in 0..buoy.visits.size { shows(none, state, name, buoy, buoy.span(index)) }
   } else {
     any index in 0..buoy.visits.size {
-      shows(rate, state, name, buoy.span(index)) and every later in index + 1..buoy.visits.size {
-        shows(none, state, name, buoy.span(later))
-      }
+      shows(rate, state, name, buoy, buoy.span(index))
+        and every later in index + 1..buoy.visits.size {
+          shows(none, state, name, buoy, buoy.span(later))
+        }
     }
   }
 }
 
-// Whether the span's stored readings show this rate.
-spec fn shows(rate: Rate?, state: State, name: Name, span: Span) -> Bool {
-  any ends: Ends? {
-    state.are_ends(name, span, ends) and rate == rate_of(Period(span, ends))
+// Whether the span's stored readings and checks show this rate.
+spec fn shows(rate: Rate?, state: State, name: Name, buoy: Buoy, span: Span) -> Bool {
+  any period: Period {
+    period.span == span and is_period(period, state, name, buoy) and rate == rate_of(period)
   }
 }
 
 fn rate_of(period: Period) -> Rate? {
+  spec measured = period.measured()
+
   claim (result is not none)
-    == (period.status() is :corrected
-      and period.closing is some(last)
-      and last.at - period.baseline().at >= 24h)
-  claim if result is some(rate) and period.closing is some(last) {
-    period.baseline().error + rate.drift == last.error
-      and rate.over == last.at - period.baseline().at
+    == (measured.size > 0 and measured[measured.size - 1].at - measured[0].at >= 24h)
+  claim if result is some(rate) {
+    measured[0].error + rate.drift == measured[measured.size - 1].error
+      and rate.over == measured[measured.size - 1].at - measured[0].at
   }
 
-  (first, last) = (period.baseline(), try period.closing)
+  (first, last) = try period.extremes()
   over = last.at - first.at
-  if period.status() is :provisional or over < day { return none }
+  if over < day { return none }
   Rate { drift: last.error - first.error, over }
 }
 

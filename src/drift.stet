@@ -1,5 +1,5 @@
-// Corrects readings for drift. The sensor's error is measured at each end of a span, by comparing a
-// hand check with the nearest reading, and is taken to change evenly in between.
+// Corrects readings for drift. The sensor's error is measured by comparing a hand check with a
+// reading, and is taken to change evenly from one such measurement to the next.
 import ./buoys { Buoy, HandCheck, Span }
 import ./measures { Ppt, Reading }
 
@@ -26,10 +26,16 @@ pub data Ends { first: Reading, last: Reading }
 
 // A span, and the errors that its hand checks found. A check with no salinity, or no reading near
 // it, finds none.
-pub data Period { span: Span, opening: Anchor?, closing: Anchor? }
+pub data Period {
+  span: Span,
+  opening: Anchor?,
+  closing: Anchor?,
+  lone: List<Anchor> = [],  // Those of the lone checks that won their readings, in order of time.
+}
 
+// Compares just the visits' checks.
 pub fn Period.new(span: Span, ends: Ends?) -> Period {
-  claim result.span == span
+  claim result.span == span and result.lone.is_empty()
   claim is_comparison(result.opening, ends?.first, span.opening)
   claim is_comparison(result.closing, ends?.last, span.closing)
 
@@ -65,33 +71,74 @@ pub fn Period.baseline(self) -> Anchor {
   @opening else Anchor { at: @span.start, error: 0 }
 }
 
-// A cleaning may shift the sensor, so a period that one opens isn't corrected until the checks at
-// both of its ends have found an error. A launch has no check.
-pub fn Period.status(self) -> Status {
-  is_start_known = @span.opening is none or @opening is not none
-  if is_start_known and @closing is not none { :corrected } else { :provisional }
+// The errors that are known in the period. The launch counts as one.
+pub spec fn Period.measured(self) -> [Anchor] {
+  launch = Anchor { at: @span.start, error: 0 }
+  (if @span.opening is none { [launch] } else { listed(@opening) }) + @lone + listed(@closing)
+}
+
+spec fn listed(anchor: Anchor?) -> [Anchor] {
+  if anchor is some(it) { [it] } else { [] }
+}
+
+pub spec fn Period.is_in_order(self) -> Bool {
+  (@span.opening is not none or @opening is none)
+    and (@closing is none or @closing is some(last) and @baseline().at <= last.at)
+    and every i, anchor in @lone {
+      @baseline().at <= anchor.at
+        and @opening?.at != anchor.at
+        and (@closing is none or @closing is some(last) and anchor.at < last.at)
+        and every j in 0..i { @lone[j].at < anchor.at }
+    }
+}
+
+// Returns the first and the last measured errors, if there are two or more. A cleaning may shift
+// the sensor, so the 0 that's assumed after one isn't among them.
+pub fn Period.extremes(self) -> (Anchor, Anchor)? {
+  claim (result is not none) == (@measured().size >= 2)
+  claim if result is some((first, last)) {
+    @measured().first() == first and @measured().last() == last
+  }
+
+  last = try (@closing else @lone.last())
+  if @span.opening is none or @opening is not none { return (@baseline(), last) }
+  first = try @lone.first()
+  if @closing is none and @lone.size == 1 { none } else { (first, last) }
 }
 
 pub fn Period.estimate(self, reading: Reading) -> Estimate {
   claim result.salinity >= 0
   claim (result.status is :corrected)
-    == (@closing is not none and (@opening is not none or @span.opening is none))
-  claim if @closing is some(closing) {
-    result.salinity == max(reading.raw - error_between(@baseline(), closing, reading.at), 0)
+    == (@measured().size >= 2
+      and @measured()[0].at <= reading.at <= @measured()[@measured().size - 1].at)
+
+  // The error runs from each point of this line to the next.
+  spec line = [@baseline()] + @lone + listed(@closing)
+
+  claim every i in 1..line.size {
+    if @is_in_order() and line[i - 1].at <= reading.at < line[i].at {
+      result.salinity == max(reading.raw - error_between(line[i - 1], line[i], reading.at), 0)
+    }
   }
 
-  // Until the error at the end is found, only that at the start is taken off. No drift is guessed.
-  claim if @closing is none {
-    result.salinity == max(reading.raw - (@opening?.error else 0), 0)
+  // After the last, it's held steady. No drift is guessed.
+  claim if @is_in_order() and reading.at >= line[line.size - 1].at {
+    result.salinity == max(reading.raw - line[line.size - 1].error, 0)
   }
 
-  error = match @closing {
-    some(closing) => error_between(@baseline(), closing, reading.at)
-    none => @baseline().error
+  is_corrected = @extremes() is some((first, last)) and first.at <= reading.at <= last.at
+  Estimate {
+    // No water is fresher than fresh water, whatever the error was at the checks.
+    salinity: max(reading.raw - @error_at(reading.at), 0),
+    status: if is_corrected { :corrected } else { :provisional },
   }
+}
 
-  // No water is fresher than fresh water, whatever the error was at the checks.
-  Estimate { salinity: max(reading.raw - error, 0), status: @status() }
+fn Period.error_at(self, at: Moment) -> SensorError {
+  passed = @lone.partition_point(anchor => anchor.at <= at)
+  previous = @lone.get(passed - 1) else @baseline()
+  next = (@lone.get(passed) else @closing) else return previous.error
+  error_between(previous, next, at)
 }
 
 fn error_between(first: Anchor, last: Anchor, at: Moment) -> SensorError {
@@ -117,8 +164,11 @@ fn error_between(first: Anchor, last: Anchor, at: Moment) -> SensorError {
   Ppt.units(first.error.units + drift)
 }
 
-// `ends` has the first and last readings of the buoy's spans, by the time that each span starts.
-pub fn correct(buoy: Buoy, ends: Map<Moment, Ends>, reading: Reading) -> Sample {
+// `periods` has the buoy's periods, by the time that each starts.
+pub fn correct(buoy: Buoy, periods: Map<Moment, Period>, reading: Reading) -> Sample {
+  require buoy.span_at(reading.at) is none
+    or buoy.span_at(reading.at) is some(span) and periods.has(span.start)
+
   claim result.reading == reading
 
   // What the sensor read out of the water is never used, and all else is.
@@ -126,21 +176,15 @@ pub fn correct(buoy: Buoy, ends: Map<Moment, Ends>, reading: Reading) -> Sample 
     == (reading.at < buoy.launched
       or any visit in buoy.visits { visit.before.at < reading.at < visit.after.at })
 
-  // Readings since the last check are provisional.
-  claim if result.estimate is some(estimate) and buoy.is_unchecked_since(reading.at) {
-    estimate.status is :provisional
-  }
-
   // A reading's correction depends on its own span, and on nothing else.
   claim every index in 0..=buoy.visits.size {
     if buoy.span(index).contains(reading.at) {
-      result.estimate
-        == Period(buoy.span(index), ends.get(buoy.span(index).start)).estimate(reading)
+      result.estimate == periods.get(buoy.span(index).start)?.estimate(reading)
     }
   }
 
   span = buoy.span_at(reading.at) else return Sample { reading, estimate: none }
-  Sample { reading, estimate: Period(span, ends.get(span.start)).estimate(reading) }
+  Sample { reading, estimate: periods[span.start].estimate(reading) }
 }
 
 // Where the readings on the two sides of a cleaning are close enough to be compared, they're

@@ -101,3 +101,23 @@ test "a sensor that reads high is corrected downward, but not below fresh water"
   expect visit(edit state, 2, "32", 3, "32") == "OK 6.00 -"
   expect estimates(edit state) == "32 0 32"
 }
+
+test "a check of the launch's own reading gives it its value, and the line starts there" {
+  var state = with_reef()
+  record(edit state, 0, "30 30 30")
+  expect send(edit state, "CHECK reef {at(0)} 32") == "OK -2.00"
+  expect estimates(edit state) == "32 32? 32?"
+  expect send(edit state, "CHECK reef {at(2)} 34") == "OK -4.00"
+  expect estimates(edit state) == "32 33 34"
+}
+
+test "after a cleaning with no meter, only readings from one lone check to another are corrected" {
+  var state = with_reef()
+  record(edit state, 2, "32 31 30 29 28 27")
+  expect visit(edit state, 1, "-", 2, "-") == "OK - -"
+  expect send(edit state, "CHECK reef {at(4)} 32") == "OK -2.00"
+  expect estimates(edit state) == "32? 32? 32? 31? 30? 29?"
+  expect send(edit state, "CHECK reef {at(6)} 32") == "OK -4.00"
+  expect estimates(edit state) == "32? 32? 32 32 32 31?"
+  expect estimates(edit state, from: 5, to: 6) == "32"
+}

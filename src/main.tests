@@ -611,3 +611,110 @@ test "whatever fails, a confirmed check is kept, and so is its taking back" {
     expect checks == changed or (checks == "OK 1\n{kept}" and reply != confirmation)
   })
 }
+
+test "a lone check corrects the readings up to it, through a restart, until it's taken back" {
+  with_server(() => {
+    set_up_november([])
+    forward_hourly("32 30 27 26 25")
+    expect send_check("02:05", "31") == "OK -4.00"
+
+    send_sigterm()
+    start([])
+    scenarios.close("sari")
+    sign_in("sari", "sari")
+    expect salinities() == "32.00 32.00 31.00 30.00? 29.00?"
+    expect send("sari", "CHECKS reef") == "OK 1\n2026-11-01T02:05:00Z 31.00 -4.00 sari"
+    expect send("sari", "VISITS reef") == "OK 0"
+    expect first_day_spells() == "OK 2\ncorrected watched 120 low 0\nprovisional watched 120 low 0"
+
+    sign_in("budi", "budi")
+    replies = ["budi", "sari", "sari"].map(name => send(name, "UNCHECK reef {nov1("02:05")}"))
+    expect replies == ["ERR owner", "OK", "ERR missing"]
+    expect salinities() == "32.00? 30.00? 27.00? 26.00? 25.00?"
+  })
+}
+
+// The sensor fouls slowly at first, and the sea is low at 03:00.
+fn forward_late_growth() {
+  forward_hourly("32 31.5 31 23.5 25")
+  expect forward(["reef {nov1("04:30")} 32"]) == "ok"
+}
+
+const with_late_growth = "32.00 32.00 32.00 27.50 32.00 32.00?"
+
+const uncovered_spell = """
+  OK 3
+  corrected watched 240 low 60
+  provisional watched 30 low 0
+  spell 2026-11-01T03:00:00Z 2026-11-01T04:00:00Z 60 27.50 corrected sea sea
+  """
+
+test "a lone check uncovers a spell that one straight line hid" {
+  with_server(() => {
+    set_up_november([])
+    forward_late_growth()
+    expect send_visit("04:05", "32", "04:20", "32") == "OK -7.00 0.00"
+    expect salinities().words().get(3) == "28.75"
+    expect first_day_spells().starts_with("OK 2")
+
+    expect send_check("02:00", "32") == "OK -1.00"
+    expect salinities() == with_late_growth
+    expect first_day_spells() == uncovered_spell
+  })
+}
+
+test "the check may come first, then the visit, and the readings last" {
+  with_server(() => {
+    set_up_november([])
+    expect send_check("02:00", "32") == "OK -"
+    expect send_visit("04:05", "32", "04:20", "32") == "OK - -"
+    forward_late_growth()
+    expect salinities() == with_late_growth
+    expect first_day_spells() == uncovered_spell
+  })
+}
+
+test "a check that loses its reading counts for nothing, until the winner is taken back" {
+  with_server(() => {
+    set_up_november([])
+    forward_late_growth()
+    expect send_visit("04:05", "32", "04:20", "32") == "OK -7.00 0.00"
+    expect send_check("02:00", "32") == "OK -1.00"
+    for (time, salinity, error) in [
+      ("02:30", "33", "-2.00"),
+      ("04:02", "30", "-5.00"),
+      ("04:10", "30", "-"),
+      ("04:25", "30", "-"),
+      ("05:40:00", "30", "2.00"),
+      ("05:40:01", "30", "-"),
+    ] {
+      expect send_check(time, salinity) == "OK {error}"
+      expect salinities() == with_late_growth
+    }
+
+    expect send("sari", "UNCHECK reef {nov1("02:00")}") == "OK"
+    expect salinities() == "32.00 32.50 33.00 28.00 32.00 32.00?"
+    expect first_day_spells().starts_with("OK 2")
+  })
+}
+
+test "lone checks on both sides of a cleaning with no meter show whether the sea changed" {
+  with_server(() => {
+    set_up_november([])
+    forward_hourly("30 27 26 32 31")
+    expect send_visit("02:10", "-", "02:20", "-") == "OK - -"
+    expect send_check("02:05", "27") == "OK -1.00"
+    expect send_check("03:05", "31") == "OK 1.00"
+    expect salinities() == "30.00 27.50 27.00 31.00? 30.00?"
+    expect first_day_spells() == """
+      OK 3
+      corrected watched 120 low 60
+      provisional watched 120 low 60
+      spell 2026-11-01T01:00:00Z 2026-11-01T03:00:00Z 120 27.00 corrected sea cleaning
+      """
+
+    expect send_check("04:00", "31") == "OK 0.00"
+    expect salinities() == "30.00 27.50 27.00 31.00 31.00"
+    expect first_day_spells().ends_with(" 120 27.00 corrected sea sea")
+  })
+}

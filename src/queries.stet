@@ -1,7 +1,7 @@
 // The requests that only read.
 import ./buoys { Buoy, HandCheck, LoneCheck }
 import ./cleaning { Forecast }
-import ./drift { Anchor, Sample, Status }
+import ./drift { Anchor, Period, Sample, Status }
 import ./measures { format_time, Name, Window }
 import ./protocol { Query }
 import ./samples { samples_in }
@@ -57,8 +57,9 @@ fn check_words(check: HandCheck) -> Text {
 
 // Returns the sensor's error before and after one of the buoy's cleanings.
 pub fn errors_found(state: State, name: Name, buoy: Buoy, visit_index: Int) -> Text {
-  before = state.period(name, buoy.span(visit_index)).closing
-  after = state.period(name, buoy.span(visit_index + 1)).opening
+  (closed, opened) = (buoy.span(visit_index), buoy.span(visit_index + 1))
+  before = Period(closed, state.ends_of(name, closed)).closing
+  after = Period(opened, state.ends_of(name, opened)).opening
   "{error_word(before)} {error_word(after)}"
 }
 

@@ -3,15 +3,16 @@
 part proofs/samples
 
 import ./buoys { Buoy, HandCheck }
-import ./drift { Ends, Period, Sample, Status }
+import ./drift { Period, Sample, Status }
 import ./measures { Name, Window }
+import ./periods { is_period, period_of }
 import ./state { State }
 
 // The most readings that one request may cover. That's nearly two years of one every ten minutes.
 pub const max_readings = 100_000
 
-// Corrections aren't stored. They're worked out afresh, so the order in which readings and visits
-// arrived never matters.
+// Corrections aren't stored. They're worked out afresh, so the order in which readings, visits and
+// checks arrived never matters.
 pub fn samples_in(state: State, name: Name, window: Window) -> List<Sample> {
   claim if succeeds {
     state.lists_readings(name, window, result.map(sample => sample.reading))
@@ -43,40 +44,46 @@ pub fn samples_in(state: State, name: Name, window: Window) -> List<Sample> {
   claim if succeeds and state.buoys.row(name) is some(buoy) { hides_jumps(result, buoy) }
 
   buoy = state.buoy(name)
-  ends = ends_during(state, name, buoy, window)
-  samples =
-    state.readings_in(name, window, max_readings).map(reading => drift.correct(buoy, ends, reading))
+  periods = periods_during(state, name, buoy, window)
+  samples = state.readings_in(name, window, max_readings)
+    .map(reading => drift.correct(buoy, periods, reading))
   proof jumps_are_hidden(state, name, buoy, window, samples)
   samples
 }
 
-// A reading is corrected by the hand checks on either side of it, which are compared with the first
-// and last readings that are stored between them, whether or not those are in the window.
+// A reading is corrected by the errors that are measured in its own span, whether or not those are
+// in the window.
 pub spec fn is_from_own_span(state: State, name: Name, buoy: Buoy, sample: Sample) -> Bool {
   span = buoy.span_at(sample.reading.at) else return sample.estimate is none
-  any ends: Ends {
-    state.are_ends(name, span, ends)
-      and sample.estimate == Period(span, ends).estimate(sample.reading)
+  any period: Period {
+    period.span == span
+      and is_period(period, state, name, buoy)
+      and sample.estimate == period.estimate(sample.reading)
   }
 }
 
-fn ends_during(state: State, name: Name, buoy: Buoy, window: Window) -> Map<Moment, Ends> {
+fn periods_during(state: State, name: Name, buoy: Buoy, window: Window) -> Map<Moment, Period> {
   claim every at: Moment {
     if window.from <= at < window.to and buoy.span_at(at) is some(span) {
-      state.are_ends(name, span, result.get(span.start))
+      result.get(span.start) is some(period)
+        and period.span == span
+        and is_period(period, state, name, buoy)
     }
   }
 
-  var ends = Map<Moment, Ends>()
+  var periods = Map<Moment, Period>()
   spans = buoy.spans_during(window)
   for done, span in spans {
-    invariant every i in 0..done { state.are_ends(name, spans[i], ends.get(spans[i].start)) }
-    invariant every i in done..spans.size { ends.get(spans[i].start) is none }
+    invariant every i in 0..done {
+      periods.get(spans[i].start) is some(period)
+        and period.span == spans[i]
+        and is_period(period, state, name, buoy)
+    }
 
-    if state.ends_of(name, span) is some(found) { ends[span.start] = found }
+    periods[span.start] = period_of(state, name, buoy, span)
   }
 
-  ends
+  periods
 }
 
 // ## A cleaning's jump
@@ -108,9 +115,12 @@ spec fn straddle_cleaning(earlier: Sample, later: Sample, samples: [Sample], buo
 
 // Whether its salinity is that of a hand check within 70 minutes of it, whatever the sensor read.
 spec fn shows_hand_check(sample: Sample, buoy: Buoy) -> Bool {
-  any visit in buoy.visits {
+  (any visit in buoy.visits {
     repeats(sample, visit.before) or repeats(sample, visit.after)
-  }
+  })
+    or any check in buoy.checks {
+      repeats(sample, HandCheck { at: check.at, salinity: check.salinity })
+    }
 }
 
 spec fn repeats(sample: Sample, check: HandCheck) -> Bool {

@@ -2,7 +2,7 @@
 import server/saved_state
 import server/store
 import ./buoys { Buoy, HandCheck, LoneCheck, Span }
-import ./drift { Anchor, Ends, Period }
+import ./drift { Anchor, Ends }
 import ./measures { Family, Name, Reading, Salinity, Window }
 import ./plots { Plot }
 import ./rejection { Rejection }
@@ -207,8 +207,6 @@ pub fn State.ends_of(self, buoy: Name, span: Span) -> Ends? {
   last = try first_reading(@readings_during(buoy, span).reversed())
   Ends { first, last }
 }
-
-pub fn State.period(self, buoy: Name, span: Span) -> Period { Period(span, @ends_of(buoy, span)) }
 
 // Whether the check finds this error, at the span's latest reading that isn't after it.
 pub spec fn State.finds(self, buoy: Name, span: Span, check: LoneCheck, anchor: Anchor) -> Bool {

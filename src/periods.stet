@@ -1,0 +1,50 @@
+// Compares a span's hand checks with its stored readings, and decides which of the checks count.
+import ./buoys { Buoy, LoneCheck, Span }
+import ./drift { Anchor, Ends, Period }
+import ./measures { Name }
+import ./state { State }
+
+pub fn period_of(state: State, name: Name, buoy: Buoy, span: Span) -> Period {
+  claim result.span == span and is_period(result, state, name, buoy)
+
+  var period = Period(span, state.ends_of(name, span))
+  for check in buoy.checks_during(span) {
+    anchor = state.error_found(name, span, check) else continue
+    is_taken = period.opening?.at == anchor.at
+      or period.closing?.at == anchor.at
+      or period.lone.last()?.at == anchor.at
+    if not is_taken { period.lone.push(anchor) }
+  }
+
+  period
+}
+
+// Whether it has the errors that are measured in its span, and no others.
+pub spec fn is_period(period: Period, state: State, name: Name, buoy: Buoy) -> Bool {
+  period.is_in_order()
+    and (any ends: Ends? {
+      state.are_ends(name, period.span, ends)
+        and period.opening == Period(period.span, ends).opening
+        and period.closing == Period(period.span, ends).closing
+    })
+    and every anchor: Anchor {
+      period.lone.has(anchor)
+        == (is_found_first(anchor, state, name, buoy, period.span)
+          and period.opening?.at != anchor.at
+          and period.closing?.at != anchor.at)
+    }
+}
+
+// Whether the earliest of the lone checks that take a reading finds this error.
+pub spec fn is_found_first(
+  anchor: Anchor,
+  state: State,
+  name: Name,
+  buoy: Buoy,
+  span: Span,
+) -> Bool {
+  any check in buoy.checks {
+    state.finds(name, span, check, anchor)
+      and every other in buoy.checks { not (anchor.at <= other.at < check.at) }
+  }
+}
