@@ -1,5 +1,6 @@
 // Compares the replies with a slow model that's written from README.md, and calls none of the
 // program's rules. Its times are in minutes, and its salinities in hundredths.
+import random
 import ./helpers { at, hour, send, with_reef }
 import ./measures { Ppt, Reading, Salinity }
 
@@ -30,46 +31,115 @@ table Stay    | minutes: Int {
   too_long    | 361
 }
 
+// How long after the start of its slot a lone check is taken.
+table Lag  | minutes: Int {
+  no_lag   | 0
+  short    | 5
+  limit    | 10
+  too_late | 11
+}
+
 type Step =
   | readings(Slot, Pace, List<Level>)
   | visit(Slot, Stay, Level?, Level?, is_ashore: Bool)
   | withdraw(Slot)
+  | check(Slot, Lag, Level)
+  | uncheck(Slot, Lag)
+
+type Arrival = reading(Reading) | request(Text)
 
 data ModelVisit { begun: Int, before: Int?, ended: Int, after: Int? }
 data ModelPoint { minute: Int, value: Int, is_corrected: Bool }
-type Model { raw: Map<Int, Int> = Map(), visits: List<ModelVisit> = [] }
+data ModelError { minute: Int, hundredths: Int }
+data ModelPeriod { start: Int, end: Int, previous: ModelVisit?, next: ModelVisit? }
+
+type Model {
+  raw: Map<Int, Int> = Map(),
+  visits: List<ModelVisit> = [],
+  checks: Map<Int, Int> = Map(),
+}
 
 fn time_of(minute: Int) -> Text { format_time(hour(0) + 1m * minute) }
 fn ppt(hundredths: Int) -> Text { "{hundredths / 100}.{(hundredths % 100).zero_pad(2)}" }
 
 fn hand_word(hundredths: Int?) -> Text { hundredths.map(it => ppt(it)) else "-" }
 
+fn ModelVisit.words(self) -> Text {
+  "{time_of(@begun)} {hand_word(@before)} {time_of(@ended)} {hand_word(@after)}"
+}
+
 fn status(is_corrected: Bool) -> Text {
   if is_corrected { "corrected" } else { "provisional" }
 }
 
-fn Model.point(self, minute: Int) -> ModelPoint? {
+fn Model.period(self, minute: Int) -> ModelPeriod? {
   if minute < launch or @visits.any(v => v.begun < minute < v.ended) { return none }
   previous = @visits.filter(v => v.ended <= minute).max_by(v => v.ended)
   next = @visits.filter(v => v.begun >= minute).min_by(v => v.begun)
-  (start, end) = (previous?.ended else launch, next?.begun else 1_000_000)
-  times = @raw.keys().filter(other => start <= other <= end).sorted()
-  (first, last) = (times[0], times[times.size - 1])
+  ModelPeriod {
+    start: previous?.ended else launch,
+    end: next?.begun else 1_000_000,
+    previous,
+    next,
+  }
+}
 
-  var from = start, error = 0, is_start_known = previous is none, is_corrected = false
-  if previous?.after is some(sea) and first - start <= 70 {
-    from = first
-    error = @raw[first] - sea
-    is_start_known = true
+// The time of the reading that a lone check is compared with.
+fn Model.taken_by(self, checked: Int) -> Int? {
+  period = try @period(checked)
+  @minutes(max(period.start, checked - 70), checked + 1).last()
+}
+
+// In order of time. Of two at one time, the later gives the reading its value.
+fn Model.measured(self, period: ModelPeriod) -> List<ModelError> {
+  var errors = List<ModelError>()
+  if period.previous is none { errors.push(ModelError { minute: launch, hundredths: 0 }) }
+  times = @minutes(period.start, period.end + 1)
+  for i, minute in times {
+    var hands = List<Int>()
+    if period.previous?.after is some(sea) and i == 0 and minute - period.start <= 70 {
+      hands.push(sea)
+    }
+
+    if period.next?.before is some(sea) and i == times.size - 1 and period.end - minute <= 70 {
+      hands.push(sea)
+    }
+
+    earliest = @checks.keys().filter(checked => @taken_by(checked) == minute).min()
+    if hands.is_empty() and earliest is some(checked) { hands.push(@checks[checked]) }
+    for sea in hands {
+      errors.push(ModelError { minute, hundredths: @raw[minute] - sea })
+    }
   }
 
-  if next?.before is some(sea) and end - last <= 70 {
-    is_corrected = is_start_known
-    drift = @raw[last] - sea - error
-    error += if minute == last { drift } else { nearest(drift * (minute - from), last - from) }
+  errors
+}
+
+fn Model.point(self, minute: Int) -> ModelPoint? {
+  period = try @period(minute)
+  errors = @measured(period)
+  from = errors.last_where(it => it.minute <= minute)
+    else ModelError { minute: period.start, hundredths: 0 }
+  var error = from.hundredths
+  if errors.first_where(it => it.minute > minute) is some(to) {
+    drift = to.hundredths - from.hundredths
+    error += nearest(drift * (minute - from.minute), to.minute - from.minute)
   }
 
+  is_corrected = errors.size >= 2 and errors[0].minute <= minute <= errors[errors.size - 1].minute
   ModelPoint { minute, value: max(@raw[minute] - error, 0), is_corrected }
+}
+
+fn Model.check_error(self, checked: Int) -> Text {
+  minute = @taken_by(checked) else return "-"
+  error = @raw[minute] - @checks[checked]
+  if error < 0 { "-{ppt(-error)}" } else { ppt(error) }
+}
+
+fn Model.check_lines(self) -> List<Text> {
+  @checks.keys()
+    .sorted()
+    .map(minute => "{time_of(minute)} {ppt(@checks[minute])} {@check_error(minute)} sari")
 }
 
 // Divides, and gives a tie to the even number.
@@ -161,9 +231,7 @@ fn take_step(edit state: State, edit model: Model, step: Step) {
         after: after.map(it => levels[it]),
       }
 
-      checks =
-        "{time_of(begun)} {hand_word(visit.before)} {time_of(ended)} {hand_word(visit.after)}"
-      reply = send(edit state, "VISIT reef {checks}{if is_ashore { " ashore" } else { "" }}")
+      reply = send(edit state, "VISIT reef {visit.words()}{if is_ashore { " ashore" } else { "" }}")
       if ended - begun > 360 and not is_ashore {
         expect reply == "ERR long"
         return
@@ -177,6 +245,18 @@ fn take_step(edit state: State, edit model: Model, step: Step) {
       exists = model.visits.any(v => v.begun == 20 * slot)
       expect (send(edit state, "WITHDRAW reef {time_of(20 * slot)}") == "OK") == exists
       model.visits.retain(v => v.begun != 20 * slot)
+    }
+    :check(slot, lag, level) => {
+      (minute, sea) = (20 * slot + lag.minutes, levels[level])
+      is_kept = model.checks.get_or_insert(minute, sea) == sea
+      expect send(edit state, "CHECK reef {time_of(minute)} {ppt(sea)}")
+        == if is_kept { "OK {model.check_error(minute)}" } else { "ERR conflict" }
+    }
+    :uncheck(slot, lag) => {
+      minute = 20 * slot + lag.minutes
+      expect send(edit state, "UNCHECK reef {time_of(minute)}")
+        == if model.checks.has(minute) { "OK" } else { "ERR missing" }
+      model.checks.retain((other, _) => other != minute)
     }
   }
 }
@@ -200,6 +280,8 @@ test "readings and spells agree with the model" (steps: List<Step>, slot: Slot, 
     expect ask(edit state, "READINGS reef", from, to) == model.reading_lines(from, to)
     expect ask(edit state, "SPELLS north", from, to) == model.spell_lines(from, to)
   }
+
+  expect send(edit state, "CHECKS reef").lines()[1..].map(line => Text(line)) == model.check_lines()
 }
 
 test "a visit changes nothing beyond its neighbors" (steps: List<Step>, slot: Slot, level: Level?) {
@@ -214,6 +296,60 @@ test "a visit changes nothing beyond its neighbors" (steps: List<Step>, slot: Sl
     take_step(edit state, edit model, step)
     expect ask(edit state, "READINGS reef", -1, from) == earlier
     expect ask(edit state, "READINGS reef", to + 1, 1_000_000) == later
+  }
+}
+
+test "a lone check changes nothing beyond the measured errors on either side of its reading" (
+  steps: List<Step>,
+  slot: Slot,
+  lag: Lag,
+  level: Level,
+) {
+  var state = with_plot(), model = Model {}
+  for step in steps { take_step(edit state, edit model, step) }
+
+  // With no reading, it changes nothing at all.
+  var from = 999_000, to = 999_000
+  if model.taken_by(20 * slot + lag.minutes) is some(taken)
+      and model.period(taken) is some(period) {
+    times = model.measured(period).map(error => error.minute)
+    from = times.last_where(minute => minute < taken) else period.start
+    to = times.first_where(minute => minute > taken) else min(period.end, 999_000)
+  }
+
+  earlier = ask(edit state, "READINGS reef", -1, from)
+  later = ask(edit state, "READINGS reef", to + 1, 1_000_000)
+  for step in [Step.check(slot, lag, level), Step.uncheck(slot, lag)] {
+    take_step(edit state, edit model, step)
+    expect ask(edit state, "READINGS reef", -1, from) == earlier
+    expect ask(edit state, "READINGS reef", to + 1, 1_000_000) == later
+  }
+}
+
+test "the order in which readings, visits and checks arrive changes no correction" (
+  steps: List<Step>,
+  seed: u64,
+) {
+  var state = with_plot(), model = Model {}
+  for step in steps { take_step(edit state, edit model, step) }
+
+  var arrivals = model.raw.map((minute, raw) => Arrival.reading(reading_of(minute, raw)))
+  for v in model.visits { arrivals.push(:request("VISIT reef {v.words()} ashore")) }
+  for minute, sea in model.checks {
+    arrivals.push(:request("CHECK reef {time_of(minute)} {ppt(sea)}"))
+  }
+
+  var rng = random.new(seed), other = with_plot()
+  rng.shuffle(edit arrivals)
+  for arrival in arrivals {
+    match arrival {
+      :reading(reading) => other.add_reading("reef", reading)
+      :request(line) => expect send(edit other, line).starts_with("OK")
+    }
+  }
+
+  for request in ["READINGS reef", "SPELLS north"] {
+    expect ask(edit other, request, 0, 1_000_000) == ask(edit state, request, 0, 1_000_000)
   }
 }
 
@@ -268,6 +404,42 @@ test "whichever readings are lost, all that's called corrected shows a steady se
   for line in ask(edit state, "READINGS reef", 0, minute) {
     expect line.ends_with(" 50.00 corrected") or line.ends_with(" provisional")
   }
+}
+
+// A reading, and whether a family measures the sea five minutes later.
+data Passing { is_lost: Bool, is_checked: Bool }
+data MixedSeason { passings: List<Passing>, residue: Fouling, has_before: Bool, has_after: Bool }
+
+// The sea stays just above the threshold, and each cleaning shifts the sensor.
+test "whatever is measured or lost, no cleaning's jump is called a change in the sea" (
+  seasons: List<MixedSeason>,
+) {
+  var state = with_plot(), minute = launch, error = 0
+  for MixedSeason { passings, residue, has_before, has_after } in seasons {
+    for passing in passings {
+      if not passing.is_lost {
+        state.add_reading("reef", reading_of(minute, threshold + error))
+      }
+
+      if passing.is_checked {
+        expect send(edit state, "CHECK reef {time_of(minute + 5)} 28").starts_with("OK")
+      }
+
+      minute += 20
+    }
+
+    (before, after) = (if has_before { "28" } else { "-" }, if has_after { "28" } else { "-" })
+    cleaning = "VISIT reef {time_of(minute + 5)} {before} {time_of(minute + 15)} {after}"
+    expect send(edit state, cleaning).starts_with("OK")
+    minute += 20
+    error = residue
+  }
+
+  for line in ask(edit state, "READINGS reef", 0, minute) {
+    expect line.ends_with(" 28.00 corrected") or line.ends_with(" provisional")
+  }
+
+  expect ask(edit state, "SPELLS north", 0, minute).all(line => not line.words().has("sea"))
 }
 
 fn reading_of(minute: Int, hundredths: Int) -> Reading {
