@@ -77,20 +77,37 @@ pub fn order(state: State) -> List<(Name, Forecast)> {
 fn forecast(state: State, name: Name, buoy: Buoy) -> Forecast {
   claim is_forecast(result, state, name, buoy)
 
-  cleaned = buoy.span(buoy.visits.size).start
-  rate = latest_rate(state, name, buoy)
-  Forecast { cleaned, due: cleaned + interval(rate), rate }
+  current = buoy.span(buoy.visits.size)
+  finished = latest_rate(state, name, buoy)
+  rate = deciding_rate(finished, rate_of(period_of(state, name, buoy, current)))
+  Forecast { cleaned: current.start, due: current.start + interval(rate), rate }
+}
+
+// Growth speeds up, so a slow start to the current period is no reason to wait longer.
+fn deciding_rate(finished: Rate?, current: Rate?) -> Rate? {
+  claim result == finished or (result == current and current is not none)
+  claim interval(result) <= interval(finished)
+  claim current is none or interval(result) <= interval(current)
+  claim result == finished or interval(result) < interval(finished)
+
+  if current is not none and interval(current) < interval(finished) { current } else { finished }
 }
 
 spec fn is_forecast(found: Forecast, state: State, name: Name, buoy: Buoy) -> Bool {
   found.cleaned == (buoy.visits.last()?.after.at else buoy.launched)
-    and is_latest_rate(found.rate, state, name, buoy)
+    and (any finished: Rate? {
+      is_latest_rate(finished, state, name, buoy) and any current: Rate? {
+        shows(current, state, name, buoy, buoy.span(buoy.visits.size))
+          and found.rate == deciding_rate(finished, current)
+      }
+    })
     and any wait: Duration {
       is_interval(wait, found.rate) and found.due == found.cleaned + wait
     }
 }
 
-// Growth changes with the season, so the latest period that shows a rate is the best guide.
+// Growth changes with the season, so the latest finished period that shows a rate is the best
+// guide.
 fn latest_rate(state: State, name: Name, buoy: Buoy) -> Rate? {
   claim is_latest_rate(result, state, name, buoy)
 

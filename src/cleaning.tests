@@ -82,6 +82,28 @@ test "the largest drift in the shortest period is due in minutes, and not at onc
     == "OK 1\nreef due 2026-12-02T03:07:00Z {at(27)} -200.00 {at(26)}"
 }
 
+// Reports a lone check of 32, at an hour when the sensor reads `raw`.
+fn check(edit state: State, hours: Int, raw: Str) {
+  record(edit state, hours, raw)
+  expect send(edit state, "CHECK reef {at(hours)} 32").starts_with("OK")
+}
+
+test "the current period's rate is used only if that's sooner, and not in a tie" {
+  var state = with_reef()
+  clean(edit state, 96, "30")
+  (raw, wait, drift) = each(("31.80", 48, "-0.50"), ("32.50", 48, "-0.50"), ("32.60", 40, "0.60"))
+  check(edit state, 97 + 24, raw)
+  expect send(edit state, "CLEANING")
+    == "OK 1\nreef due {at(97 + wait)} {at(97)} {drift} {at(97 + 24)}"
+}
+
+test "a current period with no rate doesn't bring a steady sensor forward to 14 days" {
+  var state = with_reef()
+  clean(edit state, 96, "32")
+  check(edit state, 97 + 23, "20")
+  expect due(edit state) == at(97 + 720)
+}
+
 // ## A plain model
 //
 // It's written from README.md, and calls none of the program's rules. Its times are in minutes, and
@@ -108,10 +130,26 @@ table Level | hundredths: Int {
 }
 
 data Check { hand: Level?, raw: Level, lag: Lag }
-type Step = visit(Site, Slot, Check, Check) | withdraw(Site, Slot)
+
+// A lone check is taken this long before its slot's visit would begin.
+table Lead  | minutes: Int {
+  same_time | 0
+  early     | 300
+}
+
+type Step =
+  | visit(Site, Slot, Check, Check)
+  | withdraw(Site, Slot)
+  | check(Site, Slot, Lead, hand: Level, raw: Level, Lag)
 
 data ModelVisit { begun: Int, before: Int?, ended: Int, after: Int? }
-data ModelBuoy { raw: Map<Int, Int> = Map(), visits: List<ModelVisit> = [] }
+
+data ModelBuoy {
+  raw: Map<Int, Int> = Map(),
+  visits: List<ModelVisit> = [],
+  checks: Map<Int, Int> = Map(),
+}
+
 data ModelError { minute: Int, hundredths: Int }
 
 fn time_of(minute: Int) -> Text { format_time(hour(0) + 1m * minute) }
@@ -139,17 +177,33 @@ fn ModelBuoy.errors(self, count: Int) -> (ModelError?, ModelError?) {
   (opening, closing)
 }
 
+// That period's measured errors, in order of time.
+fn ModelBuoy.measured(self, count: Int) -> List<ModelError> {
+  (start, end) = (@visits.get(count - 1)?.ended else 0, @visits.get(count)?.begun else 1_000_000)
+  (opening, closing) = @errors(count)
+  var errors = [opening, closing].filter_map(error => error)
+  for checked in @checks.keys().filter(minute => start <= minute <= end).sorted() {
+    minute = @raw.keys().filter(it => max(start, checked - 70) <= it <= checked).max() else continue
+    if errors.any(error => error.minute == minute) { continue }
+    errors.push(ModelError { minute, hundredths: @raw[minute] - @checks[checked] })
+  }
+
+  if count == 0 { errors.insert(0, ModelError { minute: 0, hundredths: 0 }) }
+  errors.sorted_by(error => error.minute)
+}
+
 // Returns when it's due, and its line of the reply.
 fn ModelBuoy.line(self, name: Str, now: Int) -> (Int, Text) {
   var wait = 14 * 1_440, per_day = "-"
-  for count in 0..@visits.size {
-    (opening, closing) = @errors(count)
-    last = closing else continue
-    if count > 0 and opening is none { continue }
-    minutes = last.minute - (opening?.minute else 0)
+  for count in 0..=@visits.size {
+    errors = @measured(count)
+    if errors.is_empty() { continue }
+    (first, last) = (errors[0], errors[errors.size - 1])
+    (minutes, drift) = (last.minute - first.minute, last.hundredths - first.hundredths)
     if minutes < 1_440 { continue }
-    drift = last.hundredths - (opening?.hundredths else 0)
-    wait = if drift == 0 { 30 * 1_440 } else { min(100 * minutes / drift.abs(), 30 * 1_440) }
+    own_wait = if drift == 0 { 30 * 1_440 } else { min(100 * minutes / drift.abs(), 30 * 1_440) }
+    if count == @visits.size and own_wait >= wait { continue }
+    wait = own_wait
     per_day = ppt(drift.mul_div(1_440, minutes, :half_even) else panic("it's a small number"))
   }
 
@@ -206,6 +260,14 @@ fn take_step(edit state: State, edit model: List<ModelBuoy>, step: Step) {
       expect (send(edit state, "WITHDRAW {site.name} {time_of(720 * slot)}") == "OK") == exists
       buoy.visits.retain(v => v.begun != 720 * slot)
     }
+    :check(site, slot, lead, hand, level, lag) => {
+      edit buoy = model[Int(site)]
+      checked = 720 * slot - lead.minutes
+      raw = Ppt.units(buoy.raw.get_or_insert(checked - lag.minutes, level.hundredths))
+      state.add_reading(site.name, Reading { at: hour(0) + 1m * (checked - lag.minutes), raw })
+      sea = ppt(buoy.checks.get_or_insert(checked, hand.hundredths))
+      expect send(edit state, "CHECK {site.name} {time_of(checked)} {sea}").starts_with("OK")
+    }
   }
 }
 
@@ -225,6 +287,27 @@ test "the cleaning order and the visits agree with the model" (steps: List<Step>
   expect ask(edit state, "CLEANING", now) == lines.map(line => line.1)
   for site in Site.all {
     expect ask(edit state, "VISITS {site.name}", now) == model[Int(site)].visit_lines()
+  }
+}
+
+test "no check since the last cleaning puts off the next, or counts as one" (
+  steps: List<Step>,
+  checks: List<(Slot, Level)>,
+) {
+  var state = State.new(), model = List.filled(Site.all.size, ModelBuoy {})
+  for site in Site.all { expect send(edit state, "BUOY {site.name} {at(0)}") == "OK" }
+  for step in steps { take_step(edit state, edit model, step) }
+  expect visit(edit state, 100, "-", 101, "-") == "OK - -"
+
+  before = forecast(state, "reef", state.buoy("reef"))
+  for (slot, level) in checks {
+    hours = 101 + 100 * slot
+    if not state.buoy("reef").checks.any(other => other.at == hour(hours)) {
+      check(edit state, hours, ppt(level.hundredths))
+    }
+
+    after = forecast(state, "reef", state.buoy("reef"))
+    expect after.cleaned == hour(101) and after.due <= before.due
   }
 }
 

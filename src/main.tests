@@ -718,3 +718,30 @@ test "lone checks on both sides of a cleaning with no meter show whether the sea
     expect first_day_spells().ends_with(" 120 27.00 corrected sea sea")
   })
 }
+
+test "lone checks bring a cleaning forward, and their rate outlasts a cleaning with no meter" {
+  with_server(() => {
+    set_up_november([])
+    expect forward(["reef 2026-11-05T00:00:00Z 31.9", "reef 2026-11-09T00:00:00Z 30"]) == "ok ok"
+    for (request, reply, forecast) in [
+      (
+        "CHECK reef 2026-11-05T00:00:00Z 32",
+        "OK -0.10",
+        "2026-11-15T00:00:00Z 2026-11-01T00:00:00Z -",
+      ),
+      (
+        "CHECK reef 2026-11-09T00:00:00Z 32",
+        "OK -2.00",
+        "2026-11-05T00:00:00Z 2026-11-01T00:00:00Z -0.25",
+      ),
+      (
+        "VISIT reef 2026-11-10T00:00:00Z - 2026-11-10T00:15:00Z -",
+        "OK - -",
+        "2026-11-14T00:15:00Z 2026-11-10T00:15:00Z -0.25",
+      ),
+    ] {
+      expect send("sari", request) == reply
+      expect send("sari", "CLEANING") == "OK 1\nreef due {forecast} 2026-11-09T00:00:00Z"
+    }
+  })
+}
