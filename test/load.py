@@ -1,5 +1,5 @@
 #!/usr/bin/env python3
-"""Runs the built server on real sockets, with the largest datagrams and the largest window."""
+"""Runs the built server on real sockets, with the largest datagrams, window and period."""
 import hmac
 import os
 import socket
@@ -11,9 +11,12 @@ from datetime import datetime, timedelta, timezone
 ADDRESS = ("127.0.0.1", int(os.environ["PORT"]))
 KEY = "the-key-of-the-shore-gateway"
 TOKEN = "token-of-the-sari-family"
+OTHER_TOKEN = "token-of-the-budi-family"
 MAX_DATAGRAM = 8192
 MAX_READINGS = 100_000
+MAX_CHECKS = 10_000
 READINGS_PER_VISIT = 1_000
+READINGS_PER_CHECK = MAX_READINGS // MAX_CHECKS
 LAUNCH = datetime(2020, 1, 1, tzinfo=timezone.utc)
 
 
@@ -21,7 +24,7 @@ def start(key=KEY):
     address = "%s:%d" % ADDRESS
     return subprocess.Popen(
         [os.environ["PROGRAM"], "--listen", address, "--gateway", address],
-        env={**os.environ, "GATEWAY_KEY": key, "TOKENS": f"sari:{TOKEN}"},
+        env={**os.environ, "GATEWAY_KEY": key, "TOKENS": f"sari:{TOKEN},budi:{OTHER_TOKEN}"},
         stdout=subprocess.PIPE,
     )
 
@@ -41,14 +44,20 @@ def sensor(index):
     return sea(index) - index % READINGS_PER_VISIT
 
 
+def wandering_sensor(index):
+    """It's never cleaned, and its error turns round at each lone check."""
+    leg, step = divmod(index, READINGS_PER_CHECK)
+    return sea(index) - 50 * (step if leg % 2 == 0 else READINGS_PER_CHECK - step)
+
+
 def ppt(hundredths):
     return "%d.%02d" % divmod(hundredths, 100)
 
 
 class Family:
-    def __init__(self):
+    def __init__(self, token=TOKEN):
         self.stream = socket.create_connection(ADDRESS, timeout=60).makefile("rw")
-        assert self.send(f"LOGIN {TOKEN}") == "OK"
+        assert self.send(f"LOGIN {token}") == "OK"
 
     def send(self, request):
         self.stream.write(request + "\n")
@@ -70,21 +79,37 @@ def forward(lines):
         assert gateway.recv(65536).decode().split() == [signature] + ["ok"] * len(lines)
 
 
-def fill():
-    family = Family()
-    assert family.send(f"BUOY reef {at(0)}") == "OK"
-    assert family.send("PLOT north reef") == "OK"
-    lines = [f"reef {at(i)} {ppt(sensor(i))}" for i in range(MAX_READINGS + 1)]
+def launch(family, buoy, plot, raw):
+    assert family.send(f"BUOY {buoy} {at(0)}") == "OK"
+    assert family.send(f"PLOT {plot} {buoy}") == "OK"
+    lines = [f"{buoy} {at(i)} {ppt(raw(i))}" for i in range(MAX_READINGS + 1)]
     with ThreadPoolExecutor(4) as pool:
         list(pool.map(forward, [lines[i : i + 250] for i in range(0, len(lines), 250)]))
 
+
+def report_checks(token, first, error):
+    """Reports every other lone check, which is all that one family may."""
+    family = Family(token)
+    for i in range(first, MAX_READINGS + 1, 2 * READINGS_PER_CHECK):
+        assert family.send(f"CHECK cove {at(i)} {ppt(sea(i))}") == f"OK {error}"
+    assert family.send(f"CHECK cove {at(1)} 32") == "ERR full"
+
+
+def fill():
+    family = Family()
+    launch(family, "cove", "south", wandering_sensor)
+    with ThreadPoolExecutor(2) as pool:
+        firsts = [READINGS_PER_CHECK, 2 * READINGS_PER_CHECK]
+        list(pool.map(report_checks, [TOKEN, OTHER_TOKEN], firsts, ["-5.00", "0.00"]))
+
+    launch(family, "reef", "north", sensor)
     for i in range(READINGS_PER_VISIT, MAX_READINGS + 1, READINGS_PER_VISIT):
         checks = f"{at(i - 1)} {ppt(sea(i - 1))} {at(i)} {ppt(sea(i))}"
         assert family.send(f"VISIT reef {checks}") == "OK -9.99 0.00"
 
 
-def check_spells(_):
-    lines = Family().listing(f"SPELLS north {at(0)} {at(MAX_READINGS)}")
+def check_spells(plot):
+    lines = Family().listing(f"SPELLS {plot} {at(0)} {at(MAX_READINGS)}")
     assert lines[:2] == ["corrected watched 999990 low 499990", "provisional watched 0 low 0"]
     assert len(lines) == 2 + MAX_READINGS // 2
     assert all(line.endswith(" 10 25.00 corrected sea sea") for line in lines[2:-1])
@@ -92,14 +117,16 @@ def check_spells(_):
 
 def check():
     family = Family()
-    assert family.listing(f"READINGS reef {at(0)} {at(MAX_READINGS)}") == [
-        f"{at(i)} {ppt(sensor(i))} {ppt(sea(i))} corrected" for i in range(MAX_READINGS)
-    ]
+    for buoy, raw in [("reef", sensor), ("cove", wandering_sensor)]:
+        assert family.listing(f"READINGS {buoy} {at(0)} {at(MAX_READINGS)}") == [
+            f"{at(i)} {ppt(raw(i))} {ppt(sea(i))} corrected" for i in range(MAX_READINGS)
+        ]
     assert family.send(f"READINGS reef {at(0)} {at(MAX_READINGS + 1)}") == "ERR long"
     assert len(family.listing("VISITS reef")) == MAX_READINGS // READINGS_PER_VISIT
-    assert family.listing("CLEANING")[0].split()[4] == "-1.44"
+    assert len(family.listing("CHECKS cove")) == MAX_CHECKS
+    assert [line.split()[4] for line in family.listing("CLEANING")] == ["-", "-1.44"]
     with ThreadPoolExecutor(20) as pool:
-        list(pool.map(check_spells, range(20)))
+        list(pool.map(check_spells, ["north"] * 20 + ["south"] * 20))
 
 
 def with_server(work):
