@@ -57,7 +57,7 @@ proof fn in_order(visits: [Visit]) {
   if visits.size > 1 { in_order(visits[..visits.size - 1]) }
 }
 
-proof fn checks_in_order(checks: [LoneCheck]) {
+pub proof fn checks_in_order(checks: [LoneCheck]) {
   require every i in 1..checks.size { checks[i - 1].at < checks[i].at }
 
   claim every i in 0..checks.size {
@@ -264,6 +264,7 @@ pub fn Buoy.was_cleaned_unmetered(self, from: Moment, to: Moment) -> Bool {
   })
 }
 
+// Whether a visit with a `-` lies wholly between these two times.
 pub spec fn Buoy.has_dash_between(self, from: Moment, to: Moment) -> Bool {
   any visit in @visits {
     from <= visit.before.at

@@ -1,5 +1,7 @@
 // Corrects readings for drift. The sensor's error is measured by comparing a hand check with a
 // reading, and is taken to change evenly from one such measurement to the next.
+part proofs/drift
+
 import ./buoys { Buoy, HandCheck, Span }
 import ./measures { Ppt, Reading }
 
@@ -73,12 +75,17 @@ pub fn Period.baseline(self) -> Anchor {
 
 // The errors that are known in the period. The launch counts as one.
 pub spec fn Period.measured(self) -> [Anchor] {
-  launch = Anchor { at: @span.start, error: 0 }
-  (if @span.opening is none { [launch] } else { listed(@opening) }) + @lone + listed(@closing)
+  launch: Anchor? = if @span.opening is none { Anchor { at: @span.start, error: 0 } } else { none }
+  listed(@opening else launch) + @lone + listed(@closing)
 }
 
 spec fn listed(anchor: Anchor?) -> [Anchor] {
   if anchor is some(it) { [it] } else { [] }
+}
+
+// Whether a hand check measured the error of a reading at this time.
+pub spec fn Period.is_checked_at(self, at: Moment) -> Bool {
+  @opening?.at == at or @closing?.at == at or any anchor in @lone { anchor.at == at }
 }
 
 pub spec fn Period.is_in_order(self) -> Bool {

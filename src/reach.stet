@@ -2,7 +2,9 @@
 // can't be a claim on either. Nothing calls this code.
 import ./buoys { Buoy }
 import ./commands
+import ./drift { Period, Sample }
 import ./measures { Family, Name, Window }
+import ./periods { is_period, period_is_unique }
 import ./protocol { Command }
 import ./rights { differ_by_visit }
 import ./samples { is_from_own_span, samples_in }
@@ -43,6 +45,7 @@ pub fn visit_stays_in_its_period(
   } by {
     prove state.has_reading(name, was.reading) and changed.has_reading(name, sample.reading)
     if name == visited { keeps_span(buoy, changed_buoy, begun, was.reading.at) }
+    is_corrected_alike(was, sample, state, changed, name, buoy, changed_buoy)
   }
 
   proof_only(
@@ -64,4 +67,35 @@ proof fn keeps_span(buoy: Buoy, other: Buoy, begun: Moment, at: Moment) {
   require differ_by_visit(buoy, other, begun) and is_beyond_neighbors(at, begun, buoy)
 
   claim buoy.span_at(at) == other.span_at(at)
+}
+
+proof fn is_corrected_alike(
+  was: Sample,
+  sample: Sample,
+  state: State,
+  changed: State,
+  name: Name,
+  buoy: Buoy,
+  changed_buoy: Buoy,
+) {
+  require is_from_own_span(state, name, buoy, was)
+    and is_from_own_span(changed, name, changed_buoy, sample)
+  require was.reading == sample.reading
+    and buoy.span_at(was.reading.at) == changed_buoy.span_at(was.reading.at)
+  require every at: Moment { state.raw_at(name, at) == changed.raw_at(name, at) }
+  require buoy.checks == changed_buoy.checks
+
+  claim was == sample
+
+  prove every a: Period {
+    every b: Period {
+      if a.span == b.span
+          and is_period(a, state, name, buoy)
+          and is_period(b, changed, name, changed_buoy) {
+        a == b
+      }
+    }
+  } by {
+    period_is_unique(a, b, state, changed, name, buoy, changed_buoy)
+  }
 }

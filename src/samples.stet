@@ -3,7 +3,7 @@
 part proofs/samples
 
 import ./buoys { Buoy, HandCheck }
-import ./drift { Period, Sample, Status }
+import ./drift { Period, Sample, Status, takes_own_error }
 import ./measures { Name, Window }
 import ./periods { is_period, period_of }
 import ./state { State }

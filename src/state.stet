@@ -208,23 +208,30 @@ pub fn State.ends_of(self, buoy: Name, span: Span) -> Ends? {
   Ends { first, last }
 }
 
-// Whether the check finds this error, at the span's latest reading that isn't after it.
+// Whether a lone check at the time `checked` is compared with a reading at the time `at`. That's
+// the span's latest one at or before the check, if it's within 70 minutes.
+pub spec fn State.takes(self, buoy: Name, span: Span, checked: Moment, at: Moment) -> Bool {
+  span.contains(checked)
+    and span.start <= at <= checked
+    and checked - at <= 70m
+    and @raw_at(buoy, at) is not none
+    and every later: Moment {
+      if at < later <= checked { @raw_at(buoy, later) is none }
+    }
+}
+
 pub spec fn State.finds(self, buoy: Name, span: Span, check: LoneCheck, anchor: Anchor) -> Bool {
-  span.contains(check.at)
-    and span.start <= anchor.at <= check.at
-    and check.at - anchor.at <= 70m
+  @takes(buoy, span, check.at, anchor.at)
     and @raw_at(buoy, anchor.at) is some(raw)
     and check.salinity + anchor.error == raw
-    and every at: Moment {
-      if anchor.at < at <= check.at { @raw_at(buoy, at) is none }
-    }
 }
 
 // A lone check is compared as if it closed its span.
 pub fn State.error_found(self, buoy: Name, span: Span, check: LoneCheck) -> Anchor? {
   proved require span.contains(check.at)
 
-  claim every anchor: Anchor { @finds(buoy, span, check, anchor) == (result == anchor) }
+  claim every at: Moment { @takes(buoy, span, check.at, at) == (result?.at == at) }
+  claim if result is some(anchor) { @finds(buoy, span, check, anchor) }
 
   hand = HandCheck { at: check.at, salinity: check.salinity }
   latest = try first_reading(@readings_during(buoy, Span { ..span, closing: hand }).reversed())
