@@ -1,12 +1,14 @@
-// Proves that a visit changes no reading outside its period. That compares two requests, so it
+// Proves which readings a visit or a lone check can't change. That compares two requests, so it
 // can't be a claim on either. Nothing calls this code.
+part proofs/reach
+
 import ./buoys { Buoy }
 import ./commands
-import ./drift { Period, Sample }
+import ./drift { Anchor, Period, Sample, shields }
 import ./measures { Family, Name, Window }
-import ./periods { is_period, period_is_unique }
+import ./periods { has_same_winner, is_found_first, is_period, period_is_unique }
 import ./protocol { Command }
-import ./rights { differ_by_visit }
+import ./rights { differ_by_check, differ_by_visit }
 import ./samples { is_from_own_span, samples_in }
 import ./state { State }
 
@@ -63,39 +65,64 @@ spec fn is_beyond_neighbors(at: Moment, begun: Moment, buoy: Buoy) -> Bool {
   }
 }
 
-proof fn keeps_span(buoy: Buoy, other: Buoy, begun: Moment, at: Moment) {
-  require differ_by_visit(buoy, other, begun) and is_beyond_neighbors(at, begun, buoy)
-
-  claim buoy.span_at(at) == other.span_at(at)
-}
-
-proof fn is_corrected_alike(
-  was: Sample,
-  sample: Sample,
+// Reads any buoy's window, reports or takes back any lone check, and reads the window again.
+pub fn check_stays_between_its_neighbors(
   state: State,
-  changed: State,
+  family: Family,
+  command: Command,
+  now: Moment,
   name: Name,
-  buoy: Buoy,
-  changed_buoy: Buoy,
-) {
-  require is_from_own_span(state, name, buoy, was)
-    and is_from_own_span(changed, name, changed_buoy, sample)
-  require was.reading == sample.reading
-    and buoy.span_at(was.reading.at) == changed_buoy.span_at(was.reading.at)
-  require every at: Moment { state.raw_at(name, at) == changed.raw_at(name, at) }
-  require buoy.checks == changed_buoy.checks
+  window: Window,
+) -> ProofOnly<Bool> {
+  claim if succeeds { result }
 
-  claim was == sample
+  (checked, at) = match command {
+    :check(buoy, at, _) | :uncheck(buoy, at) => (buoy, at)
+    :launch(_, _) | :plot(_, _, _) | :visit(_, _, _, _) | :withdraw(_, _) => return proof_only(true)
+  }
 
-  prove every a: Period {
-    every b: Period {
-      if a.span == b.span
-          and is_period(a, state, name, buoy)
-          and is_period(b, changed, name, changed_buoy) {
-        a == b
+  var changed = copy state
+
+  // allow(lost-edit): the changed state is only read, to compare it with the original.
+  _ = commands.run(edit changed, family, command, now)
+  (earlier, later) = (samples_in(state, name, window), samples_in(changed, name, window))
+  buoy = state.buoy(name)
+  spec changed_buoy = changed.buoys.row(name) else buoy
+  prove if name != checked { buoy == changed_buoy }
+  prove every was in earlier {
+    every sample in later {
+      if sample.reading.at == was.reading.at
+          and (name != checked or not is_within_reach(was.reading.at, at, state, name, buoy)) {
+        sample == was
       }
     }
   } by {
-    period_is_unique(a, b, state, changed, name, buoy, changed_buoy)
+    prove state.has_reading(name, was.reading) and changed.has_reading(name, sample.reading)
+    if name == checked {
+      keeps_sample(was, sample, at, state, changed, name, buoy, changed_buoy)
+    } else {
+      is_corrected_alike(was, sample, state, changed, name, buoy, changed_buoy)
+    }
+  }
+
+  proof_only(
+    every was in earlier {
+      if name != checked or not is_within_reach(was.reading.at, at, state, name, buoy) {
+        later.has(was)
+      }
+    }
+  )
+}
+
+// Whether a time is in the period of a check that takes a reading, with no measured error between
+// it and that reading. The launch's and the visits' errors are at the period's ends.
+spec fn is_within_reach(at: Moment, checked: Moment, state: State, name: Name, buoy: Buoy) -> Bool {
+  span = buoy.span_at(at) else return false
+  any own: Moment {
+    state.takes(name, span, checked, own) and every other: Anchor {
+      if is_found_first(other, state, name, buoy, span) {
+        not (at < other.at < own or own < other.at < at)
+      }
+    }
   }
 }

@@ -16,3 +16,30 @@ pub proof fn takes_own_error(period: Period, reading: Reading) {
     if anchor.at == reading.at { salinity == max(reading.raw - anchor.error, 0) }
   }
 }
+
+// A measured error shields the readings beyond it from any change to the one at the time `moved`.
+pub proof fn shields(fence: Anchor, a: Period, b: Period, moved: Moment, reading: Reading) {
+  require a.is_in_order() and b.is_in_order()
+  require a.span == b.span and a.opening == b.opening and a.closing == b.closing
+  require every anchor: Anchor {
+    anchor.at == moved or a.lone.has(anchor) == b.lone.has(anchor)
+  }
+
+  require a.lone.has(fence) and a.span.contains(reading.at)
+  require reading.at < fence.at < moved or moved < fence.at < reading.at
+
+  claim a.estimate(reading) == b.estimate(reading)
+
+  prove b.lone.has(fence)
+
+  i = a.lone.partition_point(anchor => anchor.at <= reading.at)
+  j = b.lone.partition_point(anchor => anchor.at <= reading.at)
+  prove if i > 0 { b.lone.has(a.lone[i - 1]) }
+  prove if j > 0 { a.lone.has(b.lone[j - 1]) }
+  prove a.lone.get(i - 1) == b.lone.get(j - 1)
+  prove if i < a.lone.size { b.lone.has(a.lone[i]) }
+  prove if j < b.lone.size { a.lone.has(b.lone[j]) }
+  prove a.lone.get(i) == b.lone.get(j)
+  prove a.error_at(reading.at) == b.error_at(reading.at)
+  prove a.estimate(reading).status == b.estimate(reading).status
+}
