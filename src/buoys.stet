@@ -67,6 +67,26 @@ pub proof fn checks_in_order(checks: [LoneCheck]) {
   if checks.size > 1 { checks_in_order(checks[..checks.size - 1]) }
 }
 
+pub spec fn Buoy.has_same_reports(self, other: Buoy) -> Bool {
+  @launched == other.launched
+    and (every visit: Visit { @visits.has(visit) == other.visits.has(visit) })
+    and every check: LoneCheck { @checks.has(check) == other.checks.has(check) }
+}
+
+// A buoy keeps no trace of the order in which its reports came.
+pub proof fn reports_decide_buoy(buoy: Buoy, other: Buoy) {
+  require buoy.has_same_reports(other)
+
+  claim buoy.visits == other.visits and buoy.checks == other.checks
+
+  in_order(buoy.visits)
+  in_order(other.visits)
+  checks_in_order(buoy.checks)
+  checks_in_order(other.checks)
+  same_members_sorted(buoy.visits, other.visits, (a, b) => a.before.at < b.before.at)
+  same_members_sorted(buoy.checks, other.checks, (a, b) => a.at < b.at)
+}
+
 pub fn Buoy.new(owner: Family, launched: Moment) -> Buoy { Buoy { owner, launched } }
 
 // Mends a launch time that was reported wrongly.

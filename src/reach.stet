@@ -1,8 +1,8 @@
-// Proves which readings a visit or a lone check can't change. That compares two requests, so it
-// can't be a claim on either. Nothing calls this code.
+// Proves which readings a visit or a lone check can't change, and that the order of arrival changes
+// none. That compares two requests, so it can't be a claim on either. Nothing calls this code.
 part proofs/reach
 
-import ./buoys { Buoy }
+import ./buoys { Buoy, reports_decide_buoy }
 import ./commands
 import ./drift { Anchor, Period, Sample, shields }
 import ./measures { Family, Name, Window }
@@ -125,4 +125,38 @@ spec fn is_within_reach(at: Moment, checked: Moment, state: State, name: Name, b
       }
     }
   }
+}
+
+// Reads a window from two states that hold the same reports for its buoy, however those arrived.
+pub fn arrival_order_is_ignored(
+  state: State,
+  other: State,
+  name: Name,
+  window: Window,
+) -> ProofOnly<Bool> {
+  claim if succeeds { result }
+
+  (samples, others) = (samples_in(state, name, window), samples_in(other, name, window))
+  (buoy, other_buoy) = (state.buoy(name), other.buoy(name))
+  spec holds_the_same = buoy.has_same_reports(other_buoy)
+    and every at: Moment { state.raw_at(name, at) == other.raw_at(name, at) }
+  prove if holds_the_same {
+    every was in samples { others.has(was) }
+  } by {
+    reports_decide_buoy(buoy, other_buoy)
+    prove every was in samples {
+      every sample in others {
+        if sample.reading.at == was.reading.at { sample == was }
+      }
+    } by {
+      prove state.has_reading(name, was.reading) and other.has_reading(name, sample.reading)
+      is_corrected_alike(was, sample, state, other, name, buoy, other_buoy)
+    }
+  }
+
+  proof_only(
+    if holds_the_same {
+      every sample in samples { others.has(sample) }
+    }
+  )
 }
