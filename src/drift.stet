@@ -173,7 +173,7 @@ fn error_between(first: Anchor, last: Anchor, at: Moment) -> SensorError {
 
 // `periods` has the buoy's periods, by the time that each starts.
 pub fn correct(buoy: Buoy, periods: Map<Moment, Period>, reading: Reading) -> Sample {
-  require buoy.span_at(reading.at) is none
+  proved require buoy.span_at(reading.at) is none
     or buoy.span_at(reading.at) is some(span) and periods.has(span.start)
 
   claim result.reading == reading
