@@ -57,7 +57,7 @@ proof fn in_order(visits: [Visit]) {
   if visits.size > 1 { in_order(visits[..visits.size - 1]) }
 }
 
-pub proof fn checks_in_order(checks: [LoneCheck]) {
+proof fn checks_in_order(checks: [LoneCheck]) {
   require every i in 1..checks.size { checks[i - 1].at < checks[i].at }
 
   claim every i in 0..checks.size {
@@ -81,8 +81,8 @@ pub proof fn reports_decide_buoy(buoy: Buoy, other: Buoy) {
 
   in_order(buoy.visits)
   in_order(other.visits)
-  checks_in_order(buoy.checks)
-  checks_in_order(other.checks)
+
+  // Each list is sorted, so its members decide it.
   same_members_sorted(buoy.visits, other.visits, (a, b) => a.before.at < b.before.at)
   same_members_sorted(buoy.checks, other.checks, (a, b) => a.at < b.at)
 }
@@ -166,7 +166,6 @@ pub fn Buoy.add_check(edit self, check: LoneCheck) {
 
   claim succeeds == ((old @checks).has(check) or (is_free and has_room))
 
-  proof checks_in_order(@checks)
   index = @checks_before(check.at)
   if @checks.get(index) is some(other) and other.at == check.at {
     if other == check { return }
@@ -210,7 +209,6 @@ pub fn Buoy.checks_during(self, span: Span) -> [LoneCheck] {
     every j in 0..i { result[j].at < result[i].at }
   }
 
-  proof checks_in_order(@checks)
   closing = span.closing else return @checks[@checks_before(span.start)..]
   @checks[@checks_before(span.start)..@checks.partition_point(check => check.at <= closing.at)]
 }
@@ -322,7 +320,6 @@ pub fn Buoy.span_at(self, at: Moment) -> Span? {
     if @span(index).contains(at) { result == @span(index) }
   }
 
-  proof in_order(@visits)
   span = @span(@visits_begun_before(at))
   if span.start <= at { span } else { none }
 }

@@ -1,7 +1,7 @@
 // Compares a span's hand checks with its stored readings, and decides which of the checks count.
 part proofs/periods
 
-import ./buoys { Buoy, Span, checks_in_order }
+import ./buoys { Buoy, Span }
 import ./drift { Anchor, Ends, Period }
 import ./measures { Name }
 import ./state { State }
@@ -11,11 +11,8 @@ pub fn period_of(state: State, name: Name, buoy: Buoy, span: Span) -> Period {
 
   ends = state.ends_of(name, span)
   var period = Period(span, ends)
-  spec of_visits = period
   checks = buoy.checks_during(span)
   for done, check in checks {
-    invariant period.span == span
-    invariant period.opening == of_visits.opening and period.closing == of_visits.closing
     invariant period.is_in_order()
     invariant every anchor in period.lone {
       done > 0 and anchor.at <= checks[done - 1].at and state.raw_at(name, anchor.at) is not none
@@ -29,17 +26,17 @@ pub fn period_of(state: State, name: Name, buoy: Buoy, span: Span) -> Period {
     }
 
     anchor = state.error_found(name, span, check) else continue
+
+    // A visit's check wins its reading, and else the earliest does.
     is_taken = period.opening?.at == anchor.at
       or period.closing?.at == anchor.at
       or period.lone.last()?.at == anchor.at
-    prove every earlier in period.lone { earlier.at <= anchor.at }
     prove is_taken == period.is_checked_at(anchor.at)
     if not is_taken {
       prove every other in buoy.checks { not (anchor.at <= other.at < check.at) } by {
         prove if anchor.at <= other.at < check.at { state.takes(name, span, other.at, anchor.at) }
       }
 
-      prove is_found_first(anchor, state, name, buoy, span)
       period.lone.push(anchor)
     }
   }

@@ -36,7 +36,6 @@ pub fn visit_stays_in_its_period(
   (earlier, later) = (samples_in(state, name, window), samples_in(changed, name, window))
   buoy = state.buoy(name)
   spec changed_buoy = changed.buoys.row(name) else buoy
-  prove if name != visited { buoy == changed_buoy }
   prove every was in earlier {
     every sample in later {
       if sample.reading.at == was.reading.at
@@ -45,7 +44,6 @@ pub fn visit_stays_in_its_period(
       }
     }
   } by {
-    prove state.has_reading(name, was.reading) and changed.has_reading(name, sample.reading)
     if name == visited { keeps_span(buoy, changed_buoy, begun, was.reading.at) }
     is_corrected_alike(was, sample, state, changed, name, buoy, changed_buoy)
   }
@@ -88,7 +86,6 @@ pub fn check_stays_between_its_neighbors(
   (earlier, later) = (samples_in(state, name, window), samples_in(changed, name, window))
   buoy = state.buoy(name)
   spec changed_buoy = changed.buoys.row(name) else buoy
-  prove if name != checked { buoy == changed_buoy }
   prove every was in earlier {
     every sample in later {
       if sample.reading.at == was.reading.at
@@ -97,7 +94,6 @@ pub fn check_stays_between_its_neighbors(
       }
     }
   } by {
-    prove state.has_reading(name, was.reading) and changed.has_reading(name, sample.reading)
     if name == checked {
       keeps_sample(was, sample, at, state, changed, name, buoy, changed_buoy)
     } else {
@@ -149,7 +145,6 @@ pub fn arrival_order_is_ignored(
         if sample.reading.at == was.reading.at { sample == was }
       }
     } by {
-      prove state.has_reading(name, was.reading) and other.has_reading(name, sample.reading)
       is_corrected_alike(was, sample, state, other, name, buoy, other_buoy)
     }
   }

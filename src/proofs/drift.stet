@@ -40,6 +40,5 @@ pub proof fn shields(fence: Anchor, a: Period, b: Period, moved: Moment, reading
   prove if i < a.lone.size { b.lone.has(a.lone[i]) }
   prove if j < b.lone.size { a.lone.has(b.lone[j]) }
   prove a.lone.get(i) == b.lone.get(j)
-  prove a.error_at(reading.at) == b.error_at(reading.at)
   prove a.estimate(reading).status == b.estimate(reading).status
 }

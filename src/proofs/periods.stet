@@ -18,8 +18,6 @@ proof fn has_winners(period: Period, state: State, name: Name, buoy: Buoy) {
       period.lone.has(anchor)
     }
   }
-
-  checks_in_order(buoy.checks)
 }
 
 // A span has just one period, which depends on nothing but its buoy's readings and lone checks.
@@ -46,7 +44,6 @@ pub proof fn period_is_unique(
 
   claim a == b
 
-  prove a.opening == b.opening and a.closing == b.closing
   prove every anchor: Anchor { a.lone.has(anchor) == b.lone.has(anchor) } by {
     has_same_winner(anchor, state, other, name, a.span, buoy, other_buoy)
   }

@@ -5,8 +5,17 @@ proof fn keeps_span(buoy: Buoy, other: Buoy, begun: Moment, at: Moment) {
   require differ_by_visit(buoy, other, begun) and is_beyond_neighbors(at, begun, buoy)
 
   claim buoy.span_at(at) == other.span_at(at)
+
+  prove (buoy.span_at(at) is none) == (other.span_at(at) is none)
+
+  span = buoy.span_at(at) else return
+  other_span = other.span_at(at) else return
+  prove span.start == other_span.start
+  prove span.opening == other_span.opening
+  prove span.closing == other_span.closing
 }
 
+// The same span, readings and lone checks give the same correction.
 proof fn is_corrected_alike(
   was: Sample,
   sample: Sample,
@@ -38,6 +47,8 @@ proof fn is_corrected_alike(
   }
 }
 
+// If the check takes a reading in this period, a measured error lies between the two readings.
+// If it doesn't, the period is as it was.
 proof fn keeps_sample(
   was: Sample,
   sample: Sample,

@@ -51,7 +51,7 @@ proof fn jump_is_hidden(state: State, name: Name, buoy: Buoy, earlier: Sample, l
   } by {
     prove period.span.opening is some(hand) and from < hand.at <= to
     first_is_checked(period, state, name, buoy, later)
-    checked_shows_hand_check(period, state, name, buoy, later)
+    checked_shows_hand_check(period, state, name, buoy, later)  // As on the earlier side.
   }
 }
 
