@@ -1,6 +1,6 @@
 # Fouled Sensor Corrector
 
-A server for seaweed farmers who share salinity buoys. A shore gateway forwards the buoys' readings over UDP. Growth on a sensor slowly bends them, so whoever cleans a buoy measures the sea by hand before and after, and reports that over TCP. The server spreads the error back over the time since the last visit. Families then read each plot's spells of low salinity, and which buoy to clean next.
+A server for seaweed farmers who share salinity buoys. A shore gateway forwards the buoys' readings over UDP. Growth on a sensor slowly bends them, so whoever cleans a buoy measures the sea by hand before and after, and reports that over TCP. A family may also report a check with no cleaning, or a cleaning with no check. The server spreads each error back over the time since the one before. Families then read each plot's spells of low salinity, and which buoy to clean next.
 
 ## Running it
 
@@ -41,19 +41,32 @@ The visit finds that the sensor read 6 too low, and only the real dip is left:
 
 ## How readings are corrected
 
-A buoy's launch and its visits cut its time into periods. The check after a cleaning is compared with the next period's first reading, and the check before a cleaning with the last reading of the period that it closes. That gives the sensor's error at each end, and each reading has the error on the straight line between them taken off. A check and a reading are only compared if they're within 70 minutes, so **readings must be at most 70 minutes apart**, which lets an hourly one be ten minutes late. Every few minutes is much better. At the launch, the sensor is taken to be right. So is a cleaned one whose check has no reading near it, but that period stays provisional.
+A buoy's launch and its visits cut its time into periods. The check after a cleaning is compared with the next period's first reading, and the check before a cleaning with the last reading of the period that it closes. A *lone check*, which has no cleaning, is compared with its period's latest reading at or before it. A check and a reading are only compared if they're within 70 minutes, so **readings must be at most 70 minutes apart**, which lets an hourly one be ten minutes late. Every few minutes is much better. Where several checks take the same reading, a visit's wins, and else the earliest. The others show their errors, but count for nothing.
+
+A period's *measured errors* are those that its winning checks found, each at its reading's time. The launch counts as one of 0. The sensor's error is taken to run on a straight line from each to the next, and to stay steady after the last, and each reading has that taken off. If no error was measured after a cleaning, because there was no meter or no reading near the check, the line starts from 0 at the visit's end. That 0 isn't a measured error.
 
 | A reading is | when |
 |-|-|
-| `corrected` | the check that closes its period has been compared with a reading, and so has the one that opens it, unless the launch does. |
-| `provisional` | that hasn't happened, as for all readings since the last visit. Until the closing check is compared, only the error at the period's start is taken off. |
+| `corrected` | its period has two or more measured errors, and it lies from the first to the last, both included. |
+| `provisional` | it's any other reading from the sea, as are all since the last hand measurement. |
 | `out-of-water` | it's from before the launch, or between a visit's two checks. It's kept, but never used. |
+
+### When a check is worth taking
+
+Growth speeds up, so one straight line between cleanings is too steep early on, and too gentle later. Where the sensor reads low, that lifts the readings in between too far, and hides real spells. Each lone check bends the line toward the truth, so take one whenever you pass a buoy with a meter. It's worth most:
+
+- **From the middle of a period on, and the more so the longer it's been since its last measured error.** That's where the line is furthest out. The readings between the two are corrected at once, without waiting for the cleaning.
+- **When a provisional spell shows.** A check tells whether that's the sea or the growth.
+- **Around a cleaning with no meter.** Readings are corrected only from one measured error to another in the same period. So take one check shortly before the cleaning, one just after the first reading that follows it, and one later.
+- **A day or more after the period's first measured error.** That gives a rate, which can bring the cleaning forward.
+
+It isn't worth taking if the buoy has had no reading for over 70 minutes, or if another check has taken its latest reading. In heavy rain it does harm, for the reason below. Measure just after a reading if you can, since a lone check is never compared with a later one. A reply of `OK -` means that it has found no error, though it may yet if a reading arrives late.
 
 ### Advice and limits
 
-- **Report a visit just after the launch.** A launch is taken as a clean and right start. If the sensor is wrong from the first day, that's mistaken for growth, and the first period can show a corrected spell that never happened. An early visit measures that error.
+- **Report a visit just after the launch.** A launch is taken as a clean and right start. If the sensor is wrong from the first day, that's mistaken for growth, and the first period can show a corrected spell that never happened. An early visit measures that error. An early lone check mends the readings after it too, but the first period's rate still starts from the launch's 0.
 - **Take the checks close to readings, and not in heavy rain.** The server isn't told how often a buoy reports, and can't tell a change in the sea between a check and its reading from the sensor's error. Such a change can hide a real spell, or make up a corrected one.
-- **Report every cleaning.** The server knows of one only by its report. The jump from a cleaning that's unreported, or withdrawn, can show as a change in the sea.
+- **Report every cleaning, even with no meter.** The server knows of one only by its report. The jump from a cleaning that's unreported, or withdrawn, can show as a change in the sea.
 - **Drift is taken to be an offset.** A sensor that scales its readings instead leaves fresh water reported a little too salty.
 
 ## The protocols
@@ -74,10 +87,14 @@ A request is one line, and the first has to be `LOGIN token`. A reply is `OK …
 |-|-|
 | `BUOY buoy time` | Add a buoy that went into the sea clean at that time, or mend the time of your own. |
 | `PLOT plot buoy [threshold]` | Add or change your plot. Salinity below the threshold, 28 by default, is low. |
-| `VISIT buoy time salinity time salinity [ashore]` | Report the hand checks before and after a cleaning. The reply has the sensor's error at each, so that a slip stands out. |
+| `VISIT buoy time salinity time salinity [ashore]` | Report the hand checks before and after a cleaning. Either salinity, or both, is `-` if it wasn't measured. The reply has the sensor's error at each, so that a slip stands out. |
 | `WITHDRAW buoy time` | Take back your own visit, by the time of its first check. |
+| `CHECK buoy time salinity` | Report a hand check with no cleaning. The reply has the sensor's error, or `-` if it finds none. |
+| `UNCHECK buoy time` | Take back your own lone check. |
 
 A visit whose checks are more than six hours apart gets `ERR long`, since a mistyped date would hide every reading between them. If the buoy really was out for that long, end the line with `ashore`, which lifts that limit and does nothing else. A date that's wrong in both checks isn't caught this way.
+
+Sending your own lone check again is safe, and any other at that buoy and time gets `ERR conflict`. One from before the launch, or strictly between a visit's two times, is kept and finds no error. A buoy has room for 10,000, and one family may use half.
 
 A listing is `OK n` and then n lines, with `-` for what isn't known. A window includes `from` and not `to`, and may have up to 100,000 readings.
 
@@ -85,6 +102,7 @@ A listing is `OK n` and then n lines, with `-` for what isn't known. A window in
 |-|-|
 | `PLOTS` | `plot buoy threshold family` |
 | `VISITS buoy` | `time salinity time salinity error-before error-after family` |
+| `CHECKS buoy` | `time salinity error family`, for the lone checks, in order of time. |
 | `READINGS buoy from to` | `time raw salinity status` |
 | `SPELLS plot from to` | `spell start end minutes lowest status onset ending`, after two lines of totals: the minutes that were watched and that were low, first on corrected readings and then on provisional ones. |
 | `CLEANING` | `buoy due\|later due-time last-cleaned drift-per-day last-reading`, with the buoy to clean next at the top. |
@@ -93,10 +111,11 @@ A spell runs from its first low reading to the reading that shows it's over, or 
 
 - `sea`: salinity crossed the threshold between two corrected readings.
 - `unconfirmed`: it crossed at a provisional reading, so the cause may be growth, or a cleaning that hasn't been corrected for.
+- `cleaning`: it would be `unconfirmed`, but a visit with a `-` lies between the two readings, so it may be just the sensor's jump. That time is still watched.
 - `gap`: there's no reading for over 70 minutes on that side.
 - `open`: the window has no more readings on that side, so the spell may run on.
 
-A buoy is due once it's expected to have drifted by 1, at the rate of its latest corrected period of a day or more. That's at most 30 days after its last cleaning, and 14 days if it has no such period.
+A period's rate runs from its first measured error to its last, if those are a day or more apart. A buoy is due once it's expected to have drifted by 1, at the rate of its latest finished period that has one. That's at most 30 days after its last cleaning, and 14 days if it has no such period. The period since the last cleaning replaces that time, and the drift that's shown, only if its rate makes the buoy due sooner. A lone check never moves `last-cleaned`.
 
 ## What's proved
 
@@ -106,21 +125,23 @@ These hold for any stored data. They take the store and the other libraries to w
 
 - The store is changed only by a signed datagram or a signed-in family's command, and read only for a signed-in family, apart from its own upkeep. A command runs in the name of the family whose token was accepted.
 - No change to the store alters or removes a raw reading. That's also checked on every write.
-- A datagram's readings are saved only after its signature is verified, and acknowledged only after they're saved. Each line that's answered with `ok` is stored, and a datagram changes no buoy, visit or plot.
-- No command adds a reading, removes a buoy or a plot, or adds, changes or removes another family's visit, plot or launch time. One that succeeds has done what it asked, and changes no launch time, visit or plot that it doesn't name.
-- No command takes a family past half of the room for buoys, for plots, or for a buoy's visits.
+- A datagram's readings are saved only after its signature is verified, and acknowledged only after they're saved. Each line that's answered with `ok` is stored, and a datagram changes no buoy, visit, lone check or plot.
+- No command adds a reading, removes a buoy or a plot, or adds, changes or removes another family's visit, lone check, plot or launch time. One that succeeds has done what it asked, and changes no launch time, visit, lone check or plot that it doesn't name.
+- No command takes a family past half of the room for buoys, for plots, or for a buoy's visits or lone checks.
 - No new visit of more than six hours is stored unless its line had `ashore` after the checks. A command is refused as `long` just when it's such a visit without that word and isn't in the future, whatever is stored, and then it changes nothing.
-- A buoy's visits never overlap. Reporting one adds just that one, and withdrawing one removes just that one.
+- A buoy's visits never overlap. Reporting one adds just that one, and withdrawing one removes just that one. The same goes for its lone checks, no two of which have the same time.
 
 **Readings**
 
 - A window has all of the buoy's stored readings from that time, in order, and no others.
-- A reading's correction depends only on the visits on either side of it, and on that period's first and last stored readings, whatever the window. Once the closing check is compared, the error that's taken off is on the straight line between those at the period's ends, and never beyond them. Until then, it's the error at the period's start. Either way, the salinity stops at 0.
+- A reading is corrected by just the errors that its own period's winning checks found, whatever the window. The error that's taken off is on the straight line between those on either side of it, and never beyond them, or is the last one held steady. After a cleaning with no measured error, the line starts from 0. The salinity stops at 0, and the status is as the table above says.
+- Two stores with the same readings, launch time, visits and lone checks for a buoy give the same corrections, in whatever order those arrived.
 - Reporting or withdrawing a visit changes no reading outside the period between the visits on either side of it, and none of another buoy's.
-- Readings since the last check are provisional, and those from before the launch or during a reported cleaning get no salinity.
-- If the readings on the two sides of a reported cleaning are within 70 minutes of each other, or are both corrected, each is given the value of a hand check within 70 minutes of it, whatever the sensor read. Otherwise the jump may show, in provisional readings and their spells, but no spell or total runs across it.
+- Reporting or taking back a lone check changes no reading outside its own period, and none beyond the measured errors on either side of its reading. If it takes no reading, it changes none.
+- Readings since the last hand measurement are provisional, and those from before the launch or during a reported cleaning get no salinity.
+- If the readings on the two sides of a reported cleaning are both corrected, or are within 70 minutes of each other with no `-` in a visit between them, each is given the value of a hand check within 70 minutes of it, whatever the sensor read. So an edge across a cleaning is `sea` only between such values. Otherwise the jump may show, in provisional readings and their spells. Across a `-` that time is still watched, but no spell or total runs across more than 70 minutes.
 
-**Spells,** for the readings and the threshold that they're worked out from
+**Spells,** for the readings, the visits and the threshold that they're worked out from
 
 - Every low reading is in just one spell, and every reading during a spell is low. A spell starts at a low reading, lasts until the reading that shows it's over, and never covers more than 70 minutes without readings.
 - A spell's `lowest` is that of its lowest reading, and it's provisional just when one of its readings is.
@@ -129,11 +150,11 @@ These hold for any stored data. They take the store and the other libraries to w
 
 **Cleaning**
 
-- Every buoy is listed once, in order of when it's due. That time follows the rule above to within a minute, from the latest period that shows a rate.
+- Every buoy is listed once, in order of when it's due. That time follows the rule above to within a minute, from the latest finished period that has a rate, or from the current one if that's sooner.
 
 ## What's only tested
 
-- **Against plain models, on generated histories:** the text of the replies to `READINGS`, `SPELLS`, `VISITS` and `CLEANING`. That covers what the proofs leave out: that a request's own window is passed to those rules, the errors that a visit shows, and a buoy's `due` or `later`, drift per day and last reading.
-- **By examples:** parsing, the text of the other replies, that a request's or a plot's own buoy and threshold are used, that `ashore` does nothing else, the quotas and the other limits, which token belongs to which family, and that no token is sent back or logged. That a valid request is accepted is proved of the steps that add a reading, add or withdraw a visit, and mend a launch time, but is only tested of whole requests.
+- **Against plain models, on generated histories:** the text of the replies to `READINGS`, `SPELLS`, `VISITS`, `CHECKS` and `CLEANING`. That covers what the proofs leave out: that a request's own window is passed to those rules, the errors that a visit or a lone check shows, and a buoy's `due` or `later`, drift per day and last reading.
+- **By examples:** parsing, the text of the other replies, that a request's or a plot's own buoy and threshold are used, that `ashore` does nothing else, the quotas and the other limits, which token belongs to which family, and that no token is sent back or logged. That a valid request is accepted is proved of the steps that add a reading, add or take back a visit or a lone check, and mend a launch time, but is only tested of whole requests.
 - **By simulation:** that what was acknowledged is kept through crashes, power cuts and full disks, and that families and the gateway can act at once.
-- **On the built server:** test/load.py sends the largest datagrams, and reads the largest window.
+- **On the built server:** test/load.py sends the largest datagrams, and reads the largest window, and a period with 10,000 lone checks.
