@@ -95,6 +95,7 @@ fn Model.measured(self, period: ModelPeriod) -> List<ModelError> {
   var errors = List<ModelError>()
   if period.previous is none { errors.push(ModelError { minute: launch, hundredths: 0 }) }
   times = @minutes(period.start, period.end + 1)
+  takers = @checks.keys().sorted().map(checked => (@taken_by(checked), @checks[checked]))
   for i, minute in times {
     var hands = List<Int>()
     if period.previous?.after is some(sea) and i == 0 and minute - period.start <= 70 {
@@ -105,8 +106,8 @@ fn Model.measured(self, period: ModelPeriod) -> List<ModelError> {
       hands.push(sea)
     }
 
-    earliest = @checks.keys().filter(checked => @taken_by(checked) == minute).min()
-    if hands.is_empty() and earliest is some(checked) { hands.push(@checks[checked]) }
+    earliest = takers.first_where(((taken, _)) => taken == minute)
+    if hands.is_empty() and earliest is some((_, sea)) { hands.push(sea) }
     for sea in hands {
       errors.push(ModelError { minute, hundredths: @raw[minute] - sea })
     }
