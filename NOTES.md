@@ -2,7 +2,7 @@
 
 ## Open questions
 
-None.
+**Should `SPELLS` join two spells whose break has a gap, which is over 70 minutes without a usable reading?** The ticket that added `minutes` joins across any break that's short enough, and doesn't mention gaps. But that line would count the gap in its `minutes`, lose any `gap` edges beside it, and could call it all `corrected`, which rule 5 forbids. So those spells are listed apart, whatever the number. To join them, rule 5 would have to be about the totals alone.
 
 ## Rules that always hold
 
@@ -16,6 +16,7 @@ None.
 8. Time between neighbouring usable readings counts as watched just when they're at most 70 minutes apart.
 9. Reporting or taking back a lone check changes no reading outside its own period, and none beyond the measured errors on either side of its reading.
 10. The order in which readings, visits and checks arrive changes no correction.
+11. With no number, or with 0, `SPELLS` joins no spells. Whatever the number, every low reading is in just one listed spell, and the totals are the same.
 
 ## Other rules
 
@@ -46,6 +47,8 @@ These hold too:
 - One limit of 70 minutes, with exactly 70 inside it, decides watched and low time, spells and their edges, and whether a hand check is compared with a reading. It applies to all stored history.
 - The time from one usable reading to the next can be watched even during a cleaning. It's low if the earlier reading is, and provisional if either is.
 - Only the steps between a window's own readings are counted, so a day of hourly readings has 23 watched hours.
+- The reading that shows that a spell is over isn't one of its own, so it doesn't make it provisional. In a joined spell it does if it's in a break.
+- The number after a `SPELLS` window may have leading zeros. A wrong one is `bad` even if the window's times are in the wrong order.
 - Minutes are rounded down, as is the time until a buoy is due. Buoys that are due together are listed in order of name.
 - Times are kept to the microsecond.
 - A reading or a check may be up to ten minutes ahead of the server's clock.
