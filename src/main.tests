@@ -503,12 +503,15 @@ fn nov1(time: Str) -> Text {
   "2026-11-01T{time}{if time.size == 5 { ":00" } else { "" }}Z"
 }
 
-// Forwards a reading for each hour of 1 November, from midnight on.
-fn forward_hourly(values: Str) {
-  for hour, raw in values.words().list() {
-    expect forward(["reef {nov1("{hour.zero_pad(2)}:00")} {raw}"]) == "ok"
+// Forwards readings that are this far apart on 1 November, from midnight on.
+fn forward_every(interval: Duration, values: Str) {
+  for index, raw in values.words().list() {
+    at = measures.parse_time(nov1("00:00")) + interval * index
+    expect forward(["reef {measures.format_time(at)} {raw}"]) == "ok"
   }
 }
+
+fn forward_hourly(values: Str) { forward_every(1h, values) }
 
 fn send_visit(begun: Str, before: Str, ended: Str, after: Str) -> Text {
   send("sari", "VISIT reef {nov1(begun)} {before} {nov1(ended)} {after}")
@@ -743,5 +746,153 @@ test "lone checks bring a cleaning forward, and their rate outlasts a cleaning w
       expect send("sari", request) == reply
       expect send("sari", "CLEANING") == "OK 1\nreef due {forecast} 2026-11-09T00:00:00Z"
     }
+  })
+}
+
+// ## Joined spells
+
+fn spells_with(minutes: Str) -> Text {
+  send("sari", "SPELLS north 2026-11-01T00:00:00Z 2026-11-02T00:00:00Z {minutes}")
+}
+
+const hovering = "30 27.9 28.1 27.5 28 28.2 27.8 30"
+
+test "spells are listed as one if their break is at most the minutes that were asked for" {
+  with_server(() => {
+    set_up_november([])
+    forward_every(10m, hovering)
+    for reply in [first_day_spells(), spells_with("0"), spells_with("9")] {
+      expect reply == """
+        OK 5
+        corrected watched 0 low 0
+        provisional watched 70 low 30
+        spell {nov1("00:10")} {nov1("00:20")} 10 27.90 provisional unconfirmed unconfirmed
+        spell {nov1("00:30")} {nov1("00:40")} 10 27.50 provisional unconfirmed unconfirmed
+        spell {nov1("01:00")} {nov1("01:10")} 10 27.80 provisional unconfirmed unconfirmed
+        """
+    }
+
+    for minutes in ["10", "19", "0010"] {
+      expect spells_with(minutes) == """
+        OK 4
+        corrected watched 0 low 0
+        provisional watched 70 low 30
+        spell {nov1("00:10")} {nov1("00:40")} 30 27.50 provisional unconfirmed unconfirmed
+        spell {nov1("01:00")} {nov1("01:10")} 10 27.80 provisional unconfirmed unconfirmed
+        """
+    }
+
+    // The number isn't remembered.
+    expect first_day_spells().starts_with("OK 5")
+  })
+}
+
+test "only the window's own spells are joined" {
+  with_server(() => {
+    set_up_november([])
+    forward_every(10m, hovering)
+    expect send("sari", "SPELLS north 2026-11-01T00:30:00Z 2026-11-01T01:10:00Z 20") == """
+      OK 3
+      corrected watched 0 low 0
+      provisional watched 30 low 10
+      spell 2026-11-01T00:30:00Z 2026-11-01T01:00:00Z 30 27.50 provisional open open
+      """
+  })
+}
+
+test "a chain of spells is one, and is provisional until all of it is corrected" {
+  with_server(() => {
+    set_up_november([])
+    forward_every(10m, hovering)
+    expect send_check("00:40", "28") == "OK 0.00"
+    expect spells_with("20") == """
+      OK 3
+      corrected watched 40 low 20
+      provisional watched 30 low 10
+      spell 2026-11-01T00:10:00Z 2026-11-01T01:10:00Z 60 27.50 provisional sea unconfirmed
+      """
+
+    expect send_check("01:10", "30") == "OK 0.00"
+    expect spells_with("20").ends_with(" 60 27.50 corrected sea sea")
+  })
+}
+
+test "a break isn't rounded, and a joined spell's minutes are rounded down" {
+  with_server(() => {
+    set_up_november([])
+    forward_every(10m, "27 29")
+    expect forward(["reef {nov1("00:20:01")} 26"]) == "ok"
+    expect spells_with("10").starts_with("OK 4")
+    expect spells_with("11") == """
+      OK 3
+      corrected watched 0 low 0
+      provisional watched 20 low 10
+      spell 2026-11-01T00:00:00Z 2026-11-01T00:20:01Z 20 26.00 provisional open open
+      """
+  })
+}
+
+test "a break may last six hours" {
+  with_server(() => {
+    set_up_november([])
+    forward_hourly("30 27 29 29 29 29 29 29 26 30")
+    expect spells_with("359") == """
+      OK 4
+      corrected watched 0 low 0
+      provisional watched 540 low 120
+      spell 2026-11-01T01:00:00Z 2026-11-01T02:00:00Z 60 27.00 provisional unconfirmed unconfirmed
+      spell 2026-11-01T08:00:00Z 2026-11-01T09:00:00Z 60 26.00 provisional unconfirmed unconfirmed
+      """
+
+    expect spells_with("360") == """
+      OK 3
+      corrected watched 0 low 0
+      provisional watched 540 low 120
+      spell 2026-11-01T01:00:00Z 2026-11-01T09:00:00Z 480 26.00 provisional unconfirmed unconfirmed
+      """
+  })
+}
+
+test "a provisional reading in a break makes the joined spell provisional" {
+  with_server(() => {
+    set_up_november([])
+    forward_every(30m, "30 27 29 27.5 30")
+    expect send_visit("00:40", "-", "00:50", "-") == "OK - -"
+    for (time, sea) in [("00:30", "27"), ("01:30", "27.5"), ("02:00", "30")] {
+      expect send_check(time, sea) == "OK 0.00"
+    }
+
+    expect salinities() == "30.00 27.00 29.00? 27.50 30.00"
+    expect first_day_spells() == """
+      OK 4
+      corrected watched 60 low 30
+      provisional watched 60 low 30
+      spell 2026-11-01T00:30:00Z 2026-11-01T01:00:00Z 30 27.00 corrected sea cleaning
+      spell 2026-11-01T01:30:00Z 2026-11-01T02:00:00Z 30 27.50 corrected unconfirmed sea
+      """
+
+    expect spells_with("30") == """
+      OK 3
+      corrected watched 60 low 30
+      provisional watched 60 low 30
+      spell 2026-11-01T00:30:00Z 2026-11-01T02:00:00Z 90 27.00 provisional sea sea
+      """
+  })
+}
+
+test "the minutes are digits alone, up to 360, and only SPELLS takes them" {
+  with_server(() => {
+    set_up_november([])
+    expect spells_with("120") == "OK 2\ncorrected watched 0 low 0\nprovisional watched 0 low 0"
+    for word in ["361", "-1", "+5", "1.5", "2h", "-", "-0", "1_0", "18446744073709551617"] {
+      expect spells_with(word) == "ERR bad"
+    }
+
+    expect spells_with("120 120") == "ERR args"
+    expect send("sari", "SPELLS south {november} 120") == "ERR missing"
+    expect send("sari", "SPELLS south {november} 361") == "ERR bad"
+    expect send("sari", "SPELLS north {nov1("01:00")} {nov1("00:00")} 120") == "ERR order"
+    expect send("sari", "SPELLS north {nov1("01:00")} {nov1("00:00")} 361") == "ERR bad"
+    expect send("sari", "READINGS reef {november} 120") == "ERR args"
   })
 }

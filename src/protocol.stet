@@ -4,6 +4,9 @@ import ./measures { Name, parse_name, parse_salinity, parse_time, Salinity, Wind
 import ./plots { usual_threshold }
 import ./rejection { Rejection }
 
+// The longest break that a family may ask to have spells joined across.
+const max_break_minutes = 360
+
 pub type Request = query(Query) | command(Command)
 
 pub type Query =
@@ -12,7 +15,7 @@ pub type Query =
   | visits(buoy: Name)
   | checks(buoy: Name)
   | readings(buoy: Name, window: Window)
-  | spells(plot: Name, window: Window)
+  | spells(plot: Name, window: Window, max_break: Duration)
 
 pub type Command =
   | launch(buoy: Name, at: Moment)
@@ -53,7 +56,11 @@ pub fn parse(line: [u8]) -> Request {
     ["VISITS", buoy] => :query(:visits(parse_name(buoy)))
     ["CHECKS", buoy] => :query(:checks(parse_name(buoy)))
     ["READINGS", buoy, from, to] => :query(:readings(parse_name(buoy), parse_window(from, to)))
-    ["SPELLS", plot, from, to] => :query(:spells(parse_name(plot), parse_window(from, to)))
+    ["SPELLS", plot, from, to] => :query(:spells(parse_name(plot), parse_window(from, to), 0s))
+    ["SPELLS", plot, from, to, minutes] => {
+      max_break = parse_break(minutes)  // This comes first, so that `bad` wins over `order`.
+      :query(:spells(parse_name(plot), parse_window(from, to), max_break))
+    }
     [word, ..] if is_command(word) => fail Rejection.args
     else => fail Rejection.unknown
   }
@@ -68,6 +75,10 @@ fn parse_window(from_word: Str, to_word: Str) -> Window {
   (from, to) = (parse_time(from_word), parse_time(to_word))
   if from >= to { fail Rejection.order }
   Window { from, to }
+}
+
+fn parse_break(word: Str) -> Duration {
+  1m * (word.bytes.parse_digits_max(10, max_break_minutes) else fail Rejection.bad)
 }
 
 fn parse_check(at: Str, salinity: Str) -> HandCheck {

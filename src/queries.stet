@@ -17,7 +17,7 @@ pub fn run(state: State, query: Query, now: Moment) -> Text {
     :checks(buoy) => listing(check_lines(state, buoy))
     :readings(buoy, window) =>
       listing(samples_in(state, buoy, window).map(sample => sample_line(sample)))
-    :spells(plot, window) => listing(exposure_lines(state, plot, window))
+    :spells(plot, window, max_break) => listing(exposure_lines(state, plot, window, max_break))
   }
 }
 
@@ -91,7 +91,7 @@ fn plot_lines(state: State) -> List<Text> {
     .map(((name, plot)) => "{name} {plot.buoy} {plot.threshold} {plot.owner}")
 }
 
-fn exposure_lines(state: State, name: Name, window: Window) -> List<Text> {
+fn exposure_lines(state: State, name: Name, window: Window, max_break: Duration) -> List<Text> {
   plot = state.plot(name)
   points = spells.points_of(samples_in(state, plot.buoy, window))
   totals: List<Text> = Status.all.map(status => {
@@ -99,7 +99,7 @@ fn exposure_lines(state: State, name: Name, window: Window) -> List<Text> {
     "{status.name} watched {exposure.watched / 1m} low {exposure.low / 1m}"
   })
 
-  found = spells.find(points, plot.threshold, state.buoy(plot.buoy))
+  found = spells.find_joined(points, plot.threshold, state.buoy(plot.buoy), max_break)
   totals + found.map(spell => spell_line(spell))
 }
 

@@ -1,5 +1,5 @@
 // Finds the spells of low salinity in a buoy's corrected readings.
-part spell_rules
+part joining, spell_rules
 
 import ./buoys { Buoy }
 import ./drift { max_gap, Sample, Status }
@@ -17,7 +17,7 @@ pub type Edge =
   | open         // The window has no more readings on that side.
 
 // It lasts from its first low reading until the reading that shows it's over, or else until its
-// last low reading.
+// last low reading. A joined one also covers the breaks between its parts.
 pub data Spell {
   start: Moment,
   end: Moment,
