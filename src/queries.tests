@@ -11,6 +11,7 @@ const threshold = 2_800
 type Slot = Int where 0 <= it <= 23
 type Level = Int where 0 <= it <= 5
 type Length = Int where 1 <= it <= 4
+type Break = Int where 0 <= it <= 360
 
 const levels = [30, 2_101, 2_799, 2_800, 3_200, 3_555]
 
@@ -52,6 +53,7 @@ data ModelVisit { begun: Int, before: Int?, ended: Int, after: Int? }
 data ModelPoint { minute: Int, value: Int, is_corrected: Bool }
 data ModelError { minute: Int, hundredths: Int }
 data ModelPeriod { start: Int, end: Int, previous: ModelVisit?, next: ModelVisit? }
+data ModelSpell { start: Int, end: Int, lows: List<ModelPoint>, onset: Text, ending: Text }
 
 type Model {
   raw: Map<Int, Int> = Map(),
@@ -175,7 +177,7 @@ fn Model.edge(self, low: ModelPoint, other: ModelPoint?) -> Text {
   }
 }
 
-fn Model.spell_lines(self, from: Int, to: Int) -> List<Text> {
+fn Model.spell_lines(self, from: Int, to: Int, max_break: Int = 0) -> List<Text> {
   points = @minutes(from, to).filter_map(minute => @point(minute))
   var lines = List<Text>()
   for is_corrected in [true, false] {
@@ -193,7 +195,18 @@ fn Model.spell_lines(self, from: Int, to: Int) -> List<Text> {
     lines.push("{status(is_corrected)} watched {watched} low {low}")
   }
 
-  var lows = List<ModelPoint>(), onset = ""
+  for ModelSpell { start, end, lows, onset, ending } in joined(@spells(points), points, max_break) {
+    own = points.filter(point => start <= point.minute <= lows[lows.size - 1].minute)
+    lowest = ppt(lows.map(low => low.value).sorted()[0])
+    words = "{lowest} {status(own.all(point => point.is_corrected))} {onset} {ending}"
+    lines.push("spell {time_of(start)} {time_of(end)} {end - start} {words}")
+  }
+
+  lines
+}
+
+fn Model.spells(self, points: [ModelPoint]) -> List<ModelSpell> {
+  var found = List<ModelSpell>(), lows = List<ModelPoint>(), onset = ""
   for i, point in points {
     if point.value >= threshold { continue }
     if lows.is_empty() { onset = @edge(point, points.get(i - 1)) }
@@ -203,13 +216,28 @@ fn Model.spell_lines(self, from: Int, to: Int) -> List<Text> {
     if not is_cut and points[i + 1].value < threshold { continue }
 
     (start, end) = (lows[0].minute, if is_cut { point.minute } else { points[i + 1].minute })
-    lowest = ppt(lows.map(low => low.value).sorted()[0])
-    words = "{lowest} {status(lows.all(low => low.is_corrected))} {onset} {ending}"
-    lines.push("spell {time_of(start)} {time_of(end)} {end - start} {words}")
+    found.push(ModelSpell { start, end, lows, onset, ending })
     lows.clear()
   }
 
-  lines
+  found
+}
+
+fn joined(parts: [ModelSpell], points: [ModelPoint], max_break: Int) -> List<ModelSpell> {
+  var found = copy parts
+  for i in reverse 1..parts.size {
+    (a, b) = (found[i - 1], found[i])
+    has_gap = points.any(point => {
+      a.end <= point.minute < b.start
+        and not points.any(next => 0 < next.minute - point.minute <= 70)
+    })
+
+    if b.start - a.end > max_break or has_gap { continue }
+    found[i - 1] = ModelSpell { ..a, end: b.end, lows: a.lows + b.lows, ending: b.ending }
+    found.remove(i)
+  }
+
+  found
 }
 
 fn take_step(edit state: State, edit model: Model, step: Step) {
@@ -266,6 +294,14 @@ fn ask(edit state: State, request: Str, from: Int, to: Int) -> List<Text> {
   send(edit state, "{request} {time_of(from)} {time_of(to)}").lines()[1..].map(line => Text(line))
 }
 
+fn ask_joined(edit state: State, from: Int, to: Int, max_break: Int) -> List<Text> {
+  reply = send(edit state, "SPELLS north {time_of(from)} {time_of(to)} {max_break}")
+    .lines()
+    .map(line => Text(line))
+  expect reply[0] == "OK {reply.size - 1}"
+  reply[1..]
+}
+
 fn with_plot() -> State {
   var state = with_reef()
   expect send(edit state, "BUOY reef {time_of(launch)}") == "OK"
@@ -273,16 +309,63 @@ fn with_plot() -> State {
   state
 }
 
-test "readings and spells agree with the model" (steps: List<Step>, slot: Slot, slots: Slot) {
+test "readings and spells agree with the model" (
+  steps: List<Step>,
+  slot: Slot,
+  slots: Slot,
+  max_break: Break,
+) {
   var state = with_plot(), model = Model {}
   for step in steps { take_step(edit state, edit model, step) }
 
   for (from, to) in [(0, 1_000_000), (20 * slot, 20 * (slot + slots + 1))] {
     expect ask(edit state, "READINGS reef", from, to) == model.reading_lines(from, to)
     expect ask(edit state, "SPELLS north", from, to) == model.spell_lines(from, to)
+    expect ask_joined(edit state, from, to, max_break) == model.spell_lines(from, to, max_break)
   }
 
   expect send(edit state, "CHECKS reef").lines()[1..].map(line => Text(line)) == model.check_lines()
+}
+
+// A reading, whether a lone check confirms it, and whether a cleaning with no meter follows.
+data Hover { level: Level, is_checked: Bool, is_cleaned: Bool, slots_to_next: Length }
+
+test "whatever the number, each low reading is in just one spell, and the totals are the same" (
+  hovers: List<Hover>,
+  max_break: Break,
+) {
+  var state = with_plot(), model = Model {}, minute = launch
+  for hover in hovers {
+    model.raw[minute] = levels[hover.level]
+    state.add_reading("reef", reading_of(minute, levels[hover.level]))
+    if hover.is_checked {
+      model.checks[minute] = levels[hover.level]
+      expect send(edit state, "CHECK reef {time_of(minute)} {ppt(levels[hover.level])}")
+        == "OK 0.00"
+    }
+
+    if hover.is_cleaned {
+      visit = ModelVisit { begun: minute + 5, before: none, ended: minute + 10, after: none }
+      model.visits.push(visit)
+      expect send(edit state, "VISIT reef {visit.words()}") == "OK - -"
+    }
+
+    minute += 20 * hover.slots_to_next
+  }
+
+  apart = ask(edit state, "SPELLS north", 0, minute)
+  expect ask_joined(edit state, 0, minute, 0) == apart
+
+  lines = ask_joined(edit state, 0, minute, max_break)
+  expect lines == model.spell_lines(0, minute, max_break)
+  expect lines[..2] == apart[..2]
+  for taken, raw in model.raw {
+    if raw >= threshold { continue }
+    expect lines[2..].count(line => {
+      words = line.words().list()
+      words[1] <= time_of(taken) <= words[2]
+    }) == 1
+  }
 }
 
 test "a visit changes nothing beyond its neighbors" (steps: List<Step>, slot: Slot, level: Level?) {
