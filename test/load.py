@@ -113,6 +113,9 @@ def check_spells(plot):
     assert lines[:2] == ["corrected watched 999990 low 499990", "provisional watched 0 low 0"]
     assert len(lines) == 2 + MAX_READINGS // 2
     assert all(line.endswith(" 10 25.00 corrected sea sea") for line in lines[2:-1])
+    assert Family().listing(f"SPELLS {plot} {at(0)} {at(MAX_READINGS)} 360") == lines[:2] + [
+        f"spell {at(1)} {at(MAX_READINGS - 1)} 999980 25.00 corrected sea open"
+    ]
 
 
 def check():
