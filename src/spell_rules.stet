@@ -106,6 +106,48 @@ spec fn shows_crossing(low: Point, high: Point, threshold: Ppt) -> Bool {
     and -70m <= high.at - low.at <= 70m
 }
 
+// ## Joined spells
+
+spec fn has_point_at(points: [Point], at: Moment) -> Bool {
+  any point in points { point.at == at }
+}
+
+spec fn are_apart(spells: [Spell]) -> Bool {
+  every i in 0..spells.size {
+    every j in 0..i { spells[j].end < spells[i].start }
+  }
+}
+
+spec fn Spell.covers(self, part: Spell) -> Bool { @start <= part.start and part.end <= @end }
+
+spec fn is_short_break(from: Moment, to: Moment, points: [Point], max_break: Duration) -> Bool {
+  to - from <= max_break and every i in 1..points.size {
+    if from < points[i].at and points[i - 1].at < to { points[i].at - points[i - 1].at <= 70m }
+  }
+}
+
+// It starts as one part does, ends as one does, and is as low as the lowest that it covers.
+spec fn is_made_of(spell: Spell, parts: [Spell]) -> Bool {
+  (any part in parts { part.start == spell.start and part.onset == spell.onset })
+    and (any part in parts { part.end == spell.end and part.ending == spell.ending })
+    and (any part in parts { spell.covers(part) and part.lowest == spell.lowest })
+    and every part in parts {
+      if spell.covers(part) { spell.lowest <= part.lowest }
+    }
+}
+
+// What a family can rely on in any spell, joined or not.
+spec fn is_true_to(spell: Spell, points: [Point], threshold: Ppt) -> Bool {
+  is_borne_out(spell, points, threshold)
+    and has_no_gap(spell, points)
+    and has_honest_edges(spell, points, threshold)
+    and every point in points {
+      if spell.includes(point, threshold) and point.status is :provisional {
+        spell.status is :provisional
+      }
+    }
+}
+
 // ## Totals, in microseconds
 
 // A step goes from one point to the next, and is named by the position of the later one.
