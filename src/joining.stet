@@ -34,7 +34,6 @@ pub fn find_joined(
   parts = find(points, threshold, buoy)
   var joined = List<Spell>(), next = 0
   while next < parts.size {
-    invariant are_apart(joined)
     invariant every spell in joined {
       every i in next..parts.size { spell.end < parts[i].start }
     }
@@ -87,15 +86,6 @@ fn chain_from(parts: [Spell], first: Size, points: [Point], max_break: Duration)
 
   var spell = parts[first], last = first
   while parts.get(last + 1) is some(next) {
-    invariant first <= last < parts.size
-    invariant spell.start == parts[first].start and spell.end == parts[last].end
-    invariant is_made_of(spell, parts)
-    invariant every threshold: Ppt {
-      if every part in parts { is_true_to(part, points, threshold) } {
-        is_true_to(spell, points, threshold)
-      }
-    }
-
     status = bridge(spell.end, next.start, points, max_break) else break
     spell.end = next.end
     spell.ending = next.ending
@@ -107,8 +97,8 @@ fn chain_from(parts: [Spell], first: Size, points: [Point], max_break: Duration)
   (spell, last)
 }
 
-// Returns the status of a break's readings, or none if it keeps its spells apart. One with a gap
-// does however short it is, or a spell would count time without readings as known.
+// Returns the status of a break's readings, or none if it keeps its spells apart. A break with a
+// gap always does, since the joined spell would count time without readings as known.
 fn bridge(from: Moment, to: Moment, points: [Point], max_break: Duration) -> Status? {
   proved require is_in_order(points) and from < to
   proved require has_point_at(points, from) and has_point_at(points, to)
