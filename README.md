@@ -104,7 +104,7 @@ A listing is `OK n` and then n lines, with `-` for what isn't known. A window in
 | `VISITS buoy` | `time salinity time salinity error-before error-after family` |
 | `CHECKS buoy` | `time salinity error family`, for the lone checks, in order of time. |
 | `READINGS buoy from to` | `time raw salinity status` |
-| `SPELLS plot from to` | `spell start end minutes lowest status onset ending`, after two lines of totals: the minutes that were watched and that were low, first on corrected readings and then on provisional ones. |
+| `SPELLS plot from to [minutes]` | `spell start end minutes lowest status onset ending`, after two lines of totals: the minutes that were watched and that were low, first on corrected readings and then on provisional ones. A number joins spells with a short break between them, as below. |
 | `CLEANING` | `buoy due\|later due-time last-cleaned drift-per-day last-reading`, with the buoy to clean next at the top. |
 
 A spell runs from its first low reading to the reading that shows it's over, or to its last low one if there's none within 70 minutes. Its `onset` and `ending` say what's known of each end:
@@ -116,6 +116,18 @@ A spell runs from its first low reading to the reading that shows it's over, or 
 - `open`: the window has no more readings on that side, so the spell may run on.
 
 A period's rate runs from its first measured error to its last, if those are a day or more apart. A buoy is due once it's expected to have drifted by 1, at the rate of its latest finished period that has one. That's at most 30 days after its last cleaning, and 14 days if it has no such period. The period since the last cleaning replaces that time, and the drift that's shown, only if its rate makes the buoy due sooner. A lone check never moves `last-cleaned`.
+
+### Joining spells
+
+When salinity hovers near a plot's threshold, or the sensor is a little noisy, one rain shows as a string of little spells. To see it as one, end the request with a whole number of minutes from 0 to 360, in digits alone. **Try 120:**
+
+    SPELLS north 2026-12-01T00:00:00Z 2027-01-01T00:00:00Z 120
+
+A *break* runs from one spell's `end` to the next one's `start`. Spells with a break of at most that many minutes, not rounded, are listed as one, and so is a whole chain of them. Only the window's own spells are joined. The number isn't stored, and with none, or with 0, nothing is joined.
+
+- A joined spell has the first one's `start` and `onset`, the last one's `end` and `ending`, and the `lowest` of them all. It's `provisional` if any of its readings is, those in its breaks included.
+- Its `minutes` include its breaks. The totals are the same whatever the number, so read those for how long the water was really low.
+- **Spells aren't joined across a gap,** which is over 70 minutes without a usable reading anywhere in their break. Nobody knows what the sea did then, so they're listed apart whatever the number.
 
 ## What's proved
 
@@ -141,12 +153,19 @@ These hold for any stored data. They take the store and the other libraries to w
 - Readings since the last hand measurement are provisional, and those from before the launch or during a reported cleaning get no salinity.
 - If the readings on the two sides of a reported cleaning are both corrected, or are within 70 minutes of each other with no `-` in a visit between them, each is given the value of a hand check within 70 minutes of it, whatever the sensor read. So an edge across a cleaning is `sea` only between such values. Otherwise the jump may show, in provisional readings and their spells. Across a `-` that time is still watched, but no spell or total runs across more than 70 minutes.
 
-**Spells,** for the readings, the visits and the threshold that they're worked out from
+**Spells before any are joined,** for the readings, the visits and the threshold that they're worked out from
 
 - Every low reading is in just one spell, and every reading during a spell is low. A spell starts at a low reading, lasts until the reading that shows it's over, and never covers more than 70 minutes without readings.
 - A spell's `lowest` is that of its lowest reading, and it's provisional just when one of its readings is.
 - Each edge is what this page says. It's `sea` only where two corrected readings, at most 70 minutes apart, cross the threshold.
 - The totals add up the steps from one usable reading to the next. A step counts as watched just when it's at most 70 minutes. A longer gap is never counted as low either, and no time is counted twice.
+
+**Joined spells,** for the same, and the longest break that's asked for
+
+- With 0, the spells are just those above. With any number, they're in order, and every low reading is in just one.
+- Two neighbouring spells are joined just when their break is no longer than that, and has no gap. So a joined spell never covers more than 70 minutes without readings either.
+- A joined spell starts as its first part does, ends as its last one does, and has the `lowest` of them all. An edge is still `sea` only where two corrected readings cross the threshold.
+- It's provisional just when one of its readings is, those in its breaks included.
 
 **Cleaning**
 
@@ -154,7 +173,7 @@ These hold for any stored data. They take the store and the other libraries to w
 
 ## What's only tested
 
-- **Against plain models, on generated histories:** the text of the replies to `READINGS`, `SPELLS`, `VISITS`, `CHECKS` and `CLEANING`. That covers what the proofs leave out: that a request's own window is passed to those rules, the errors that a visit or a lone check shows, and a buoy's `due` or `later`, drift per day and last reading.
+- **Against plain models, on generated histories:** the text of the replies to `READINGS`, `SPELLS`, `VISITS`, `CHECKS` and `CLEANING`. That covers what the proofs leave out: that a request's own window and number are passed to those rules, that no number means 0, that the number changes no total, the errors that a visit or a lone check shows, and a buoy's `due` or `later`, drift per day and last reading.
 - **By examples:** parsing, the text of the other replies, that a request's or a plot's own buoy and threshold are used, that `ashore` does nothing else, the quotas and the other limits, which token belongs to which family, and that no token is sent back or logged. That a valid request is accepted is proved of the steps that add a reading, add or take back a visit or a lone check, and mend a launch time, but is only tested of whole requests.
 - **By simulation:** that what was acknowledged is kept through crashes, power cuts and full disks, and that families and the gateway can act at once.
-- **On the built server:** test/load.py sends the largest datagrams, and reads the largest window, and a period with 10,000 lone checks.
+- **On the built server:** test/load.py sends the largest datagrams, and reads the largest window, with its spells apart and joined, and a period with 10,000 lone checks.
