@@ -131,45 +131,51 @@ A *break* runs from one spell's `end` to the next one's `start`. Spells with a b
 
 ## What's proved
 
-These hold for any stored data. They take the store and the other libraries to work as their authors say, and they're about the values in a reply, and not its text.
+These hold for any stored data, as long as the store and the other libraries work as their authors say. They share two limits:
+
+- **The way from a request to its reply is only tested.** That's parsing the line, picking the buoy, window, threshold and number that the rules below are given, and writing out their answers, a spell's `minutes` included.
+- **Reports are taken as true.** A wrong launch time, a mistaken check, or a cleaning that's unreported or reported at the wrong time can hide a real spell, or make up one that's `corrected`, with `sea` edges.
 
 **Writes**
 
-- The store is changed only by a signed datagram or a signed-in family's command, and read only for a signed-in family, apart from its own upkeep. A command runs in the name of the family whose token was accepted.
+- Apart from the store's own upkeep, only a signed datagram or a signed-in family can change what's stored, and only a signed-in family can list it. A command runs in the name of the family whose token was accepted.
 - No change to the store alters or removes a raw reading. That's also checked on every write.
 - A datagram's readings are saved only after its signature is verified, and acknowledged only after they're saved. Each line that's answered with `ok` is stored, and a datagram changes no buoy, visit, lone check or plot.
 - No command adds a reading, removes a buoy or a plot, or adds, changes or removes another family's visit, lone check, plot or launch time. One that succeeds has done what it asked, and changes no launch time, visit, lone check or plot that it doesn't name.
 - No command takes a family past half of the room for buoys, for plots, or for a buoy's visits or lone checks.
-- No new visit of more than six hours is stored unless its line had `ashore` after the checks. A command is refused as `long` just when it's such a visit without that word and isn't in the future, whatever is stored, and then it changes nothing.
+- No new visit of more than six hours is stored unless its line had `ashore` after the checks. Without that word it's refused as `long`, unless it's in the future, and changes nothing. No other write is refused as `long`.
 - A buoy's visits never overlap. Reporting one adds just that one, and withdrawing one removes just that one. The same goes for its lone checks, no two of which have the same time.
 
 **Readings**
 
-- A window has all of the buoy's stored readings from that time, in order, and no others.
-- A reading is corrected by just the errors that its own period's winning checks found, whatever the window. The error that's taken off is on the straight line between those on either side of it, and never beyond them, or is the last one held steady. After a cleaning with no measured error, the line starts from 0. The salinity stops at 0, and the status is as the table above says.
+- A window lists all of the buoy's stored readings in it, in order, and no others.
+- A reading is corrected by its own period's measured errors alone, whatever the window. The error that's taken off lies on the straight line between the two on either side of the reading, and stays steady after the last. If no error was measured after a cleaning, the line starts from 0.
+- A salinity is never below 0, and a reading is `corrected` or `provisional` just as the table of statuses says.
 - Two stores with the same readings, launch time, visits and lone checks for a buoy give the same corrections, in whatever order those arrived.
 - Reporting or withdrawing a visit changes no reading outside the period between the visits on either side of it, and none of another buoy's.
 - Reporting or taking back a lone check changes no reading outside its own period, and none beyond the measured errors on either side of its reading. If it takes no reading, it changes none.
 - Readings since the last hand measurement are provisional, and those from before the launch or during a reported cleaning get no salinity.
-- If the readings on the two sides of a reported cleaning are both corrected, or are within 70 minutes of each other with no `-` in a visit between them, each is given the value of a hand check within 70 minutes of it, whatever the sensor read. So an edge across a cleaning is `sea` only between such values. Otherwise the jump may show, in provisional readings and their spells. Across a `-` that time is still watched, but no spell or total runs across more than 70 minutes.
+- The sensor's jump at a reported cleaning is never called `sea`. If the last reading before it and the first after it are both corrected, each shows the value of a hand check within 70 minutes of it, whatever the sensor read. So do two that are at most 70 minutes apart, unless a visit between them has a `-`. Otherwise the jump may show, and may start or end a spell, but with another kind of edge.
 
-**Spells before any are joined,** for the readings, the visits and the threshold that they're worked out from
+**Spells, before any are joined**
+
+A reading is *low* if its salinity, with the error taken off, is below the threshold. Those that are `out-of-water` count as missing.
 
 - Every low reading is in just one spell, and every reading during a spell is low. A spell starts at a low reading, lasts until the reading that shows it's over, and never covers more than 70 minutes without readings.
 - A spell's `lowest` is that of its lowest reading, and it's provisional just when one of its readings is.
-- Each edge is what this page says. It's `sea` only where two corrected readings, at most 70 minutes apart, cross the threshold.
-- The totals add up the steps from one usable reading to the next. A step counts as watched just when it's at most 70 minutes. A longer gap is never counted as low either, and no time is counted twice.
+- Each `onset` and `ending` means what the list of edges says. It's `sea` only where two corrected readings, at most 70 minutes apart, cross the threshold.
+- The totals add up the time from each of the window's readings to the next. That time is watched just when it's at most 70 minutes, even across a cleaning, and watched time is low if it starts at a low reading. A longer gap counts as neither, and no time is counted twice.
 
-**Joined spells,** for the same, and the longest break that's asked for
+**Joined spells**
 
 - With 0, the spells are just those above. With any number, they're in order, and every low reading is in just one.
-- Two neighbouring spells are joined just when their break is no longer than that, and has no gap. So a joined spell never covers more than 70 minutes without readings either.
+- Two neighbouring spells are joined just when their break is at most that many minutes, and has no gap. So a joined spell never covers more than 70 minutes without readings either.
 - A joined spell starts as its first part does, ends as its last one does, and has the `lowest` of them all. An edge is still `sea` only where two corrected readings cross the threshold.
 - It's provisional just when one of its readings is, those in its breaks included.
 
 **Cleaning**
 
-- Every buoy is listed once, in order of when it's due. That time follows the rule above to within a minute, from the latest finished period that has a rate, or from the current one if that's sooner.
+- Every buoy is listed once, in order of when it's due. To within a minute, that's when it's expected to have drifted by 1, at the rate of its latest finished period that has one. It's at most 30 days after the last cleaning, or 14 with no such rate. The current period's rate can only make it sooner.
 
 ## What's only tested
 
