@@ -896,3 +896,31 @@ test "the minutes are digits alone, up to 360, and only SPELLS takes them" {
     expect send("sari", "READINGS reef {november} 120") == "ERR args"
   })
 }
+
+// ## Checks that are too far out
+
+test "a reading from the air at a visit's rounded time hides no spell and bends no reading" {
+  with_server(() => {
+    set_up_november([])
+    forward_hourly("32 32 0.4 32 26 32 32")
+    expect send_visit("01:40", "32", "02:00", "32") == "OK 0.00 -31.60"
+    expect send_visit("06:10", "32", "06:20", "32") == "OK 0.00 -"
+    expect salinities() == "32.00 32.00 0.40? 32.00? 26.00? 32.00? 32.00?"
+    expect first_day_spells() == """
+      OK 4
+      corrected watched 60 low 0
+      provisional watched 300 low 120
+      spell 2026-11-01T02:00:00Z 2026-11-01T03:00:00Z 60 0.40 provisional unconfirmed unconfirmed
+      spell 2026-11-01T04:00:00Z 2026-11-01T05:00:00Z 60 26.00 provisional unconfirmed unconfirmed
+      """
+
+    expect send("sari", "WITHDRAW reef {nov1("01:40")}") == "OK"
+    expect send_visit("01:40", "32", "02:01", "32") == "OK 0.00 0.00"
+    expect first_day_spells() == """
+      OK 3
+      corrected watched 240 low 60
+      provisional watched 0 low 0
+      spell 2026-11-01T04:00:00Z 2026-11-01T05:00:00Z 60 26.00 corrected sea sea
+      """
+  })
+}
