@@ -924,3 +924,39 @@ test "a reading from the air at a visit's rounded time hides no spell and bends 
       """
   })
 }
+
+test "a slipped decimal point makes up no spell, and leaves its reading to the next check" {
+  with_server(() => {
+    set_up_november([])
+    forward_hourly("32 32 32 32 32")
+    sign_in("budi", "budi")
+    expect send_check("04:05", "3.2", "budi") == "OK 28.80"
+    expect salinities() == "32.00? 32.00? 32.00? 32.00? 32.00?"
+    expect first_day_spells() == "OK 2\ncorrected watched 0 low 0\nprovisional watched 240 low 0"
+    expect send_check("04:10", "32") == "OK 0.00"
+    expect salinities() == "32.00 32.00 32.00 32.00 32.00"
+
+    send_sigterm()
+    start([])
+    sign_in("later", "sari")
+    expect send("later", "CHECKS reef") == """
+      OK 2
+      2026-11-01T04:05:00Z 3.20 28.80 budi
+      2026-11-01T04:10:00Z 32.00 0.00 sari
+      """
+  })
+}
+
+test "an error of 20 counts, and a larger one is only shown, even if a visit found it" {
+  with_server(() => {
+    set_up_november([])
+    forward_hourly("32 22 12")
+    expect send_check("02:00", "32.01") == "OK -20.01"
+    expect send_visit("02:10", "90", "02:20", "-") == "OK -78.00 -"
+    expect salinities() == "32.00? 22.00? 12.00?"
+    expect send_check("02:05", "32") == "OK -20.00"
+    expect salinities() == "32.00 32.00 32.00"
+    expect send("sari", "VISITS reef")
+      == "OK 1\n2026-11-01T02:10:00Z 90.00 2026-11-01T02:20:00Z - -78.00 - sari"
+  })
+}
