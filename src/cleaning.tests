@@ -123,6 +123,7 @@ table Lag | minutes: Int {
 }
 
 table Level | hundredths: Int {
+  far_out   | 1_199
   fouled    | 2_537
   slight    | 3_199
   right     | 3_200
@@ -151,6 +152,8 @@ data ModelBuoy {
 }
 
 data ModelError { minute: Int, hundredths: Int }
+
+fn ModelError.is_believed(self) -> Bool { @hundredths.abs() <= 2_000 }
 
 fn time_of(minute: Int) -> Text { format_time(hour(0) + 1m * minute) }
 
@@ -181,11 +184,12 @@ fn ModelBuoy.errors(self, count: Int) -> (ModelError?, ModelError?) {
 fn ModelBuoy.measured(self, count: Int) -> List<ModelError> {
   (start, end) = (@visits.get(count - 1)?.ended else 0, @visits.get(count)?.begun else 1_000_000)
   (opening, closing) = @errors(count)
-  var errors = [opening, closing].filter_map(error => error)
+  var errors = [opening, closing].filter_map(error => error).filter(error => error.is_believed())
   for checked in @checks.keys().filter(minute => start <= minute <= end).sorted() {
     minute = @raw.keys().filter(it => max(start, checked - 70) <= it <= checked).max() else continue
     if errors.any(error => error.minute == minute) { continue }
-    errors.push(ModelError { minute, hundredths: @raw[minute] - @checks[checked] })
+    found = ModelError { minute, hundredths: @raw[minute] - @checks[checked] }
+    if found.is_believed() { errors.push(found) }
   }
 
   if count == 0 { errors.insert(0, ModelError { minute: 0, hundredths: 0 }) }

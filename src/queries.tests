@@ -9,11 +9,12 @@ const threshold = 2_800
 
 // Slots are twenty minutes apart, so gaps fall on both sides of 70 minutes.
 type Slot = Int where 0 <= it <= 23
-type Level = Int where 0 <= it <= 5
+type Level = Int where 0 <= it <= 6
 type Length = Int where 1 <= it <= 4
 type Break = Int where 0 <= it <= 360
 
-const levels = [30, 2_101, 2_799, 2_800, 3_200, 3_555]
+// They fall on both sides of the threshold, and their differences on both sides of 20.
+const levels = [30, 799, 2_101, 2_799, 2_800, 3_200, 3_555]
 
 // How far apart the readings of one run are.
 table Pace   | minutes: Int {
@@ -92,6 +93,8 @@ fn Model.taken_by(self, checked: Int) -> Int? {
   @minutes(max(period.start, checked - 70), checked + 1).last()
 }
 
+fn is_believed(error: Int) -> Bool { error.abs() <= 2_000 }
+
 // In order of time. Of two at one time, the later gives the reading its value.
 fn Model.measured(self, period: ModelPeriod) -> List<ModelError> {
   var errors = List<ModelError>()
@@ -108,7 +111,9 @@ fn Model.measured(self, period: ModelPeriod) -> List<ModelError> {
       hands.push(sea)
     }
 
-    earliest = takers.first_where(((taken, _)) => taken == minute)
+    hands.retain(sea => is_believed(@raw[minute] - sea))
+    earliest =
+      takers.first_where(((taken, sea)) => taken == minute and is_believed(@raw[minute] - sea))
     if hands.is_empty() and earliest is some((_, sea)) { hands.push(sea) }
     for sea in hands {
       errors.push(ModelError { minute, hundredths: @raw[minute] - sea })

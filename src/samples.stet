@@ -40,6 +40,15 @@ pub fn samples_in(state: State, name: Name, window: Window) -> List<Sample> {
     }
   }
 
+  // Whatever was reported, no reading is corrected by more than 20.
+  claim if succeeds {
+    every sample in result {
+      if sample.estimate is some(estimate) {
+        sample.reading.raw - 20 <= estimate.salinity <= sample.reading.raw + 20
+      }
+    }
+  }
+
   // Across a cleaning, salinity moves only as the hand checks did.
   claim if succeeds and state.buoys.row(name) is some(buoy) { hides_jumps(result, buoy) }
 
