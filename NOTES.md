@@ -8,7 +8,7 @@
 
 1. A reading that the server has stored is never changed or lost.
 2. Reporting or withdrawing a visit changes no reading outside the period between the visits on either side of it.
-3. The jump from a reported cleaning, measured or not, is never shown as a change in the sea: an edge across one is `sea` only if both readings have the values of hand checks. Across one, salinity moves only as the hand checks did, unless a side is provisional and there's a gap or a visit with a `-`. What the sensor read while it was being cleaned is never used.
+3. The jump from a reported cleaning, measured or not, is never shown as a change in the sea: an edge across one is `sea` only if both readings have the values of hand checks. Across one, salinity moves only as the hand checks did, unless a side is provisional and there's a gap, a visit with a `-` or a check that's over 20 out. What the sensor read while it was being cleaned is never used.
 4. Every reading since a buoy's last hand measurement is marked provisional, and so is every spell that has one.
 5. No low reading is left out of a plot's spells, and time without readings is never counted as known.
 6. Only the gateway adds readings, and no family can change what another reported.
@@ -17,6 +17,7 @@
 9. Reporting or taking back a lone check changes no reading outside its own period, and none beyond the measured errors on either side of its reading.
 10. The order in which readings, visits and checks arrive changes no correction.
 11. With no number, or with 0, `SPELLS` joins no spells. Whatever the number, every low reading is in just one listed spell, and the totals are the same.
+12. No check corrects a reading by more than 20.
 
 ## Other rules
 
@@ -35,7 +36,7 @@ The owner has settled these rules and limits:
 These hold too:
 
 - Corrections are worked out when they're read, so a late reading, visit or check can still change a corrected period.
-- A hand check is believed however far it is from the sensor. A mistaken one has to be withdrawn.
+- Each of a visit's two checks is believed or not by itself. One that's over 20 out still cuts the period, and its visit still counts as a cleaning.
 - A visit is refused as `long` after the refusals that the line and the clock decide, and before those that depend on what's stored. So one that's stored needs `ashore` each time that it's sent again.
 - The word `ashore` isn't stored, and any other word in its place is `bad`. A long visit that's stored stays until it's withdrawn, whether or not it came with that word.
 - If a period has just one reading, and both visits' checks are near that, the closing check gives its value. Both count as measured errors, so it's corrected.

@@ -43,7 +43,9 @@ The visit finds that the sensor read 6 too low, and only the real dip is left:
 
 A buoy's launch and its visits cut its time into periods. The check after a cleaning is compared with the next period's first reading, and the check before a cleaning with the last reading of the period that it closes. A *lone check*, which has no cleaning, is compared with its period's latest reading at or before it. A check and a reading are only compared if they're within 70 minutes, so **readings must be at most 70 minutes apart**, which lets an hourly one be ten minutes late. Every few minutes is much better. Where several checks take the same reading, a visit's wins, and else the earliest. The others show their errors, but count for nothing.
 
-A period's *measured errors* are those that its winning checks found, each at its reading's time. The launch counts as one of 0. The sensor's error is taken to run on a straight line from each to the next, and to stay steady after the last, and each reading has that taken off. If no error was measured after a cleaning, because there was no meter or no reading near the check, the line starts from 0 at the visit's end. That 0 isn't a measured error.
+**A check that finds an error of more than 20.00, either way, counts for nothing too,** whether it's lone or a visit's. It's kept, and shows its error, but it corrects nothing, gives no rate, and leaves its reading to any other check. A cleaning's jump may then show beside a provisional reading.
+
+A period's *measured errors* are those that its winning checks found, each at its reading's time. The launch counts as one of 0. The sensor's error is taken to run on a straight line from each to the next, and to stay steady after the last, and each reading has that taken off. If no error was measured after a cleaning, because there was no meter, no reading near the check or an error of over 20, the line starts from 0 at the visit's end. That 0 isn't a measured error.
 
 | A reading is | when |
 |-|-|
@@ -60,12 +62,14 @@ Growth speeds up, so one straight line between cleanings is too steep early on, 
 - **Around a cleaning with no meter.** Readings are corrected only from one measured error to another in the same period. So take one check shortly before the cleaning, one just after the first reading that follows it, and one later.
 - **A day or more after the period's first measured error.** That gives a rate, which can bring the cleaning forward.
 
-It isn't worth taking if the buoy has had no reading for over 70 minutes, or if another check has taken its latest reading. In heavy rain it does harm, for the reason below. Measure just after a reading if you can, since a lone check is never compared with a later one. A reply of `OK -` means that it has found no error, though it may yet if a reading arrives late.
+It isn't worth taking if the buoy has had no reading for over 70 minutes, or if another check has won its latest reading. In heavy rain it does harm, for the reason below. Measure just after a reading if you can, since a lone check is never compared with a later one. A reply of `OK -` means that it has found no error, though it may yet if a reading arrives late.
 
 ### Advice and limits
 
 - **Report a visit just after the launch.** A launch is taken as a clean and right start. If the sensor is wrong from the first day, that's mistaken for growth, and the first period can show a corrected spell that never happened. An early visit measures that error. An early lone check mends the readings after it too, but the first period's rate still starts from the launch's 0.
 - **Take the checks close to readings, and not in heavy rain.** The server isn't told how often a buoy reports, and can't tell a change in the sea between a check and its reading from the sensor's error. Such a change can hide a real spell, or make up a corrected one.
+- **Round a visit's times outward:** the first one down, and the second one up. A reading at exactly either time counts as from the sea, so every reading from the air has to lie strictly between them.
+- **Look at the errors in each reply.** Only a slip that finds an error of over 20 is left out. A smaller slip is still believed, until its family takes it back. And a sensor that's really over 20 out isn't corrected.
 - **Report every cleaning, even with no meter.** The server knows of one only by its report. The jump from a cleaning that's unreported, or withdrawn, can show as a change in the sea.
 - **Drift is taken to be an offset.** A sensor that scales its readings instead leaves fresh water reported a little too salty.
 
@@ -150,12 +154,13 @@ These hold for any stored data, as long as the store and the other libraries wor
 
 - A window lists all of the buoy's stored readings in it, in order, and no others.
 - A reading is corrected by its own period's measured errors alone, whatever the window. The error that's taken off lies on the straight line between the two on either side of the reading, and stays steady after the last. If no error was measured after a cleaning, the line starts from 0.
+- No reading is corrected by more than 20. A check that finds a larger error is no measured error, and wins no reading.
 - A salinity is never below 0, and a reading is `corrected` or `provisional` just as the table of statuses says.
 - Two stores with the same readings, launch time, visits and lone checks for a buoy give the same corrections, in whatever order those arrived.
 - Reporting or withdrawing a visit changes no reading outside the period between the visits on either side of it, and none of another buoy's.
 - Reporting or taking back a lone check changes no reading outside its own period, and none beyond the measured errors on either side of its reading. If it takes no reading, it changes none.
 - Readings since the last hand measurement are provisional, and those from before the launch or during a reported cleaning get no salinity.
-- The sensor's jump at a reported cleaning is never called `sea`. If the last reading before it and the first after it are both corrected, each shows the value of a hand check within 70 minutes of it, whatever the sensor read. So do two that are at most 70 minutes apart, unless a visit between them has a `-`. Otherwise the jump may show, and may start or end a spell, but with another kind of edge.
+- The sensor's jump at a reported cleaning is never called `sea`. If the last reading before it and the first after it are both corrected, each shows the value of a hand check within 70 minutes of it, whatever the sensor read. So do two that are at most 70 minutes apart, unless a visit between them has a `-`, or either is over 20 from the visit's check beside it. Otherwise the jump may show, and may start or end a spell, but with another kind of edge.
 
 **Spells, before any are joined**
 

@@ -18,7 +18,7 @@ const longest_interval = 30 * day
 
 // How far a sensor drifted, in either direction. Over less than a day, that would mostly be the
 // error of the hand checks.
-pub data Rate { drift: Ppt, over: Duration } where -200 <= drift <= 200 and over >= day
+pub data Rate { drift: Ppt, over: Duration } where -40 <= drift <= 40 and over >= day
 
 pub fn Rate.per_day(self) -> Ppt {
   @drift.mul_div(day.micros(), @over.micros(), :half_even)

@@ -75,11 +75,20 @@ test "buoys that are due together are in order of name, whichever was launched f
 test "the largest drift in the shortest period is due in minutes, and not at once" {
   var state = with_reef()
   expect visit(edit state, 1, "0", 2, "0").starts_with("OK")
+  record(edit state, 2, "20")
+  record(edit state, 26, "80")
+  expect visit(edit state, 26, "100", 27, "100") == "OK -20.00 -"
+  expect send(edit state, "CLEANING")
+    == "OK 1\nreef due 2026-12-02T03:36:00Z {at(27)} -40.00 {at(26)}"
+}
+
+test "the largest errors that checks can find are shown, and give no rate" {
+  var state = with_reef()
+  expect visit(edit state, 1, "0", 2, "0").starts_with("OK")
   record(edit state, 2, "100")
   record(edit state, 26, "0")
   expect visit(edit state, 26, "100", 27, "100") == "OK -100.00 -"
-  expect send(edit state, "CLEANING")
-    == "OK 1\nreef due 2026-12-02T03:07:00Z {at(27)} -200.00 {at(26)}"
+  expect send(edit state, "CLEANING") == "OK 1\nreef due {at(27 + 14 * 24)} {at(27)} - {at(26)}"
 }
 
 // Reports a lone check of 32, at an hour when the sensor reads `raw`.

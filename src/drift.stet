@@ -3,16 +3,20 @@
 part proofs/drift
 
 import ./buoys { Buoy, HandCheck, Span }
-import ./measures { Ppt, Reading }
+import ./measures { Ppt, Reading, Salinity }
 
 // Measurements that are further apart than this say nothing about each other. It leaves room for
 // an hourly reading to be late.
 pub const max_gap = 70m
 
-// How much more the sensor reads than the sea has. Growth usually makes it negative.
-pub type SensorError = Ppt where -100 <= it <= 100
+// How much more the sensor reads than the sea has. Growth usually makes it negative. A check that
+// finds more than this was probably mistyped, or compared with a reading from the air.
+pub type SensorError = Ppt where -20 <= it <= 20
 
-// The sensor's error at the time of one reading.
+// How much more one reading shows than a hand check. It's listed, whether or not it's believed.
+pub data Finding { at: Moment, error: Ppt }
+
+// The sensor's error at the time of one reading. Corrections and rates are made from these alone.
 pub data Anchor { at: Moment, error: SensorError }
 
 pub type Status = corrected | provisional
@@ -27,7 +31,7 @@ pub data Sample { reading: Reading, estimate: Estimate? }
 pub data Ends { first: Reading, last: Reading }
 
 // A span, and the errors that its hand checks found. A check with no salinity, or no reading near
-// it, finds none.
+// it, finds none, and one that isn't believed is left out.
 pub data Period {
   span: Span,
   opening: Anchor?,
@@ -38,32 +42,46 @@ pub data Period {
 // Compares just the visits' checks.
 pub fn Period.new(span: Span, ends: Ends?) -> Period {
   claim result.span == span and result.lone.is_empty()
-  claim is_comparison(result.opening, ends?.first, span.opening)
-  claim is_comparison(result.closing, ends?.last, span.closing)
+  claim is_measurement(result.opening, ends?.first, span.opening)
+  claim is_measurement(result.closing, ends?.last, span.closing)
 
-  Ends { first, last } = ends else return Period { span, opening: none, closing: none }
-  opening = if span.opening is some(hand) { compare(first, hand) } else { none }
-  closing = if span.closing is some(hand) { compare(last, hand) } else { none }
-  Period { span, opening, closing }
+  Period {
+    span,
+    opening: believe(compare(ends?.first, span.opening)),
+    closing: believe(compare(ends?.last, span.closing)),
+  }
 }
 
-// A check finds an error just when it has a salinity, and there's a reading within 70 minutes of
-// it. The error is how much more that reading shows.
-spec fn is_comparison(found: Anchor?, near: Reading?, check: HandCheck?) -> Bool {
+// A check measures an error just when it has a salinity, and there's a reading within 70 minutes of
+// it that differs by at most 20. The error is how much more that reading shows.
+spec fn is_measurement(found: Anchor?, near: Reading?, check: HandCheck?) -> Bool {
   if near is some(reading)
       and check is some(hand)
       and hand.salinity is some(sea)
-      and -70m <= reading.at - hand.at <= 70m {
+      and -70m <= reading.at - hand.at <= 70m
+      and not is_far_out(reading.raw, sea) {
     found is some(anchor) and anchor.at == reading.at and sea + anchor.error == reading.raw
   } else {
     found is none
   }
 }
 
-pub fn compare(reading: Reading, check: HandCheck) -> Anchor? {
-  sea = try check.salinity
-  if (reading.at - check.at).abs() > max_gap { return none }
-  Anchor { at: reading.at, error: reading.raw - sea }
+// Whether there's both a reading and a hand measurement, and they differ by more than 20.
+pub spec fn is_far_out(reading: Salinity?, hand: Salinity?) -> Bool {
+  reading is some(raw) and hand is some(sea) and (raw > sea + 20 or sea > raw + 20)
+}
+
+pub fn compare(near: Reading?, check: HandCheck?) -> Finding? {
+  (reading, hand) = (try near, try check)
+  sea = try hand.salinity
+  if (reading.at - hand.at).abs() > max_gap { return none }
+  Finding { at: reading.at, error: reading.raw - sea }
+}
+
+// Returns none if the error is too large to be the sensor's.
+pub fn believe(found: Finding?) -> Anchor? {
+  Finding { at, error } = try found
+  Anchor { at, error: try SensorError.of(error) }
 }
 
 // A clean sensor is taken to be right, unless a hand check showed otherwise.
@@ -196,7 +214,7 @@ pub fn correct(buoy: Buoy, periods: Map<Moment, Period>, reading: Reading) -> Sa
 
 // Where the readings on the two sides of a cleaning are close enough to be compared, they're
 // reported as the hand checks, whatever the sensor read. So the sensor's jump can't show, unless a
-// side wasn't measured.
+// side wasn't measured or isn't believed.
 pub proof fn cleaning_makes_no_jump(buoy: Buoy, index: Size, earlier: Ends, later: Ends) {
   require index < buoy.visits.size
   require earlier.last.at <= buoy.visits[index].before.at
@@ -207,14 +225,18 @@ pub proof fn cleaning_makes_no_jump(buoy: Buoy, index: Size, earlier: Ends, late
   spec before = Period(buoy.span(index), earlier).estimate(earlier.last)
   spec after = Period(buoy.span(index + 1), later).estimate(later.first)
 
-  claim visit.before.salinity is none or before.salinity == visit.before.salinity
+  claim visit.before.salinity is none
+    or is_far_out(earlier.last.raw, visit.before.salinity)
+    or before.salinity == visit.before.salinity
 
   // A period's only reading may take the next visit's check instead.
   claim visit.after.salinity is none
+    or is_far_out(later.first.raw, visit.after.salinity)
     or after.salinity == visit.after.salinity
     or (later.last.at <= later.first.at and index + 1 < buoy.visits.size)
   claim if later.last == later.first
       and visit.after.salinity is some(sea)
+      and not is_far_out(later.first.raw, sea)
       and after.salinity != sea {
     after.salinity == buoy.visits[index + 1].before.salinity
   }

@@ -2,7 +2,7 @@
 part proofs/periods
 
 import ./buoys { Buoy, Span }
-import ./drift { Anchor, Ends, Period }
+import ./drift { Anchor, believe, Ends, is_far_out, Period }
 import ./measures { Name }
 import ./state { State }
 
@@ -21,19 +21,23 @@ pub fn period_of(state: State, name: Name, buoy: Buoy, span: Span) -> Period {
     invariant every anchor in period.lone { is_found_first(anchor, state, name, buoy, span) }
     invariant every i in 0..done {
       every at: Moment {
-        if state.takes(name, span, checks[i].at, at) { period.is_checked_at(at) }
+        if state.measures(name, span, checks[i], at) { period.is_checked_at(at) }
       }
     }
 
-    anchor = state.error_found(name, span, check) else continue
+    anchor = believe(state.error_found(name, span, check)) else continue
 
-    // A visit's check wins its reading, and else the earliest does.
+    // Of those that are believed, a visit's check wins its reading, and else the earliest does.
     is_taken = period.opening?.at == anchor.at
       or period.closing?.at == anchor.at
       or period.lone.last()?.at == anchor.at
     prove is_taken == period.is_checked_at(anchor.at)
     if not is_taken {
-      prove every other in buoy.checks { not (anchor.at <= other.at < check.at) } by {
+      prove every other in buoy.checks {
+        if anchor.at <= other.at < check.at {
+          is_far_out(state.raw_at(name, anchor.at), other.salinity)
+        }
+      } by {
         prove if anchor.at <= other.at < check.at { state.takes(name, span, other.at, anchor.at) }
       }
 
@@ -61,7 +65,7 @@ pub spec fn is_period(period: Period, state: State, name: Name, buoy: Buoy) -> B
     }
 }
 
-// Whether the earliest of the lone checks that take a reading finds this error.
+// Whether a lone check finds this error, and any earlier one that takes its reading is over 20 out.
 pub spec fn is_found_first(
   anchor: Anchor,
   state: State,
@@ -70,7 +74,10 @@ pub spec fn is_found_first(
   span: Span,
 ) -> Bool {
   any check in buoy.checks {
-    state.finds(name, span, check, anchor)
-      and every other in buoy.checks { not (anchor.at <= other.at < check.at) }
+    state.finds(name, span, check, anchor) and every other in buoy.checks {
+      if anchor.at <= other.at < check.at {
+        is_far_out(state.raw_at(name, anchor.at), other.salinity)
+      }
+    }
   }
 }

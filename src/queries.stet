@@ -1,7 +1,7 @@
 // The requests that only read.
 import ./buoys { Buoy, HandCheck, LoneCheck }
 import ./cleaning { Forecast }
-import ./drift { Anchor, Period, Sample, Status }
+import ./drift { compare, Finding, Sample, Status }
 import ./measures { format_time, Name, Window }
 import ./protocol { Query }
 import ./samples { samples_in }
@@ -55,16 +55,16 @@ fn check_words(check: HandCheck) -> Text {
   "{format_time(check.at)} {salinity}"
 }
 
-// Returns the sensor's error before and after one of the buoy's cleanings.
+// Returns the errors that are found before and after one of the buoy's cleanings, however large.
 pub fn errors_found(state: State, name: Name, buoy: Buoy, visit_index: Int) -> Text {
   (closed, opened) = (buoy.span(visit_index), buoy.span(visit_index + 1))
-  before = Period(closed, state.ends_of(name, closed)).closing
-  after = Period(opened, state.ends_of(name, opened)).opening
+  before = compare(state.ends_of(name, closed)?.last, closed.closing)
+  after = compare(state.ends_of(name, opened)?.first, opened.opening)
   "{error_word(before)} {error_word(after)}"
 }
 
-fn error_word(anchor: Anchor?) -> Text {
-  if anchor is some(it) { "{it.error}" } else { "-" }
+fn error_word(found: Finding?) -> Text {
+  if found is some(it) { "{it.error}" } else { "-" }
 }
 
 // ## Lone checks
@@ -77,7 +77,7 @@ fn check_lines(state: State, name: Name) -> List<Text> {
   })
 }
 
-// Returns the error that the check finds, even if another check wins its reading.
+// Returns the error that the check finds, even if it counts for nothing.
 pub fn check_error(state: State, name: Name, buoy: Buoy, check: LoneCheck) -> Text {
   span = buoy.span_at(check.at) else return "-"
   error_word(state.error_found(name, span, check))

@@ -497,14 +497,21 @@ test "whichever readings are lost, all that's called corrected shows a steady se
 
 // A reading, and whether a family measures the sea five minutes later.
 data Passing { is_lost: Bool, is_checked: Bool }
-data MixedSeason { passings: List<Passing>, residue: Fouling, has_before: Bool, has_after: Bool }
+data MixedSeason { passings: List<Passing>, residue: Fouling, before: Meter, after: Meter }
+
+// What a visit reports for a sea of 28.
+table Meter | word: Str {
+  absent    | "-"
+  right     | "28"
+  slipped   | "2.8"
+}
 
 // The sea stays just above the threshold, and each cleaning shifts the sensor.
 test "whatever is measured or lost, no cleaning's jump is called a change in the sea" (
   seasons: List<MixedSeason>,
 ) {
   var state = with_plot(), minute = launch, error = 0
-  for MixedSeason { passings, residue, has_before, has_after } in seasons {
+  for MixedSeason { passings, residue, before, after } in seasons {
     for passing in passings {
       if not passing.is_lost {
         state.add_reading("reef", reading_of(minute, threshold + error))
@@ -517,8 +524,7 @@ test "whatever is measured or lost, no cleaning's jump is called a change in the
       minute += 20
     }
 
-    (before, after) = (if has_before { "28" } else { "-" }, if has_after { "28" } else { "-" })
-    cleaning = "VISIT reef {time_of(minute + 5)} {before} {time_of(minute + 15)} {after}"
+    cleaning = "VISIT reef {time_of(minute + 5)} {before.word} {time_of(minute + 15)} {after.word}"
     expect send(edit state, cleaning).starts_with("OK")
     minute += 20
     error = residue

@@ -3,8 +3,8 @@
 part proofs/samples
 
 import ./buoys { Buoy, HandCheck }
-import ./drift { Period, Sample, Status, takes_own_error }
-import ./measures { Name, Window }
+import ./drift { is_far_out, Period, Sample, Status, takes_own_error }
+import ./measures { Name, Reading, Window }
 import ./periods { is_period, period_of }
 import ./state { State }
 
@@ -109,17 +109,24 @@ spec fn hides_jumps(samples: [Sample], buoy: Buoy) -> Bool {
 
 // Whether these two are on opposite sides of a reported cleaning, with no reading from the sea
 // between them, and would be compared: both are corrected, or they're at most 70 minutes apart and
-// no visit between them has a `-`.
+// the cleaning was measured.
 spec fn straddle_cleaning(earlier: Sample, later: Sample, samples: [Sample], buoy: Buoy) -> Bool {
   (from, to) = (earlier.reading.at, later.reading.at)
   earlier.estimate is some(before)
     and later.estimate is some(after)
     and ((before.status is :corrected and after.status is :corrected)
-      or (to - from <= 70m and not buoy.has_dash_between(from, to)))
+      or (to - from <= 70m and is_measured_between(earlier.reading, later.reading, buoy)))
     and (any visit in buoy.visits { from <= visit.before.at and visit.after.at <= to })
     and every sample in samples {
       sample.estimate is none or not (from < sample.reading.at < to)
     }
+}
+
+// Whether no visit between the two has a `-`, and neither is over 20 from the check beside it.
+spec fn is_measured_between(earlier: Reading, later: Reading, buoy: Buoy) -> Bool {
+  not buoy.has_dash_between(earlier.at, later.at)
+    and not is_far_out(earlier.raw, buoy.span_at(earlier.at)?.closing?.salinity)
+    and not is_far_out(later.raw, buoy.span_at(later.at)?.opening?.salinity)
 }
 
 // Whether its salinity is that of a hand check within 70 minutes of it, whatever the sensor read.

@@ -2,7 +2,7 @@
 import server/saved_state
 import server/store
 import ./buoys { Buoy, HandCheck, LoneCheck, Span }
-import ./drift { Anchor, Ends }
+import ./drift { Anchor, Ends, Finding, is_far_out }
 import ./measures { Family, Name, Reading, Salinity, Window }
 import ./plots { Plot }
 import ./rejection { Rejection }
@@ -220,6 +220,11 @@ pub spec fn State.takes(self, buoy: Name, span: Span, checked: Moment, at: Momen
     }
 }
 
+// Whether the check takes that reading, and is near enough to it to be believed.
+pub spec fn State.measures(self, buoy: Name, span: Span, check: LoneCheck, at: Moment) -> Bool {
+  @takes(buoy, span, check.at, at) and not is_far_out(@raw_at(buoy, at), check.salinity)
+}
+
 pub spec fn State.finds(self, buoy: Name, span: Span, check: LoneCheck, anchor: Anchor) -> Bool {
   @takes(buoy, span, check.at, anchor.at)
     and @raw_at(buoy, anchor.at) is some(raw)
@@ -227,14 +232,16 @@ pub spec fn State.finds(self, buoy: Name, span: Span, check: LoneCheck, anchor: 
 }
 
 // A lone check is compared as if it closed its span.
-pub fn State.error_found(self, buoy: Name, span: Span, check: LoneCheck) -> Anchor? {
+pub fn State.error_found(self, buoy: Name, span: Span, check: LoneCheck) -> Finding? {
   proved require span.contains(check.at)
 
   claim every at: Moment { @takes(buoy, span, check.at, at) == (result?.at == at) }
-  claim if result is some(anchor) { @finds(buoy, span, check, anchor) }
+  claim if result is some(found) {
+    @raw_at(buoy, found.at) is some(raw) and check.salinity + found.error == raw
+  }
 
   hand = HandCheck { at: check.at, salinity: check.salinity }
-  latest = try first_reading(@readings_during(buoy, Span { ..span, closing: hand }).reversed())
+  latest = first_reading(@readings_during(buoy, Span { ..span, closing: hand }).reversed())
   drift.compare(latest, hand)
 }
 

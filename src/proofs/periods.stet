@@ -1,13 +1,13 @@
 // Lemmas about the errors that a period has.
 part of periods
 
-// Only one check is the first to take a reading, so a period that has an error at each reading
-// that's taken has every winner's.
+// Only one check is the first to measure a reading, so a period that has an error at each reading
+// that's measured has every winner's.
 proof fn has_winners(period: Period, state: State, name: Name, buoy: Buoy) {
   require every anchor in period.lone { is_found_first(anchor, state, name, buoy, period.span) }
   require every check in buoy.checks {
     every at: Moment {
-      if state.takes(name, period.span, check.at, at) { period.is_checked_at(at) }
+      if state.measures(name, period.span, check, at) { period.is_checked_at(at) }
     }
   }
 

@@ -27,7 +27,7 @@ proof fn jump_is_hidden(state: State, name: Name, buoy: Buoy, earlier: Sample, l
   }
 
   require (later.reading.at - earlier.reading.at <= 70m
-      and not buoy.has_dash_between(earlier.reading.at, later.reading.at))
+      and is_measured_between(earlier.reading, later.reading, buoy))
     or (earlier.estimate?.status == Status.corrected and later.estimate?.status == Status.corrected)
   require every at: Moment {
     if earlier.reading.at < at < later.reading.at and state.raw_at(name, at) is not none {
@@ -72,6 +72,7 @@ proof fn last_is_checked(period: Period, state: State, name: Name, buoy: Buoy, s
   require sample.estimate?.status == Status.corrected
     or (period.span.closing is some(hand)
       and hand.salinity is not none
+      and not is_far_out(sample.reading.raw, hand.salinity)
       and hand.at - sample.reading.at <= 70m)
 
   claim period.is_checked_at(sample.reading.at)
@@ -86,7 +87,9 @@ proof fn first_is_checked(period: Period, state: State, name: Name, buoy: Buoy, 
 
   require period.span.opening is some(hand)
     and (sample.estimate?.status == Status.corrected
-      or (hand.salinity is not none and sample.reading.at - hand.at <= 70m))
+      or (hand.salinity is not none
+        and not is_far_out(sample.reading.raw, hand.salinity)
+        and sample.reading.at - hand.at <= 70m))
 
   claim period.is_checked_at(sample.reading.at)
 }
