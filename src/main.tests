@@ -960,3 +960,31 @@ test "an error of 20 counts, and a larger one is only shown, even if a visit fou
       == "OK 1\n2026-11-01T02:10:00Z 90.00 2026-11-01T02:20:00Z - -78.00 - sari"
   })
 }
+
+// ## Launch times
+
+// The sensor loses 1 an hour, and the sea is low at 01:00. The launch's year is mistyped.
+fn set_up_early_launch() {
+  expect send("sari", "BUOY reef 2025-11-01T00:00:00Z") == "OK"
+  expect send("sari", "PLOT north reef") == "OK"
+  forward_hourly("32 25 30 29 28")
+  expect send_visit("04:10", "32", "04:20", "32") == "OK -4.00 -"
+}
+
+test "a mistyped launch year hides no spell, and gives no rate" {
+  with_server(() => {
+    set_up_early_launch()
+    expect salinities() == "32.00? 26.00? 32.00? 32.00? 32.00?"
+    expect send("sari", "CLEANING")
+      == "OK 1\nreef due 2026-11-15T04:20:00Z 2026-11-01T04:20:00Z - 2026-11-01T04:00:00Z"
+    expect first_day_spells() == """
+      OK 3
+      corrected watched 0 low 0
+      provisional watched 240 low 60
+      spell 2026-11-01T01:00:00Z 2026-11-01T02:00:00Z 60 26.00 provisional unconfirmed unconfirmed
+      """
+
+    expect send_check("02:00", "32") == "OK -2.00"
+    expect salinities() == "32.00? 26.00? 32.00 32.00 32.00"
+  })
+}
