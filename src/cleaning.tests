@@ -147,7 +147,15 @@ table Lead  | minutes: Int {
   early     | 300
 }
 
+// How long before a slot a launch is said to be. A first reading falls on both sides of 14 days.
+table Wait    | minutes: Int {
+  two_weeks   | 20_160
+  minute_more | 20_161
+  a_year      | 525_600
+}
+
 type Step =
+  | launch(Site, Slot, Wait)
   | visit(Site, Slot, Check, Check)
   | withdraw(Site, Slot)
   | check(Site, Slot, Lead, hand: Level, raw: Level, Lag)
@@ -155,6 +163,7 @@ type Step =
 data ModelVisit { begun: Int, before: Int?, ended: Int, after: Int? }
 
 data ModelBuoy {
+  launched: Int = 0,
   raw: Map<Int, Int> = Map(),
   visits: List<ModelVisit> = [],
   checks: Map<Int, Int> = Map(),
@@ -175,7 +184,7 @@ fn ppt_or_dash(hundredths: Int?) -> Text { hundredths.map(it => ppt(it)) else "-
 // The errors at the two ends of the period that follows this many visits.
 fn ModelBuoy.errors(self, count: Int) -> (ModelError?, ModelError?) {
   (previous, next) = (@visits.get(count - 1), @visits.get(count))
-  (start, end) = (previous?.ended else 0, next?.begun else 1_000_000)
+  (start, end) = (previous?.ended else @launched, next?.begun else 1_000_000)
   times = @raw.keys().filter(minute => start <= minute <= end)
   var opening: ModelError? = none, closing: ModelError? = none
   if previous?.after is some(sea) and times.min() is some(first) and first - start <= 70 {
@@ -191,7 +200,8 @@ fn ModelBuoy.errors(self, count: Int) -> (ModelError?, ModelError?) {
 
 // That period's measured errors, in order of time.
 fn ModelBuoy.measured(self, count: Int) -> List<ModelError> {
-  (start, end) = (@visits.get(count - 1)?.ended else 0, @visits.get(count)?.begun else 1_000_000)
+  start = @visits.get(count - 1)?.ended else @launched
+  end = @visits.get(count)?.begun else 1_000_000
   (opening, closing) = @errors(count)
   var errors = [opening, closing].filter_map(error => error).filter(error => error.is_believed())
   for checked in @checks.keys().filter(minute => start <= minute <= end).sorted() {
@@ -201,7 +211,11 @@ fn ModelBuoy.measured(self, count: Int) -> List<ModelError> {
     if found.is_believed() { errors.push(found) }
   }
 
-  if count == 0 { errors.insert(0, ModelError { minute: 0, hundredths: 0 }) }
+  first = @raw.keys().filter(minute => start <= minute <= end).min() else start
+  if count == 0 and first - start <= 14 * 1_440 {
+    errors.insert(0, ModelError { minute: start, hundredths: 0 })
+  }
+
   errors.sorted_by(error => error.minute)
 }
 
@@ -220,7 +234,7 @@ fn ModelBuoy.line(self, name: Str, now: Int) -> (Int, Text) {
     per_day = ppt(drift.mul_div(1_440, minutes, :half_even) else panic("it's a small number"))
   }
 
-  cleaned = @visits.last()?.ended else 0
+  cleaned = @visits.last()?.ended else @launched
   urgency = if cleaned + wait <= now { "due" } else { "later" }
   heard = @raw.keys().max().map(minute => time_of(minute)) else "-"
   (
@@ -244,6 +258,11 @@ fn ModelVisit.words(self) -> Text {
 
 fn take_step(edit state: State, edit model: List<ModelBuoy>, step: Step) {
   match step {
+    :launch(site, slot, wait) => {
+      launched = 720 * slot - wait.minutes
+      model[Int(site)].launched = launched
+      expect send(edit state, "BUOY {site.name} {time_of(launched)}") == "OK"
+    }
     :visit(site, slot, before, after) => {
       edit buoy = model[Int(site)]
       (begun, ended) = (720 * slot, 720 * slot + 30)

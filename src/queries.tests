@@ -41,7 +41,16 @@ table Lag  | minutes: Int {
   too_late | 11
 }
 
+// How long before a slot a launch is said to be. A first reading falls on both sides of 14 days.
+table Lead    | minutes: Int {
+  no_lead     | 0
+  two_weeks   | 20_160
+  minute_more | 20_161
+  a_year      | 525_600
+}
+
 type Step =
+  | launch(Slot, Lead)
   | readings(Slot, Pace, List<Level>)
   | visit(Slot, Stay, Level?, Level?, is_ashore: Bool)
   | withdraw(Slot)
@@ -57,6 +66,7 @@ data ModelPeriod { start: Int, end: Int, previous: ModelVisit?, next: ModelVisit
 data ModelSpell { start: Int, end: Int, lows: List<ModelPoint>, onset: Text, ending: Text }
 
 type Model {
+  launched: Int = launch,
   raw: Map<Int, Int> = Map(),
   visits: List<ModelVisit> = [],
   checks: Map<Int, Int> = Map(),
@@ -76,11 +86,11 @@ fn status(is_corrected: Bool) -> Text {
 }
 
 fn Model.period(self, minute: Int) -> ModelPeriod? {
-  if minute < launch or @visits.any(v => v.begun < minute < v.ended) { return none }
+  if minute < @launched or @visits.any(v => v.begun < minute < v.ended) { return none }
   previous = @visits.filter(v => v.ended <= minute).max_by(v => v.ended)
   next = @visits.filter(v => v.begun >= minute).min_by(v => v.begun)
   ModelPeriod {
-    start: previous?.ended else launch,
+    start: previous?.ended else @launched,
     end: next?.begun else 1_000_000,
     previous,
     next,
@@ -95,10 +105,19 @@ fn Model.taken_by(self, checked: Int) -> Int? {
 
 fn is_believed(error: Int) -> Bool { error.abs() <= 2_000 }
 
+// Where the period's line starts from 0.
+fn Model.origin(self, period: ModelPeriod) -> Int {
+  first = @minutes(period.start, period.end + 1).first() else return period.start
+  if period.previous is none and first - @launched > 14 * 1_440 { first } else { period.start }
+}
+
 // In order of time. Of two at one time, the later gives the reading its value.
 fn Model.measured(self, period: ModelPeriod) -> List<ModelError> {
   var errors = List<ModelError>()
-  if period.previous is none { errors.push(ModelError { minute: launch, hundredths: 0 }) }
+  if period.previous is none and @origin(period) == @launched {
+    errors.push(ModelError { minute: @launched, hundredths: 0 })
+  }
+
   times = @minutes(period.start, period.end + 1)
   takers = @checks.keys().sorted().map(checked => (@taken_by(checked), @checks[checked]))
   for i, minute in times {
@@ -127,7 +146,7 @@ fn Model.point(self, minute: Int) -> ModelPoint? {
   period = try @period(minute)
   errors = @measured(period)
   from = errors.last_where(it => it.minute <= minute)
-    else ModelError { minute: period.start, hundredths: 0 }
+    else ModelError { minute: @origin(period), hundredths: 0 }
   var error = from.hundredths
   if errors.first_where(it => it.minute > minute) is some(to) {
     drift = to.hundredths - from.hundredths
@@ -247,6 +266,13 @@ fn joined(parts: [ModelSpell], points: [ModelPoint], max_break: Int) -> List<Mod
 
 fn take_step(edit state: State, edit model: Model, step: Step) {
   match step {
+    :launch(slot, lead) => {
+      minute = 20 * slot - lead.minutes
+      fits = model.visits.all(v => minute < v.begun)
+      expect send(edit state, "BUOY reef {time_of(minute)}")
+        == if fits { "OK" } else { "ERR order" }
+      if fits { model.launched = minute }
+    }
     :readings(slot, pace, values) => for index, level in values {
       (minute, raw) = (20 * slot + pace.minutes * index, levels[level])
       reading = reading_of(minute, raw)
@@ -271,7 +297,7 @@ fn take_step(edit state: State, edit model: Model, step: Step) {
         return
       }
 
-      fits = begun > launch and model.visits.all(v => v.ended < begun or ended < v.begun)
+      fits = begun > model.launched and model.visits.all(v => v.ended < begun or ended < v.begun)
       if fits { model.visits.push(visit) }
       expect reply.starts_with("OK") == model.visits.has(visit)
     }
@@ -307,9 +333,9 @@ fn ask_joined(edit state: State, from: Int, to: Int, max_break: Int) -> List<Tex
   reply[1..]
 }
 
-fn with_plot() -> State {
+fn with_plot(launched: Int = launch) -> State {
   var state = with_reef()
-  expect send(edit state, "BUOY reef {time_of(launch)}") == "OK"
+  expect send(edit state, "BUOY reef {time_of(launched)}") == "OK"
   expect send(edit state, "PLOT north reef") == "OK"
   state
 }
@@ -377,7 +403,7 @@ test "a visit changes nothing beyond its neighbors" (steps: List<Step>, slot: Sl
   var state = with_plot(), model = Model {}
   for step in steps { take_step(edit state, edit model, step) }
 
-  from = model.visits.map(v => v.ended).filter(ended => ended < 20 * slot).max() else launch
+  from = model.visits.map(v => v.ended).filter(ended => ended < 20 * slot).max() else model.launched
   to = model.visits.map(v => v.begun).filter(begun => begun > 20 * slot).min() else 999_000
   earlier = ask(edit state, "READINGS reef", -1, from)
   later = ask(edit state, "READINGS reef", to + 1, 1_000_000)
@@ -428,7 +454,7 @@ test "the order in which readings, visits and checks arrive changes no correctio
     arrivals.push(:request("CHECK reef {time_of(minute)} {ppt(sea)}"))
   }
 
-  var rng = random.new(seed), other = with_plot()
+  var rng = random.new(seed), other = with_plot(model.launched)
   rng.shuffle(edit arrivals)
   for arrival in arrivals {
     match arrival {
@@ -468,6 +494,28 @@ test "however the sensor fouls, a steady sea is reported as steady" (seasons: Li
   }
 
   expect ask(edit state, "SPELLS north", 0, minute + 1).all(line => line.ends_with(" low 0"))
+}
+
+// In minutes, from just over 14 days to 20 years.
+type TooEarly = Int where 20_160 < it <= 10_512_000
+
+// The sensor is right at its first reading, and fouls evenly from then on.
+test "however far too early a launch is, a fouling sensor's readings come out as the sea was" (
+  lead: TooEarly,
+  per_step: Fouling,
+  is_low: [Bool; 4],
+) {
+  var state = with_plot(-lead)
+  sea = is_low.map(it => if it { 2_600 } else { 3_200 })
+  for step, value in sea {
+    state.add_reading("reef", reading_of(60 * step, value + step * per_step))
+  }
+
+  expect send(edit state, "VISIT reef {time_of(185)} {ppt(sea[3])} {time_of(195)} -")
+    .starts_with("OK")
+  for step, line in ask(edit state, "READINGS reef", 0, 240) {
+    expect line.ends_with(" {ppt(sea[step])} provisional")
+  }
 }
 
 // How many readings in a row never arrive. From four on, a check has none within 70 minutes.
