@@ -24,7 +24,7 @@
 The owner has settled these rules and limits:
 
 1. The check after a cleaning belongs to the period that it opens. The last measured error is held steady over the readings since, and the drift that a visit finds is never applied past that visit.
-2. A launch is a clean and right start, and needs no hand check. It counts as a measured error of 0.
+2. A launch is a clean and right start, and needs no hand check. It counts as a measured error of 0, unless its period's first reading is more than 14 days later.
 3. Drift is an offset that grows evenly from one measured error to the next, and not a factor.
 4. The server knows of a cleaning only by its report, in which either salinity, or both, may be `-`. That side measures no error. Any family may also report a lone check, with no cleaning, which never blocks a visit or a launch time.
 5. A reading is corrected just when its period has two or more measured errors, and it lies from the first to the last. A rate of growth runs between the same two. Other readings stay provisional, for good unless a late reading or check fills the gap, but they and their spells are still listed.
@@ -41,6 +41,7 @@ These hold too:
 - The word `ashore` isn't stored, and any other word in its place is `bad`. A long visit that's stored stays until it's withdrawn, whether or not it came with that word.
 - If a period has just one reading, and both visits' checks are near that, the closing check gives its value. Both count as measured errors, so it's corrected.
 - A check that takes a reading from the very time of the launch gives that reading its value. The launch still counts as the first measured error, so the reading is corrected, and a rate starts from 0.
+- A launch that's too early to be a measured error is still the buoy's `last-cleaned` until its first visit, and the due time is counted from it.
 - A lone check at exactly one of a visit's times is no conflict. It belongs to the period that ends or starts there.
 - A lone check that's sent again is answered with the error that it finds now, even if the buoy is full.
 - The period since the last cleaning sets the due time only if that's sooner by the minute. In a tie, the drift that's shown stays the finished period's, or `-`.

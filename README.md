@@ -47,6 +47,8 @@ A buoy's launch and its visits cut its time into periods. The check after a clea
 
 A period's *measured errors* are those that its winning checks found, each at its reading's time. The launch counts as one of 0. The sensor's error is taken to run on a straight line from each to the next, and to stay steady after the last, and each reading has that taken off. If no error was measured after a cleaning, because there was no meter, no reading near the check or an error of over 20, the line starts from 0 at the visit's end. That 0 isn't a measured error.
 
+If the first period's first reading is more than 14 days after the launch, the launch time is probably mistyped. Then the launch is no measured error, and no rate starts from it. The line starts from 0 at that reading, and that 0 isn't a measured error either.
+
 | A reading is | when |
 |-|-|
 | `corrected` | its period has two or more measured errors, and it lies from the first to the last, both included. |
@@ -67,6 +69,7 @@ It isn't worth taking if the buoy has had no reading for over 70 minutes, or if 
 ### Advice and limits
 
 - **Report a visit just after the launch.** A launch is taken as a clean and right start. If the sensor is wrong from the first day, that's mistaken for growth, and the first period can show a corrected spell that never happened. An early visit measures that error. An early lone check mends the readings after it too, but the first period's rate still starts from the launch's 0.
+- **Give the launch time with care.** One that's too early, but at most 14 days before the first reading, is still believed. It spreads the growth over too long a time, which can hide a spell and put off a cleaning.
 - **Take the checks close to readings, and not in heavy rain.** The server isn't told how often a buoy reports, and can't tell a change in the sea between a check and its reading from the sensor's error. Such a change can hide a real spell, or make up a corrected one.
 - **Round a visit's times outward:** the first one down, and the second one up. A reading at exactly either time counts as from the sea, so every reading from the air has to lie strictly between them.
 - **Look at the errors in each reply.** Only a slip that finds an error of over 20 is left out. A smaller slip is still believed, until its family takes it back. And a sensor that's really over 20 out isn't corrected.
@@ -153,7 +156,7 @@ These hold for any stored data, as long as the store and the other libraries wor
 **Readings**
 
 - A window lists all of the buoy's stored readings in it, in order, and no others.
-- A reading is corrected by its own period's measured errors alone, whatever the window. The error that's taken off lies on the straight line between the two on either side of the reading, and stays steady after the last. If no error was measured after a cleaning, the line starts from 0.
+- A reading is corrected by its own period's measured errors alone, whatever the window. The error that's taken off lies on the straight line between the two on either side of the reading, and stays steady after the last. If no error was measured after a cleaning, the line starts from 0. A launch that's more than 14 days before its period's first reading is no measured error, and the line starts from 0 at that reading.
 - No reading is corrected by more than 20. A check that finds a larger error is no measured error, and wins no reading.
 - A salinity is never below 0, and a reading is `corrected` or `provisional` just as the table of statuses says.
 - Two stores with the same readings, launch time, visits and lone checks for a buoy give the same corrections, in whatever order those arrived.

@@ -9,6 +9,9 @@ import ./measures { Ppt, Reading, Salinity }
 // an hourly reading to be late.
 pub const max_gap = 70m
 
+// A launch that's longer than this before the first reading was probably mistyped.
+const max_launch_lead = 14 * 24h
+
 // How much more the sensor reads than the sea has. Growth usually makes it negative. A check that
 // finds more than this was probably mistyped, or compared with a reading from the air.
 pub type SensorError = Ppt where -20 <= it <= 20
@@ -34,6 +37,7 @@ pub data Ends { first: Reading, last: Reading }
 // it, finds none, and one that isn't believed is left out.
 pub data Period {
   span: Span,
+  first_read: Moment?,  // The time of its first reading.
   opening: Anchor?,
   closing: Anchor?,
   lone: List<Anchor> = [],  // Those of the lone checks that won their readings, in order of time.
@@ -41,12 +45,13 @@ pub data Period {
 
 // Compares just the visits' checks.
 pub fn Period.new(span: Span, ends: Ends?) -> Period {
-  claim result.span == span and result.lone.is_empty()
+  claim result.span == span and result.first_read == ends?.first.at and result.lone.is_empty()
   claim is_measurement(result.opening, ends?.first, span.opening)
   claim is_measurement(result.closing, ends?.last, span.closing)
 
   Period {
     span,
+    first_read: ends?.first.at,
     opening: believe(compare(ends?.first, span.opening)),
     closing: believe(compare(ends?.last, span.closing)),
   }
@@ -84,16 +89,30 @@ pub fn believe(found: Finding?) -> Anchor? {
   Anchor { at, error: try SensorError.of(error) }
 }
 
-// A clean sensor is taken to be right, unless a hand check showed otherwise.
-pub fn Period.baseline(self) -> Anchor {
-  claim result.error == (@opening?.error else 0) and result.at == (@opening?.at else @span.start)
+// When the sensor is taken to have been clean. That's the period's start, unless that's a launch
+// that's too early to be believed.
+fn Period.clean_at(self) -> Moment {
+  claim if @has_early_launch() { result == @first_read } else { result == @span.start }
 
-  @opening else Anchor { at: @span.start, error: 0 }
+  first = @first_read else return @span.start
+  if @span.opening is none and first - @span.start > max_launch_lead { first } else { @span.start }
 }
 
-// The errors that are known in the period. The launch counts as one.
+spec fn Period.has_early_launch(self) -> Bool {
+  @span.opening is none and @first_read is some(at) and at - @span.start > 14 * 24h
+}
+
+// A clean sensor is taken to be right, unless a hand check showed otherwise.
+pub fn Period.baseline(self) -> Anchor {
+  claim result.error == (@opening?.error else 0) and result.at == (@opening?.at else @clean_at())
+
+  @opening else Anchor { at: @clean_at(), error: 0 }
+}
+
+// The errors that are known in the period. The launch counts as one, unless it's too early.
 pub spec fn Period.measured(self) -> [Anchor] {
-  launch: Anchor? = if @span.opening is none { Anchor { at: @span.start, error: 0 } } else { none }
+  counts = @span.opening is none and not @has_early_launch()
+  launch: Anchor? = if counts { Anchor { at: @span.start, error: 0 } } else { none }
   listed(@opening else launch) + @lone + listed(@closing)
 }
 
@@ -118,7 +137,7 @@ pub spec fn Period.is_in_order(self) -> Bool {
 }
 
 // Returns the first and the last measured errors, if there are two or more. A cleaning may shift
-// the sensor, so the 0 that's assumed after one isn't among them.
+// the sensor, so the 0 that's assumed after one isn't among them, and nor is an early launch's.
 pub fn Period.extremes(self) -> (Anchor, Anchor)? {
   claim (result is not none) == (@measured().size >= 2)
   claim if result is some((first, last)) {
@@ -126,7 +145,8 @@ pub fn Period.extremes(self) -> (Anchor, Anchor)? {
   }
 
   last = try (@closing else @lone.last())
-  if @span.opening is none or @opening is not none { return (@baseline(), last) }
+  has_launch = @span.opening is none and @clean_at() == @span.start
+  if has_launch or @opening is not none { return (@baseline(), last) }
   first = try @lone.first()
   if @closing is none and @lone.size == 1 { none } else { (first, last) }
 }

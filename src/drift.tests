@@ -111,6 +111,25 @@ test "a check of the launch's own reading gives it its value, and the line start
   expect estimates(edit state) == "32 33 34"
 }
 
+test "after a launch that's too early, a check of the first reading is the first measured error" {
+  var state = with_reef()
+  record(edit state, 337, "30 30 30")
+  expect send(edit state, "CHECK reef {at(337)} 32") == "OK -2.00"
+  expect estimates(edit state, to: 999) == "32? 32? 32?"
+  expect send(edit state, "CHECK reef {at(339)} 34") == "OK -4.00"
+  expect estimates(edit state, to: 999) == "32 33 34"
+}
+
+test "a launch is believed once a late reading arrives from within 14 days of it" {
+  var state = with_reef()
+  record(edit state, -1, "0.4")
+  record(edit state, 337, "32")
+  expect send(edit state, "CHECK reef {at(337)} 32") == "OK 0.00"
+  expect estimates(edit state, to: 999) == "out 32?"
+  record(edit state, 336, "32")
+  expect estimates(edit state, to: 999) == "out 32 32"
+}
+
 test "after a cleaning with no meter, only readings from one lone check to another are corrected" {
   var state = with_reef()
   record(edit state, 2, "32 31 30 29 28 27")

@@ -54,6 +54,7 @@ pub spec fn is_period(period: Period, state: State, name: Name, buoy: Buoy) -> B
   period.is_in_order()
     and (any ends: Ends? {
       state.are_ends(name, period.span, ends)
+        and period.first_read == ends?.first.at
         and period.opening == Period(period.span, ends).opening
         and period.closing == Period(period.span, ends).closing
     })

@@ -20,7 +20,8 @@ pub proof fn takes_own_error(period: Period, reading: Reading) {
 // A measured error shields the readings beyond it from any change to the one at the time `moved`.
 pub proof fn shields(fence: Anchor, a: Period, b: Period, moved: Moment, reading: Reading) {
   require a.is_in_order() and b.is_in_order()
-  require a.span == b.span and a.opening == b.opening and a.closing == b.closing
+  require a.span == b.span and a.first_read == b.first_read
+  require a.opening == b.opening and a.closing == b.closing
   require every anchor: Anchor {
     anchor.at == moved or a.lone.has(anchor) == b.lone.has(anchor)
   }

@@ -93,7 +93,7 @@ proof fn keeps_sample(
           }
         }
       } by {
-        prove a.opening == b.opening and a.closing == b.closing
+        prove a.first_read == b.first_read and a.opening == b.opening and a.closing == b.closing
         prove a.lone.has(fence)
         prove every anchor: Anchor {
           if anchor.at != own { a.lone.has(anchor) == b.lone.has(anchor) }
