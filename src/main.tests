@@ -988,3 +988,42 @@ test "a mistyped launch year hides no spell, and gives no rate" {
     expect salinities() == "32.00? 26.00? 32.00 32.00 32.00"
   })
 }
+
+test "sending BUOY again with another time hides nothing, unless its owner says mend" {
+  with_server(() => {
+    set_up_november([])
+    forward_hourly("32 26 32")
+    expect send_check("02:00", "32") == "OK 0.00"
+    relaunch = "BUOY reef 2026-11-12T00:00:00Z"
+    expect send("sari", relaunch) == "ERR conflict"
+    expect send("sari", "BUOY reef 2026-10-31T00:00:00Z") == "ERR conflict"
+    sign_in("budi", "budi")
+    expect send("budi", relaunch) == "ERR owner"
+    expect send("budi", "{relaunch} mend") == "ERR owner"
+    expect send("sari", "BUOY reef 2026-11-01T08:00:00+08:00") == "OK"
+    expect salinities() == "32.00 26.00 32.00"
+
+    expect send("sari", "{relaunch} again") == "ERR bad"
+    expect send("sari", "{relaunch} mend mend") == "ERR args"
+    expect send("sari", "{relaunch} mend") == "OK"
+    expect send("sari", "READINGS reef {november}").count("out-of-water") == 3
+    expect send("sari", relaunch) == "OK"
+    expect send("sari", "BUOY bay 2026-11-01T00:00:00Z mend") == "OK"
+    expect send("sari", "VISITS bay") == "OK 0"
+  })
+}
+
+test "a launch that's mended to 14 days before the first reading counts, and not a second more" {
+  with_server(() => {
+    set_up_early_launch()
+    expect send_check("02:00", "32") == "OK -2.00"
+    expect send("sari", "BUOY reef 2026-10-17T23:59:59Z mend") == "OK"
+    expect salinities() == "32.00? 26.00? 32.00 32.00 32.00"
+    expect send("sari", "BUOY reef 2026-10-18T00:00:00Z mend") == "OK"
+    expect salinities() == "33.99 26.99 32.00 32.00 32.00"
+    expect send("sari", "CLEANING")
+      == "OK 1\nreef due 2026-11-04T17:20:00Z 2026-11-01T04:20:00Z -0.28 2026-11-01T04:00:00Z"
+    expect send("sari", "BUOY reef 2026-11-12T00:00:00Z") == "ERR order"
+    expect send("sari", "BUOY reef 2026-11-12T00:00:00Z mend") == "ERR order"
+  })
+}
