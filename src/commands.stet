@@ -5,7 +5,10 @@ import ./plots { Plot }
 import ./protocol { Command }
 import ./queries
 import ./rejection { Rejection }
-import ./rights { adds_long_visit_only_ashore, changes_only_named, changes_only_own, leaves_room }
+import ./rights {
+  adds_long_visit_only_ashore, changes_only_named, changes_only_own, leaves_room,
+  moves_launch_only_mending,
+}
 import ./state { State }
 
 // Checks that are further apart usually have a mistyped date, which would hide all the readings
@@ -18,6 +21,7 @@ pub fn run(edit state: State, family: Family, command: Command, now: Moment) -> 
   claim changes_only_named(command, old state, state)
   claim leaves_room(family, old state, state)
   claim adds_long_visit_only_ashore(command, old state, state)
+  claim moves_launch_only_mending(command, old state, state)
   claim if succeeds { is_carried_out(command, family, state) }
 
   // Whatever is stored, `long` is for just the visits that need `ashore` and aren't in the future.
@@ -28,7 +32,7 @@ pub fn run(edit state: State, family: Family, command: Command, now: Moment) -> 
   claim if fails Rejection.long { identical(state, old state) }
 
   match command {
-    :launch(buoy, at) => {
+    :launch(buoy, at, _) => {
       check_not_future(at, now)
       state.launch_buoy(family, buoy, at)
       "OK"
@@ -60,7 +64,7 @@ pub fn run(edit state: State, family: Family, command: Command, now: Moment) -> 
 
 pub spec fn is_carried_out(command: Command, family: Family, state: State) -> Bool {
   match command {
-    :launch(name, at) => state.buoys.row(name)?.launched == at
+    :launch(name, at, _) => state.buoys.row(name)?.launched == at
     :visit(name, before, after, _) => state.buoys.row(name) is some(buoy)
       and any visit in buoy.visits {
         visit.reporter == family and visit.before == before and visit.after == after

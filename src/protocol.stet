@@ -18,7 +18,7 @@ pub type Query =
   | spells(plot: Name, window: Window, max_break: Duration)
 
 pub type Command =
-  | launch(buoy: Name, at: Moment)
+  | launch(buoy: Name, at: Moment, may_mend: Bool)
   | visit(buoy: Name, before: HandCheck, after: HandCheck, is_ashore: Bool)
   | withdraw(buoy: Name, begun: Moment)
   | check(buoy: Name, at: Moment, salinity: Salinity)
@@ -34,9 +34,16 @@ pub fn parse(line: [u8]) -> Request {
     line.utf8() is some(text) and is_ashore == (text.words().list().get(6) == "ashore")
   }
 
+  // A launch time may be mended just when the line has that word after it.
+  claim if succeeds and result is :command(:launch(_, _, may_mend)) {
+    line.utf8() is some(text) and may_mend == (text.words().list().get(3) == "mend")
+  }
+
   text = line.utf8() else fail Rejection.unknown
   match text.words().list() {
-    ["BUOY", buoy, at] => :command(:launch(parse_name(buoy), parse_time(at)))
+    ["BUOY", buoy, at] => :command(:launch(parse_name(buoy), parse_time(at), false))
+    ["BUOY", buoy, at, "mend"] => :command(:launch(parse_name(buoy), parse_time(at), true))
+    ["BUOY", _, _, _] => fail Rejection.bad
     ["VISIT", buoy, begun, before, ended, after] => :command(
       :visit(parse_name(buoy), parse_check(begun, before), parse_check(ended, after), false)
     )

@@ -26,7 +26,7 @@ pub fn visit_stays_in_its_period(
   (visited, begun) = match command {
     :visit(buoy, before, _, _) => (buoy, before.at)
     :withdraw(buoy, at) => (buoy, at)
-    :launch(_, _) | :plot(_, _, _) | :check(_, _, _) | :uncheck(_, _) => return proof_only(true)
+    :launch(_, _, _) | :plot(_, _, _) | :check(_, _, _) | :uncheck(_, _) => return proof_only(true)
   }
 
   var changed = copy state
@@ -76,7 +76,8 @@ pub fn check_stays_between_its_neighbors(
 
   (checked, at) = match command {
     :check(buoy, at, _) | :uncheck(buoy, at) => (buoy, at)
-    :launch(_, _) | :plot(_, _, _) | :visit(_, _, _, _) | :withdraw(_, _) => return proof_only(true)
+    :launch(_, _, _) | :plot(_, _, _) | :visit(_, _, _, _) | :withdraw(_, _) =>
+      return proof_only(true)
   }
 
   var changed = copy state

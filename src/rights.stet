@@ -41,9 +41,9 @@ pub spec fn changes_only_named(command: Command, before: State, after: State) ->
 
 spec fn asks_for_change(command: Command, name: Name, before: Buoy?, after: Buoy?) -> Bool {
   now = after else return false
-  was = before else return command is :launch(named, _) and named == name
+  was = before else return command is :launch(named, _, _) and named == name
   match command {
-    :launch(named, _) => named == name and now.visits == was.visits and now.checks == was.checks
+    :launch(named, _, _) => named == name and now.visits == was.visits and now.checks == was.checks
     :visit(named, check, _, _) => named == name and differ_by_visit(was, now, check.at)
     :withdraw(named, begun) => named == name and differ_by_visit(was, now, begun)
     :check(named, at, _) | :uncheck(named, at) => named == name and differ_by_check(was, now, at)
@@ -74,6 +74,15 @@ pub spec fn adds_long_visit_only_ashore(command: Command, before: State, after: 
           or (before.buoys.row(name) is some(was) and was.visits.has(visit))
           or command == :visit(name, visit.before, visit.after, true)
       }
+    }
+  }
+}
+
+// Whether every buoy has the launch time that it had, or the one that's sent for it with `mend`.
+pub spec fn moves_launch_only_mending(command: Command, before: State, after: State) -> Bool {
+  every name: Name {
+    if before.buoys.row(name) is some(was) and after.buoys.row(name) is some(now) {
+      now.launched == was.launched or command == :launch(name, now.launched, true)
     }
   }
 }

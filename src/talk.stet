@@ -12,7 +12,7 @@ import ./measures { Family }
 import ./protocol { Command }
 import ./queries
 import ./rejection { Rejection }
-import ./rights { adds_long_visit_only_ashore, changes_only_own }
+import ./rights { adds_long_visit_only_ashore, changes_only_own, moves_launch_only_mending }
 import ./samples
 import ./state { database }
 
@@ -95,6 +95,7 @@ fn save_command(family: Family, command: Command) -> Text {
   database.change(rules.no_caller(), (state, tx) => {
     claim changes_only_own(family, old state, state)
     claim adds_long_visit_only_ashore(command, old state, state)
+    claim moves_launch_only_mending(command, old state, state)
     claim if succeeds { commands.is_carried_out(command, family, state) }
 
     commands.run(edit state, family, command, tx.now)
