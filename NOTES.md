@@ -18,6 +18,7 @@
 10. The order in which readings, visits and checks arrive changes no correction.
 11. With no number, or with 0, `SPELLS` joins no spells. Whatever the number, every low reading is in just one listed spell, and the totals are the same.
 12. No check corrects a reading by more than 20.
+13. A launch time changes only when its owner says `mend`.
 
 ## Other rules
 
@@ -38,6 +39,7 @@ These hold too:
 - Corrections are worked out when they're read, so a late reading, visit or check can still change a corrected period.
 - Each of a visit's two checks is believed or not by itself. One that's over 20 out still cuts the period, and its visit still counts as a cleaning.
 - A visit is refused as `long` after the refusals that the line and the clock decide, and before those that depend on what's stored. So one that's stored needs `ashore` each time that it's sent again.
+- Another launch time is refused as `conflict` only if nothing else refuses it. Any other word in the place of `mend` is `bad`.
 - The word `ashore` isn't stored, and any other word in its place is `bad`. A long visit that's stored stays until it's withdrawn, whether or not it came with that word.
 - If a period has just one reading, and both visits' checks are near that, the closing check gives its value. Both count as measured errors, so it's corrected.
 - A check that takes a reading from the very time of the launch gives that reading its value. The launch still counts as the first measured error, so the reading is corrected, and a rate starts from 0.

@@ -92,12 +92,14 @@ A request is one line, and the first has to be `LOGIN token`. A reply is `OK …
 
 | Write | To |
 |-|-|
-| `BUOY buoy time` | Add a buoy that went into the sea clean at that time, or mend the time of your own. |
+| `BUOY buoy time [mend]` | Add a buoy that went into the sea clean at that time, or with `mend`, change the time of your own. |
 | `PLOT plot buoy [threshold]` | Add or change your plot. Salinity below the threshold, 28 by default, is low. |
 | `VISIT buoy time salinity time salinity [ashore]` | Report the hand checks before and after a cleaning. Either salinity, or both, is `-` if it wasn't measured. The reply has the sensor's error at each, so that a slip stands out. |
 | `WITHDRAW buoy time` | Take back your own visit, by the time of its first check. |
 | `CHECK buoy time salinity` | Report a hand check with no cleaning. The reply has the sensor's error, or `-` if it finds none. |
 | `UNCHECK buoy time` | Take back your own lone check. |
+
+Sending `BUOY` again with the same time is safe. Another time gets `ERR conflict`, since a later launch would hide every reading before it. If the first time really was wrong, end the line with `mend`, which lifts that refusal and does nothing else. **When a buoy is put back in the sea, don't send `BUOY`.** Report its time out of the sea as a visit, with `ashore`.
 
 A visit whose checks are more than six hours apart gets `ERR long`, since a mistyped date would hide every reading between them. If the buoy really was out for that long, end the line with `ashore`, which lifts that limit and does nothing else. A date that's wrong in both checks isn't caught this way.
 
@@ -149,6 +151,7 @@ These hold for any stored data, as long as the store and the other libraries wor
 - No change to the store alters or removes a raw reading. That's also checked on every write.
 - A datagram's readings are saved only after its signature is verified, and acknowledged only after they're saved. Each line that's answered with `ok` is stored, and a datagram changes no buoy, visit, lone check or plot.
 - No command adds a reading, removes a buoy or a plot, or adds, changes or removes another family's visit, lone check, plot or launch time. One that succeeds has done what it asked, and changes no launch time, visit, lone check or plot that it doesn't name.
+- A launch time changes only when its owner's line has `mend` after the new time.
 - No command takes a family past half of the room for buoys, for plots, or for a buoy's visits or lone checks.
 - No new visit of more than six hours is stored unless its line had `ashore` after the checks. Without that word it's refused as `long`, unless it's in the future, and changes nothing. No other write is refused as `long`.
 - A buoy's visits never overlap. Reporting one adds just that one, and withdrawing one removes just that one. The same goes for its lone checks, no two of which have the same time.
@@ -188,6 +191,6 @@ A reading is *low* if its salinity, with the error taken off, is below the thres
 ## What's only tested
 
 - **Against plain models, on generated histories:** the text of the replies to `READINGS`, `SPELLS`, `VISITS`, `CHECKS` and `CLEANING`. That covers what the proofs leave out: that a request's own window and number are passed to those rules, that no number means 0, that the number changes no total, the errors that a visit or a lone check shows, and a buoy's `due` or `later`, drift per day and last reading.
-- **By examples:** parsing, the text of the other replies, that a request's or a plot's own buoy and threshold are used, that `ashore` does nothing else, the quotas and the other limits, which token belongs to which family, and that no token is sent back or logged. That a valid request is accepted is proved of the steps that add a reading, add or take back a visit or a lone check, and mend a launch time, but is only tested of whole requests.
+- **By examples:** parsing, the text of the other replies, that a request's or a plot's own buoy and threshold are used, that `ashore` and `mend` do nothing else, the quotas and the other limits, which token belongs to which family, and that no token is sent back or logged. That a valid request is accepted is proved of the steps that add a reading, add or take back a visit or a lone check, and mend a launch time, but is only tested of whole requests.
 - **By simulation:** that what was acknowledged is kept through crashes, power cuts and full disks, and that families and the gateway can act at once.
 - **On the built server:** test/load.py sends the largest datagrams, and reads the largest window, with its spells apart and joined, and a period with 10,000 lone checks.

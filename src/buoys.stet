@@ -89,15 +89,19 @@ pub proof fn reports_decide_buoy(buoy: Buoy, other: Buoy) {
 
 pub fn Buoy.new(owner: Family, launched: Moment) -> Buoy { Buoy { owner, launched } }
 
-// Mends a launch time that was reported wrongly.
-pub fn Buoy.set_launch(edit self, family: Family, launched: Moment) {
-  claim succeeds
-    == (family == old @owner and every visit in old @visits { launched < visit.before.at })
+// A later launch time hides the readings before it, so a different one has to be meant as a mend.
+pub fn Buoy.set_launch(edit self, family: Family, launched: Moment, may_mend: Bool) {
+  spec is_possible = family == old @owner
+    and every visit in old @visits { launched < visit.before.at }
+
+  claim succeeds == (is_possible and (may_mend or launched == old @launched))
+  claim (fails Rejection.conflict) == (is_possible and not may_mend and launched != old @launched)
   claim @launched == if succeeds { launched } else { old @launched }
   claim @owner == old @owner and @visits == old @visits and @checks == old @checks
 
   if family != @owner { fail Rejection.owner }
   if @visits.first() is some(first) and first.before.at <= launched { fail Rejection.order }
+  if launched != @launched and not may_mend { fail Rejection.conflict }
   @launched = launched
 }
 

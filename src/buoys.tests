@@ -32,6 +32,23 @@ test "a visit that can't have happened is rejected" {
   expect send(edit state, "BUOY reef {at(10)}") == "ERR order"
 }
 
+test "conflict comes after a launch's other refusals, and mend lifts nothing else" {
+  var state = with_reef()
+  expect send(edit state, "VISIT reef {at(10)} 32 {at(11)} 32") == "OK - -"
+  word = each("", " mend")
+  for (time, family, rejection) in [
+    ("noon", "budi", "bad"),
+    (at(10_001), "budi", "future"),
+    (at(10), "budi", "owner"),
+    (at(10), "sari", "order"),
+  ] {
+    expect send(edit state, "BUOY reef {time}{word}", family) == "ERR {rejection}"
+  }
+
+  expect send(edit state, "BUOY reef {at(9)}{word}")
+    == if word == "" { "ERR conflict" } else { "OK" }
+}
+
 test "any family may report a visit, and only that family may withdraw it" {
   var state = with_reef()
   expect send(edit state, "VISIT reef {at(10)} 32 {at(11)} 32", "budi").starts_with("OK")
@@ -88,7 +105,7 @@ test "a long visit that's already stored stays as others come and go, and can be
   var state = with_reef()
   long = Visit { ..visit_at(10), after: HandCheck { at: hour(730), salinity: 32 } }
   state.edit_buoy("reef", buoy => buoy.add_visit(long))
-  expect send(edit state, "BUOY reef {at(1)}") == "OK"
+  expect send(edit state, "BUOY reef {at(1)} mend") == "OK"
   expect send(edit state, "VISIT reef {at(800)} 32 {at(801)} 32") == "OK - -"
   expect send(edit state, "WITHDRAW reef {at(800)}") == "OK"
   expect state.buoy("reef").visits == [long]
@@ -151,7 +168,7 @@ test "lone checks are listed in order, and neither block nor are blocked by a vi
     expect send(edit state, "CHECK reef {at(hours)} 33", "budi") == "OK -3.00"
   }
 
-  expect send(edit state, "BUOY reef {at(1)}") == "OK"
+  expect send(edit state, "BUOY reef {at(1)} mend") == "OK"
   expect send(edit state, "CHECKS reef") == """
     OK 6
     {at(-1)} 32.00 - sari

@@ -261,7 +261,7 @@ fn take_step(edit state: State, edit model: List<ModelBuoy>, step: Step) {
     :launch(site, slot, wait) => {
       launched = 720 * slot - wait.minutes
       model[Int(site)].launched = launched
-      expect send(edit state, "BUOY {site.name} {time_of(launched)}") == "OK"
+      expect send(edit state, "BUOY {site.name} {time_of(launched)} mend") == "OK"
     }
     :visit(site, slot, before, after) => {
       edit buoy = model[Int(site)]

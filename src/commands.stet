@@ -32,9 +32,9 @@ pub fn run(edit state: State, family: Family, command: Command, now: Moment) -> 
   claim if fails Rejection.long { identical(state, old state) }
 
   match command {
-    :launch(buoy, at, _) => {
+    :launch(buoy, at, may_mend) => {
       check_not_future(at, now)
-      state.launch_buoy(family, buoy, at)
+      state.launch_buoy(family, buoy, at, may_mend)
       "OK"
     }
     :visit(name, before, after, is_ashore) => {

@@ -91,8 +91,8 @@ test "only the family that launched a buoy can mend its launch time" {
   with_server(() => {
     sign_in("budi", "budi")
     expect send("sari", "BUOY reef 2026-12-01T00:00:00Z") == "OK"
-    expect send("budi", "BUOY reef 2026-12-02T00:00:00Z") == "ERR owner"
-    expect send("sari", "BUOY reef 2026-12-02T00:00:00Z") == "OK"
+    expect send("budi", "BUOY reef 2026-12-02T00:00:00Z mend") == "ERR owner"
+    expect send("sari", "BUOY reef 2026-12-02T00:00:00Z mend") == "OK"
   })
 }
 
@@ -1010,6 +1010,16 @@ test "sending BUOY again with another time hides nothing, unless its owner says 
     expect send("sari", relaunch) == "OK"
     expect send("sari", "BUOY bay 2026-11-01T00:00:00Z mend") == "OK"
     expect send("sari", "VISITS bay") == "OK 0"
+  })
+}
+
+test "when a family adds a buoy twice at once, it keeps the time that was confirmed" {
+  with_server(() => {
+    sign_in("again", "sari")
+    requests = [("sari", "BUOY reef {nov1("00:00")}"), ("again", "BUOY reef {nov1("01:00")}")]
+    replies = simulate(only: [], () => tasks.map(requests[..], ((name, line)) => send(name, line)))
+    expect replies.sorted() == ["ERR conflict", "OK"]
+    expect requests[..].map(((name, line)) => send(name, line)) == replies
   })
 }
 

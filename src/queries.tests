@@ -50,7 +50,7 @@ table Lead    | minutes: Int {
 }
 
 type Step =
-  | launch(Slot, Lead)
+  | launch(Slot, Lead, may_mend: Bool)
   | readings(Slot, Pace, List<Level>)
   | visit(Slot, Stay, Level?, Level?, is_ashore: Bool)
   | withdraw(Slot)
@@ -266,12 +266,16 @@ fn joined(parts: [ModelSpell], points: [ModelPoint], max_break: Int) -> List<Mod
 
 fn take_step(edit state: State, edit model: Model, step: Step) {
   match step {
-    :launch(slot, lead) => {
+    :launch(slot, lead, may_mend) => {
       minute = 20 * slot - lead.minutes
-      fits = model.visits.all(v => minute < v.begun)
-      expect send(edit state, "BUOY reef {time_of(minute)}")
-        == if fits { "OK" } else { "ERR order" }
-      if fits { model.launched = minute }
+      reply = send(edit state, "BUOY reef {time_of(minute)}{if may_mend { " mend" } else { "" }}")
+      if model.visits.any(v => v.begun <= minute) {
+        expect reply == "ERR order"
+        return
+      }
+
+      if may_mend { model.launched = minute }
+      expect reply == if minute == model.launched { "OK" } else { "ERR conflict" }
     }
     :readings(slot, pace, values) => for index, level in values {
       (minute, raw) = (20 * slot + pace.minutes * index, levels[level])
@@ -335,7 +339,7 @@ fn ask_joined(edit state: State, from: Int, to: Int, max_break: Int) -> List<Tex
 
 fn with_plot(launched: Int = launch) -> State {
   var state = with_reef()
-  expect send(edit state, "BUOY reef {time_of(launched)}") == "OK"
+  expect send(edit state, "BUOY reef {time_of(launched)} mend") == "OK"
   expect send(edit state, "PLOT north reef") == "OK"
   state
 }

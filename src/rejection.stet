@@ -9,7 +9,7 @@ pub type Rejection =
   | order     // Times are in the wrong order.
   | missing   // There's no such buoy, visit, lone check or plot.
   | overlap   // The buoy has another visit during that time.
-  | conflict  // The buoy has a different reading, or another lone check, for that time.
+  | conflict  // The buoy has another reading or lone check for that time, or another launch time.
   | long      // The window has too many readings, or a visit of over six hours isn't `ashore`.
   | owner     // It belongs to another family.
   | full      // A quota is used up.

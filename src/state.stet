@@ -56,8 +56,14 @@ pub State is saved_state.Stored {
 
 pub fn State.buoy(self, name: Name) -> Buoy { @buoys.get(name) else fail Rejection.missing }
 
-pub fn State.launch_buoy(edit self, family: Family, name: Name, launched: Moment) {
-  if @buoys.update(name, buoy => buoy.set_launch(family, launched)) { return }
+pub fn State.launch_buoy(
+  edit self,
+  family: Family,
+  name: Name,
+  launched: Moment,
+  may_mend: Bool = false,
+) {
+  if @buoys.update(name, buoy => buoy.set_launch(family, launched, may_mend)) { return }
   owned = @buoys.count_by(it => it.owner, Text(family))
   if @buoys.size() >= max_buoys or owned >= max_buoys_per_family { fail Rejection.full }
   @buoys.insert(name, Buoy(family, launched))

@@ -44,10 +44,11 @@ test "there's room for 500 buoys a family and 1,000 in all, and a launch can sti
   var state = State.new()
   for number in 0..500 { state.launch_buoy(Family("sari"), "buoy-{number}", hour(0)) }
   expect send(edit state, "BUOY another {at(0)}") == "ERR full"
+  expect send(edit state, "BUOY another {at(0)} mend") == "ERR full"
 
   for number in 500..1_000 { state.launch_buoy(Family("budi"), "buoy-{number}", hour(0)) }
   expect send(edit state, "BUOY another {at(0)}", "wayan") == "ERR full"
-  expect send(edit state, "BUOY buoy-0 {at(1)}") == "OK"
+  expect send(edit state, "BUOY buoy-0 {at(1)} mend") == "OK"
 }
 
 fn plot_of(family: Str) -> Plot { Plot { owner: Family(family), buoy: "reef", threshold: 28 } }
