@@ -1037,3 +1037,38 @@ test "a launch that's mended to 14 days before the first reading counts, and not
     expect send("sari", "BUOY reef 2026-11-12T00:00:00Z mend") == "ERR order"
   })
 }
+
+// ## One measured error since a cleaning
+
+const unmetered_cleaning = "VISIT reef 2026-11-02T00:10:00Z - 2026-11-02T00:20:00Z -"
+
+test "one check after a cleaning with no meter makes a buoy due, until the next cleaning" {
+  with_server(() => {
+    set_up_november([])
+    expect forward(["reef 2026-11-05T00:00:00Z 28"]) == "ok"
+    expect send("sari", unmetered_cleaning) == "OK - -"
+    expect send("sari", "CHECK reef 2026-11-05T00:00:00Z 32") == "OK -4.00"
+    expect salinities() == "32.00?"
+    expect send("sari", "CLEANING")
+      == "OK 1\nreef due 2026-11-02T18:15:00Z 2026-11-02T00:20:00Z -1.34 2026-11-05T00:00:00Z"
+
+    expect send("sari", "VISIT reef 2026-11-06T00:10:00Z - 2026-11-06T00:20:00Z -") == "OK - -"
+    expect send("sari", "CLEANING")
+      == "OK 1\nreef due 2026-11-20T00:20:00Z 2026-11-06T00:20:00Z - 2026-11-05T00:00:00Z"
+  })
+}
+
+test "that check's reading has to be a day after the cleaning, and its rate has to be sooner" {
+  with_server(() => {
+    (read, raw, due, drift) = each(
+      ("2026-11-03T00:20:00Z", "28", "2026-11-02T06:20:00Z", "-4.00"),
+      ("2026-11-03T00:19:59Z", "28", "2026-11-16T00:20:00Z", "-"),
+      ("2026-11-03T00:20:00Z", "31.95", "2026-11-16T00:20:00Z", "-"),
+    )
+    set_up_november([])
+    expect send("sari", unmetered_cleaning) == "OK - -"
+    expect send("sari", "CHECK reef 2026-11-03T00:30:00Z 32") == "OK -"
+    expect forward(["reef {read} {raw}"]) == "ok"
+    expect send("sari", "CLEANING") == "OK 1\nreef due {due} 2026-11-02T00:20:00Z {drift} {read}"
+  })
+}
