@@ -1,6 +1,6 @@
 // Works out when a buoy should next be cleaned, from how fast its sensor has drifted before.
 import ./buoys { Buoy, Span }
-import ./drift { Period }
+import ./drift { Anchor, Period }
 import ./measures { Name, Ppt }
 import ./periods { is_period, period_of }
 import ./state { State }
@@ -104,6 +104,18 @@ spec fn is_forecast(found: Forecast, state: State, name: Name, buoy: Buoy) -> Bo
     and any wait: Duration {
       is_interval(wait, found.rate) and found.due == found.cleaned + wait
     }
+    and any period: Period {
+      period.span == buoy.span(buoy.visits.size)
+        and is_period(period, state, name, buoy)
+        and (buoy.visits.is_empty() or is_due_once_far_out(found, period.measured()))
+    }
+}
+
+// If all that's known since a cleaning is that the sensor was 1 or more out, a day or more later,
+// then the buoy was due by then.
+spec fn is_due_once_far_out(found: Forecast, measured: [Anchor]) -> Bool {
+  [only] = measured else return true
+  only.at - found.cleaned < 24h or -1 < only.error < 1 or found.due <= only.at
 }
 
 // Growth changes with the season, so the latest finished period that shows a rate is the best

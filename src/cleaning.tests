@@ -223,8 +223,12 @@ fn ModelBuoy.measured(self, count: Int) -> List<ModelError> {
 fn ModelBuoy.line(self, name: Str, now: Int) -> (Int, Text) {
   var wait = 14 * 1_440, per_day = "-"
   for count in 0..=@visits.size {
-    errors = @measured(count)
+    var errors = @measured(count)
     if errors.is_empty() { continue }
+    if errors.size == 1 and count == @visits.size and @visits.last() is some(last_visit) {
+      errors.insert(0, ModelError { minute: last_visit.ended, hundredths: 0 })
+    }
+
     (first, last) = (errors[0], errors[errors.size - 1])
     (minutes, drift) = (last.minute - first.minute, last.hundredths - first.hundredths)
     if minutes < 1_440 { continue }
