@@ -2,6 +2,8 @@
 
 ## Open questions
 
+**Should a second check be able to put off a cleaning that the first made due?** Three days after a cleaning with no meter, a check finds -4.00, and the buoy is due. If another finds -4.00 an hour later, or a day later, the period has two measured errors. Its rate then runs between those, so there's none or it's 0, and the buoy goes back to 14 days. That's the rule as the ticket gives it, for "just one measured error". To keep the buoy due, the rate from 0 at the visit's end would have to count however many there are.
+
 **Should `SPELLS` join two spells whose break has a gap, which is over 70 minutes without a usable reading?** The ticket that added `minutes` joins across any break that's short enough, and doesn't mention gaps. But that line would count the gap in its `minutes`, lose any `gap` edges beside it, and could call it all `corrected`, which rule 5 forbids. So those spells are listed apart, whatever the number. To join them, rule 5 would have to be about the totals alone.
 
 ## Rules that always hold
@@ -28,7 +30,7 @@ The owner has settled these rules and limits:
 2. A launch is a clean and right start, and needs no hand check. It counts as a measured error of 0, unless its period's first reading is more than 14 days later.
 3. Drift is an offset that grows evenly from one measured error to the next, and not a factor.
 4. The server knows of a cleaning only by its report, in which either salinity, or both, may be `-`. That side measures no error. Any family may also report a lone check, with no cleaning, which never blocks a visit or a launch time.
-5. A reading is corrected just when its period has two or more measured errors, and it lies from the first to the last. A rate of growth runs between the same two. Other readings stay provisional, for good unless a late reading or check fills the gap, but they and their spells are still listed.
+5. A reading is corrected just when its period has two or more measured errors, and it lies from the first to the last. A rate of growth runs between the same two, or, if the period since the last cleaning has just one, from 0 at that visit's end. Other readings stay provisional, for good unless a late reading or check fills the gap, but they and their spells are still listed.
 6. The server isn't told a buoy's interval. A change in the sea between a check and its reading is taken for the sensor's error.
 7. Only the family that reported a visit or a lone check may take it back, and not even the buoy's owner can. Likewise, a launch time that's too late hides the readings before it until the owner mends it.
 8. Replies to the gateway aren't signed.

@@ -62,7 +62,7 @@ Growth speeds up, so one straight line between cleanings is too steep early on, 
 - **From the middle of a period on, and the more so the longer it's been since its last measured error.** That's where the line is furthest out. The readings between the two are corrected at once, without waiting for the cleaning.
 - **When a provisional spell shows.** A check tells whether that's the sea or the growth.
 - **Around a cleaning with no meter.** Readings are corrected only from one measured error to another in the same period. So take one check shortly before the cleaning, one just after the first reading that follows it, and one later.
-- **A day or more after the period's first measured error.** That gives a rate, which can bring the cleaning forward.
+- **A day or more after the period's first measured error,** or after its cleaning if it has none. That gives a rate, which can bring the cleaning forward.
 
 It isn't worth taking if the buoy has had no reading for over 70 minutes, or if another check has won its latest reading. In heavy rain it does harm, for the reason below. Measure just after a reading if you can, since a lone check is never compared with a later one. A reply of `OK -` means that it has found no error, though it may yet if a reading arrives late.
 
@@ -126,6 +126,8 @@ A spell runs from its first low reading to the reading that shows it's over, or 
 
 A period's rate runs from its first measured error to its last, if those are a day or more apart. A buoy is due once it's expected to have drifted by 1, at the rate of its latest finished period that has one. That's at most 30 days after its last cleaning, and 14 days if it has no such period. The period since the last cleaning replaces that time, and the drift that's shown, only if its rate makes the buoy due sooner. A lone check never moves `last-cleaned`.
 
+If the period since the last reported cleaning has just one measured error, a day or more after that visit's end, its rate runs from 0 at that end to that error. That changes no reading, and a finished period gets no such rate. With a second measured error, the rate runs between the two as usual, so the buoy may stop being due.
+
 ### Joining spells
 
 When salinity hovers near a plot's threshold, or the sensor is a little noisy, one rain shows as a string of little spells. To see it as one, end the request with a whole number of minutes from 0 to 360, in digits alone. **Try 120:**
@@ -187,6 +189,7 @@ A reading is *low* if its salinity, with the error taken off, is below the thres
 **Cleaning**
 
 - Every buoy is listed once, in order of when it's due. To within a minute, that's when it's expected to have drifted by 1, at the rate of its latest finished period that has one. It's at most 30 days after the last cleaning, or 14 with no such rate. The current period's rate can only make it sooner.
+- If the only measured error since the last reported cleaning is a day or more after it, the current rate runs from 0 to that. So if it's 1 or more either way, the buoy is due by the time of its reading.
 
 ## What's only tested
 

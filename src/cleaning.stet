@@ -79,7 +79,7 @@ fn forecast(state: State, name: Name, buoy: Buoy) -> Forecast {
 
   current = buoy.span(buoy.visits.size)
   finished = latest_rate(state, name, buoy)
-  rate = deciding_rate(finished, rate_of(period_of(state, name, buoy, current)))
+  rate = deciding_rate(finished, rate_so_far(period_of(state, name, buoy, current)))
   Forecast { cleaned: current.start, due: current.start + interval(rate), rate }
 }
 
@@ -96,18 +96,15 @@ fn deciding_rate(finished: Rate?, current: Rate?) -> Rate? {
 spec fn is_forecast(found: Forecast, state: State, name: Name, buoy: Buoy) -> Bool {
   found.cleaned == (buoy.visits.last()?.after.at else buoy.launched)
     and (any finished: Rate? {
-      is_latest_rate(finished, state, name, buoy) and any current: Rate? {
-        shows(current, state, name, buoy, buoy.span(buoy.visits.size))
-          and found.rate == deciding_rate(finished, current)
+      is_latest_rate(finished, state, name, buoy) and any current: Period {
+        current.span == buoy.span(buoy.visits.size)
+          and is_period(current, state, name, buoy)
+          and found.rate == deciding_rate(finished, rate_so_far(current))
+          and (buoy.visits.is_empty() or is_due_once_far_out(found, current.measured()))
       }
     })
     and any wait: Duration {
       is_interval(wait, found.rate) and found.due == found.cleaned + wait
-    }
-    and any period: Period {
-      period.span == buoy.span(buoy.visits.size)
-        and is_period(period, state, name, buoy)
-        and (buoy.visits.is_empty() or is_due_once_far_out(found, period.measured()))
     }
 }
 
@@ -165,6 +162,29 @@ fn rate_of(period: Period) -> Rate? {
   }
 
   (first, last) = try period.extremes()
+  rate_between(first, last)
+}
+
+// The current period's rate. One measured error is enough after a cleaning, which is taken to have
+// left the sensor right. It may not have, but this rate can only bring the next cleaning forward.
+fn rate_so_far(period: Period) -> Rate? {
+  spec measured = period.measured()
+  spec has_just_one = period.span.opening is not none and measured.size == 1
+
+  claim has_just_one or result == rate_of(period)
+  claim if has_just_one {
+    (result is not none) == (measured[0].at - period.span.start >= 24h)
+  }
+
+  claim if has_just_one and result is some(rate) {
+    rate.drift == measured[0].error and rate.over == measured[0].at - period.span.start
+  }
+
+  only = period.only_error_since_cleaning() else return rate_of(period)
+  rate_between(Anchor { at: period.span.start, error: 0 }, only)
+}
+
+fn rate_between(first: Anchor, last: Anchor) -> Rate? {
   over = last.at - first.at
   if over < day { return none }
   Rate { drift: last.error - first.error, over }

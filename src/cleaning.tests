@@ -113,6 +113,33 @@ test "a current period with no rate doesn't bring a steady sensor forward to 14 
   expect due(edit state) == at(97 + 720)
 }
 
+test "one measured error gives no rate from a launch that's too early" {
+  var state = with_reef()
+  check(edit state, 15 * 24, "28")
+  expect send(edit state, "CLEANING") == "OK 1\nreef due {at(14 * 24)} {at(0)} - {at(15 * 24)}"
+}
+
+test "a check that's over 20 out, a visit's or a lone one, isn't a second measured error" {
+  var state = with_reef()
+  record(edit state, 2, "0.4")
+  expect visit(edit state, 1, "32", 2, "32") == "OK - -31.60"
+  check(edit state, 2 + 48, "28")
+  check(edit state, 2 + 96, "60")
+  expect due(edit state) == at(2 + 12)
+}
+
+// NOTES.md asks the owner about this.
+test "a second measured error takes the place of the 0 at the cleaning" {
+  var state = with_reef()
+  expect visit(edit state, 1, "-", 2, "-") == "OK - -"
+  check(edit state, 2 + 72, "28")
+  expect due(edit state) == at(2 + 18)
+
+  (hours, raw, wait) = each((73, "28", 14 * 24), (96, "28", 14 * 24), (96, "27", 24))
+  check(edit state, 2 + hours, raw)
+  expect due(edit state) == at(2 + wait)
+}
+
 // ## A plain model
 //
 // It's written from README.md, and calls none of the program's rules. Its times are in minutes, and

@@ -151,6 +151,15 @@ pub fn Period.extremes(self) -> (Anchor, Anchor)? {
   if @closing is none and @lone.size == 1 { none } else { (first, last) }
 }
 
+// Returns the error that a hand check measured after a cleaning, if there's just the one.
+pub fn Period.only_error_since_cleaning(self) -> Anchor? {
+  claim (result is not none) == (@span.opening is not none and @measured().size == 1)
+  claim if result is some(only) { @measured().first() == only }
+
+  if @span.opening is none or @extremes() is not none { return none }
+  @opening else @lone.first() else @closing
+}
+
 pub fn Period.estimate(self, reading: Reading) -> Estimate {
   claim result.salinity >= 0
   claim (result.status is :corrected)
