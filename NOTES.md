@@ -4,8 +4,6 @@
 
 **Should a second check be able to put off a cleaning that the first made due?** Three days after a cleaning with no meter, a check finds -4.00, and the buoy is due. If another finds -4.00 an hour later, or a day later, the period has two measured errors. Its rate then runs between those, so there's none or it's 0, and the buoy goes back to 14 days. That's the rule as the ticket gives it, for "just one measured error". To keep the buoy due, the rate from 0 at the visit's end would have to count however many there are.
 
-**Should `SPELLS` join two spells whose break has a gap, which is over 70 minutes without a usable reading?** The ticket that added `minutes` joins across any break that's short enough, and doesn't mention gaps. But that line would count the gap in its `minutes`, lose any `gap` edges beside it, and could call it all `corrected`, which rule 5 forbids. So those spells are listed apart, whatever the number. To join them, rule 5 would have to be about the totals alone.
-
 ## Rules that always hold
 
 1. A reading that the server has stored is never changed or lost.
@@ -18,7 +16,7 @@
 8. Time between neighbouring usable readings counts as watched just when they're at most 70 minutes apart.
 9. Reporting or taking back a lone check changes no reading outside its own period, and none beyond the measured errors on either side of its reading.
 10. The order in which readings, visits and checks arrive changes no correction.
-11. With no number, or with 0, `SPELLS` joins no spells. Whatever the number, every low reading is in just one listed spell, and the totals are the same.
+11. With no number, or with 0, `SPELLS` joins no spells. Whatever the number, every low reading is in just one listed spell, the totals are the same, and spells are never joined across a gap.
 12. No check corrects a reading by more than 20.
 13. A launch time changes only when its owner says `mend`.
 
