@@ -77,10 +77,16 @@ pub fn order(state: State) -> List<(Name, Forecast)> {
 fn forecast(state: State, name: Name, buoy: Buoy) -> Forecast {
   claim is_forecast(result, state, name, buoy)
 
-  current = buoy.span(buoy.visits.size)
-  finished = latest_rate(state, name, buoy)
-  rate = deciding_rate(finished, rate_so_far(period_of(state, name, buoy, current)))
-  Forecast { cleaned: current.start, due: current.start + interval(rate), rate }
+  current = period_of(state, name, buoy, buoy.span(buoy.visits.size))
+  forecast_from(latest_rate(state, name, buoy), current)
+}
+
+fn forecast_from(finished: Rate?, current: Period) -> Forecast {
+  claim current.span.opening is none or is_due_once_far_out(result, current.measured())
+
+  cleaned = current.span.start
+  rate = deciding_rate(finished, rate_so_far(current))
+  Forecast { cleaned, due: cleaned + interval(rate), rate }
 }
 
 // Growth speeds up, so a slow start to the current period is no reason to wait longer.
