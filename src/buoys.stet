@@ -79,9 +79,6 @@ pub proof fn reports_decide_buoy(buoy: Buoy, other: Buoy) {
 
   claim buoy.visits == other.visits and buoy.checks == other.checks
 
-  in_order(buoy.visits)
-  in_order(other.visits)
-
   // Each list is sorted, so its members decide it.
   same_members_sorted(buoy.visits, other.visits, (a, b) => a.before.at < b.before.at)
   same_members_sorted(buoy.checks, other.checks, (a, b) => a.at < b.at)

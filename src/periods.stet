@@ -18,6 +18,7 @@ pub fn period_of(state: State, name: Name, buoy: Buoy, span: Span) -> Period {
       done > 0 and anchor.at <= checks[done - 1].at and state.raw_at(name, anchor.at) is not none
     }
 
+    // Each error so far is a winner's, and each reading that's been measured has one.
     invariant every anchor in period.lone { is_found_first(anchor, state, name, buoy, span) }
     invariant every i in 0..done {
       every at: Moment {

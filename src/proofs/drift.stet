@@ -35,6 +35,8 @@ pub proof fn shields(fence: Anchor, a: Period, b: Period, moved: Moment, reading
 
   i = a.lone.partition_point(anchor => anchor.at <= reading.at)
   j = b.lone.partition_point(anchor => anchor.at <= reading.at)
+
+  // Both periods have the same measured error before the reading, and the same one after it.
   prove if i > 0 { b.lone.has(a.lone[i - 1]) }
   prove if j > 0 { a.lone.has(b.lone[j - 1]) }
   prove a.lone.get(i - 1) == b.lone.get(j - 1)
