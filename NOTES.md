@@ -41,7 +41,7 @@ These hold too:
 - A visit is refused as `long` after the refusals that the line and the clock decide, and before those that depend on what's stored. So one that's stored needs `ashore` each time that it's sent again.
 - Another launch time is refused as `conflict` only if nothing else refuses it. Any other word in the place of `mend` is `bad`.
 - The word `ashore` isn't stored, and any other word in its place is `bad`. A long visit that's stored stays until it's withdrawn, whether or not it came with that word.
-- If a period has just one reading, and both visits' checks are near that, the closing check gives its value. Both count as measured errors, so it's corrected.
+- If a period has just one reading, and both visits' checks are near that and believed, the closing check gives its value. Both count as measured errors, so it's corrected.
 - A check that takes a reading from the very time of the launch gives that reading its value. The launch still counts as the first measured error, so the reading is corrected, and a rate starts from 0.
 - A launch that's too early to be a measured error is still the buoy's `last-cleaned` until its first visit, and the due time is counted from it.
 - A lone check at exactly one of a visit's times is no conflict. It belongs to the period that ends or starts there.

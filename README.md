@@ -145,7 +145,7 @@ A *break* runs from one spell's `end` to the next one's `start`. Spells with a b
 These hold for any stored data, as long as the store and the other libraries work as their authors say. They share two limits:
 
 - **The way from a request to its reply is only tested.** That's parsing the line, picking the buoy, window, threshold and number that the rules below are given, and writing out their answers, a spell's `minutes` included.
-- **Reports are taken as true.** A wrong launch time, a mistaken check, or a cleaning that's unreported or reported at the wrong time can hide a real spell, or make up one that's `corrected`, with `sea` edges.
+- **Reports are taken as true,** apart from a check that's over 20 out and a launch that's over 14 days early. So a wrong launch time, a mistaken check, or a cleaning that's unreported or reported at the wrong time can hide a real spell, or make up one that's `corrected`, with `sea` edges.
 
 **Writes**
 
