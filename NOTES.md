@@ -1,9 +1,5 @@
 # Notes
 
-## Open questions
-
-**Should a second check be able to put off a cleaning that the first made due?** Three days after a cleaning with no meter, a check finds -4.00, and the buoy is due. If another finds -4.00 an hour later, or a day later, the period has two measured errors. Its rate then runs between those, so there's none or it's 0, and the buoy goes back to 14 days. That's the rule as the ticket gives it, for "just one measured error". To keep the buoy due, the rate from 0 at the visit's end would have to count however many there are.
-
 ## Rules that always hold
 
 1. A reading that the server has stored is never changed or lost.

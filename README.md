@@ -126,7 +126,7 @@ A spell runs from its first low reading to the reading that shows it's over, or 
 
 A period's rate runs from its first measured error to its last, if those are a day or more apart. A buoy is due once it's expected to have drifted by 1, at the rate of its latest finished period that has one. That's at most 30 days after its last cleaning, and 14 days if it has no such period. The period since the last cleaning replaces that time, and the drift that's shown, only if its rate makes the buoy due sooner. A lone check never moves `last-cleaned`.
 
-If the period since the last reported cleaning has just one measured error, a day or more after that visit's end, its rate runs from 0 at that end to that error. That changes no reading, and a finished period gets no such rate. With a second measured error, the rate runs between the two as usual, so the buoy may stop being due.
+If the period since the last reported cleaning has just one measured error, a day or more after that visit's end, its rate runs from 0 at that end to that error. That changes no reading, and a finished period gets no such rate. Two measured errors give only the rate between them. **So after a cleaning with no meter, a second check on the same day can take a buoy off the due list. If you find a large error, clean the buoy anyway.**
 
 ### Joining spells
 

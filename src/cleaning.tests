@@ -128,7 +128,6 @@ test "a check that's over 20 out, a visit's or a lone one, isn't a second measur
   expect due(edit state) == at(2 + 12)
 }
 
-// NOTES.md asks the owner about this.
 test "a second measured error takes the place of the 0 at the cleaning" {
   var state = with_reef()
   expect visit(edit state, 1, "-", 2, "-") == "OK - -"
