@@ -25,6 +25,14 @@ fn sign_in(connection: Str, family: Str) {
   expect send(connection, "LOGIN token-of-the-{family}-family") == "OK"
 }
 
+// Stops the server and starts it on the same disk. Sari signs in again.
+fn restart() {
+  send_sigterm()
+  start([])
+  scenarios.close("sari")
+  sign_in("sari", "sari")
+}
+
 // Sends a request on the named connection, which stays open. Returns the reply, which is empty if
 // there wasn't one.
 fn send(connection: Str, request: Str) -> Text {
@@ -229,8 +237,7 @@ const reef_visit = "VISIT reef 2026-12-01T02:00:00Z 32 2026-12-01T02:30:00Z 32"
 
 // The sensor loses 3 an hour, so that its last reading looks low.
 fn set_up_reef() {
-  expect send("sari", "BUOY reef 2026-12-01T00:00:00Z") == "OK"
-  expect send("sari", "PLOT north reef") == "OK"
+  set_up_plot(launched: "2026-12-01T00:00:00Z")
   expect forward([
     "reef 2026-12-01T00:00:00Z 32",
     "reef 2026-12-01T01:00:00Z 29",
@@ -372,17 +379,19 @@ test "the server won't start without the gateway's key" {
 
 const november = "2026-11-01T00:00:00Z 2026-12-01T00:00:00Z"
 
-// Launches "reef" on 1 November, and forwards its readings of the 10th, such as "01:00:00 24".
-fn set_up_november(readings: [Str]) {
-  expect send("sari", "BUOY reef 2026-11-01T00:00:00Z") == "OK"
+// Launches the buoy "reef", and gives it the plot "north".
+fn set_up_plot(launched: Str = "2026-11-01T00:00:00Z") {
+  expect send("sari", "BUOY reef {launched}") == "OK"
   expect send("sari", "PLOT north reef") == "OK"
-  for reading in readings {
-    expect forward(["reef 2026-11-10T{reading.replace(" ", "Z ")}"]) == "ok"
-  }
 }
 
 // Both checks were meant to be on 3 November.
 const month_long_visit = "VISIT reef 2026-11-03T03:05:00Z 32 2026-12-03T03:20:00Z 32"
+
+fn set_up_one_low_hour() {
+  set_up_plot()
+  forward_every(1h, "32 24 32", from: "2026-11-10T00:00:00Z")
+}
 
 const one_low_hour = """
   OK 3
@@ -393,7 +402,7 @@ const one_low_hour = """
 
 test "a visit with a mistyped month is refused, and hides no spell and blocks no other visit" {
   with_server(() => {
-    set_up_november(["00:00:00 32", "01:00:00 24", "02:00:00 32"])
+    set_up_one_low_hour()
     sign_in("budi", "budi")
     expect send("budi", month_long_visit) == "ERR long"
     expect send("sari", "VISITS reef") == "OK 0"
@@ -404,14 +413,13 @@ test "a visit with a mistyped month is refused, and hides no spell and blocks no
 
 test "a long visit that's ashore is kept through a restart, until its family withdraws it" {
   with_server(() => {
-    set_up_november(["00:00:00 32", "01:00:00 24", "02:00:00 32"])
+    set_up_one_low_hour()
     sign_in("budi", "budi")
     expect send("budi", "{month_long_visit} ashore") == "OK - -"
     expect send("budi", "{month_long_visit} ashore") == "OK - -"
     expect send("budi", month_long_visit) == "ERR long"
 
-    send_sigterm()
-    start([])
+    restart()
     sign_in("later", "budi")
     expect send("later", "READINGS reef {november}") == """
       OK 3
@@ -428,7 +436,7 @@ test "a long visit that's ashore is kept through a restart, until its family wit
 
 test "a visit may take six hours, and only the word ashore lifts that limit" {
   with_server(() => {
-    set_up_november([])
+    set_up_plot()
     begun = "2026-11-10T00:00:00Z 32"
     expect send("sari", "VISIT reef {begun} 2026-11-10T06:00:01Z 32") == "ERR long"
     expect send("sari", "VISIT bay {begun} 2026-11-10T06:00:01Z 32") == "ERR long"
@@ -448,7 +456,8 @@ test "a visit may take six hours, and only the word ashore lifts that limit" {
 
 test "an hourly buoy that's a second late each time has one whole spell" {
   with_server(() => {
-    set_up_november(["00:00:00 32", "01:00:01 24", "02:00:02 24", "03:00:03 32"])
+    set_up_plot()
+    forward_every(1h + 1s, "32 24 24 32", from: "2026-11-10T00:00:00Z")
     expect send("sari", "SPELLS north {november}") == """
       OK 3
       corrected watched 0 low 0
@@ -460,7 +469,12 @@ test "an hourly buoy that's a second late each time has one whole spell" {
 
 test "readings 70 minutes apart are in one spell, and a second more is a gap" {
   with_server(() => {
-    set_up_november(["00:00:00 24", "01:10:00 24", "02:20:01 24"])
+    set_up_plot()
+    expect forward([
+      "reef 2026-11-10T00:00:00Z 24",
+      "reef 2026-11-10T01:10:00Z 24",
+      "reef 2026-11-10T02:20:01Z 24",
+    ]) == "ok ok ok"
     expect send("sari", "SPELLS north {november}") == """
       OK 4
       corrected watched 0 low 0
@@ -473,7 +487,8 @@ test "readings 70 minutes apart are in one spell, and a second more is a gap" {
 
 test "a check is compared with a reading 70 minutes away, and no further" {
   with_server(() => {
-    set_up_november(["01:00:00 26", "03:30:00 31"])
+    set_up_plot()
+    expect forward(["reef 2026-11-10T01:00:00Z 26", "reef 2026-11-10T03:30:00Z 31"]) == "ok ok"
     expect send("sari", "VISIT reef 2026-11-10T02:10:00Z 32 2026-11-10T02:20:00Z 32")
       == "OK -6.00 -1.00"
     expect send("sari", "WITHDRAW reef 2026-11-10T02:10:00Z") == "OK"
@@ -483,7 +498,8 @@ test "a check is compared with a reading 70 minutes away, and no further" {
 
 test "a cleaning between readings 65 minutes apart is watched, and shows no jump" {
   with_server(() => {
-    set_up_november(["01:00:00 26", "02:05:00 27"])
+    set_up_plot()
+    expect forward(["reef 2026-11-10T01:00:00Z 26", "reef 2026-11-10T02:05:00Z 27"]) == "ok ok"
     expect send("sari", "VISIT reef 2026-11-10T01:01:00Z 32 2026-11-10T01:02:00Z 32")
       == "OK -6.00 -5.00"
     expect send("sari", "READINGS reef {november}") == """
@@ -503,22 +519,21 @@ fn nov1(time: Str) -> Text {
   "2026-11-01T{time}{if time.size == 5 { ":00" } else { "" }}Z"
 }
 
-// Forwards readings that are this far apart on 1 November, from midnight on.
-fn forward_every(interval: Duration, values: Str) {
+// Forwards readings of "reef" that are this far apart.
+fn forward_every(interval: Duration, values: Str, from: Str = "2026-11-01T00:00:00Z") {
   for index, raw in values.words().list() {
-    at = measures.parse_time(nov1("00:00")) + interval * index
+    at = measures.parse_time(from) + interval * index
     expect forward(["reef {measures.format_time(at)} {raw}"]) == "ok"
   }
 }
-
-fn forward_hourly(values: Str) { forward_every(1h, values) }
 
 fn send_visit(begun: Str, before: Str, ended: Str, after: Str) -> Text {
   send("sari", "VISIT reef {nov1(begun)} {before} {nov1(ended)} {after}")
 }
 
-fn first_day_spells() -> Text {
-  send("sari", "SPELLS north 2026-11-01T00:00:00Z 2026-11-02T00:00:00Z")
+// Returns the reply for "north" on 1 November. With `minutes`, its spells are joined.
+fn first_day_spells(minutes: Str = "") -> Text {
+  send("sari", "SPELLS north 2026-11-01T00:00:00Z 2026-11-02T00:00:00Z {minutes}".trim_end())
 }
 
 // Returns each reading's salinity, with a ? if it's provisional.
@@ -534,8 +549,8 @@ fn salinities(connection: Str = "sari") -> Text {
 
 test "a cleaning with no meter corrects nothing, and is named as the end of a spell" {
   with_server(() => {
-    set_up_november([])
-    forward_hourly("30 27 26 32 31")
+    set_up_plot()
+    forward_every(1h, "30 27 26 32 31")
     expect send_visit("02:10", "-", "02:20", "-") == "OK - -"
     expect send("sari", "VISITS reef")
       == "OK 1\n2026-11-01T02:10:00Z - 2026-11-01T02:20:00Z - - - sari"
@@ -551,8 +566,8 @@ test "a cleaning with no meter corrects nothing, and is named as the end of a sp
 
 test "a side of a visit that wasn't measured starts the next period from no error" {
   with_server(() => {
-    set_up_november([])
-    forward_hourly("30 27 26 32 31")
+    set_up_plot()
+    forward_every(1h, "30 27 26 32 31")
     expect send_visit("02:10", "32", "02:20", "-") == "OK -6.00 -"
     expect send_visit("04:05", "33", "04:20", "-") == "OK -2.00 -"
     expect salinities() == "30.00 30.00 32.00 32.80? 33.00?"
@@ -567,7 +582,7 @@ fn send_check(time: Str, salinity: Str, connection: Str = "sari") -> Text {
 
 test "a check with no reading is kept, and only the same one can be sent again" {
   with_server(() => {
-    set_up_november([])
+    set_up_plot()
     sign_in("budi", "budi")
     expect send_check("02:00", "32") == "OK -"
     expect send_check("02:00", "32") == "OK -"
@@ -587,8 +602,8 @@ test "a check with no reading is kept, and only the same one can be sent again" 
 
 test "when two families report a check for one time at once, the one that's told so has it" {
   with_server(() => {
-    set_up_november([])
-    forward_hourly("30")
+    set_up_plot()
+    forward_every(1h, "30")
     sign_in("budi", "budi")
     replies =
       simulate(only: [], () => tasks.map(["sari", "budi"], name => send_check("00:05", "32", name)))
@@ -600,7 +615,7 @@ test "when two families report a check for one time at once, the one that's told
 
 test "whatever fails, a confirmed check is kept, and so is its taking back" {
   with_server(() => {
-    set_up_november([])
+    set_up_plot()
     expect send_check("01:00", "32") == "OK -"
     kept = "2026-11-01T01:00:00Z 32.00 - sari"
     (request, confirmation, changed) = each(
@@ -617,14 +632,11 @@ test "whatever fails, a confirmed check is kept, and so is its taking back" {
 
 test "a lone check corrects the readings up to it, through a restart, until it's taken back" {
   with_server(() => {
-    set_up_november([])
-    forward_hourly("32 30 27 26 25")
+    set_up_plot()
+    forward_every(1h, "32 30 27 26 25")
     expect send_check("02:05", "31") == "OK -4.00"
 
-    send_sigterm()
-    start([])
-    scenarios.close("sari")
-    sign_in("sari", "sari")
+    restart()
     expect salinities() == "32.00 32.00 31.00 30.00? 29.00?"
     expect send("sari", "CHECKS reef") == "OK 1\n2026-11-01T02:05:00Z 31.00 -4.00 sari"
     expect send("sari", "VISITS reef") == "OK 0"
@@ -639,7 +651,7 @@ test "a lone check corrects the readings up to it, through a restart, until it's
 
 // The sensor fouls slowly at first, and the sea is low at 03:00.
 fn forward_late_growth() {
-  forward_hourly("32 31.5 31 23.5 25")
+  forward_every(1h, "32 31.5 31 23.5 25")
   expect forward(["reef {nov1("04:30")} 32"]) == "ok"
 }
 
@@ -654,7 +666,7 @@ const uncovered_spell = """
 
 test "a lone check uncovers a spell that one straight line hid" {
   with_server(() => {
-    set_up_november([])
+    set_up_plot()
     forward_late_growth()
     expect send_visit("04:05", "32", "04:20", "32") == "OK -7.00 0.00"
     expect salinities().words().get(3) == "28.75"
@@ -668,7 +680,7 @@ test "a lone check uncovers a spell that one straight line hid" {
 
 test "the check may come first, then the visit, and the readings last" {
   with_server(() => {
-    set_up_november([])
+    set_up_plot()
     expect send_check("02:00", "32") == "OK -"
     expect send_visit("04:05", "32", "04:20", "32") == "OK - -"
     forward_late_growth()
@@ -679,7 +691,7 @@ test "the check may come first, then the visit, and the readings last" {
 
 test "a check that loses its reading counts for nothing, until the winner is taken back" {
   with_server(() => {
-    set_up_november([])
+    set_up_plot()
     forward_late_growth()
     expect send_visit("04:05", "32", "04:20", "32") == "OK -7.00 0.00"
     expect send_check("02:00", "32") == "OK -1.00"
@@ -703,8 +715,8 @@ test "a check that loses its reading counts for nothing, until the winner is tak
 
 test "lone checks on both sides of a cleaning with no meter show whether the sea changed" {
   with_server(() => {
-    set_up_november([])
-    forward_hourly("30 27 26 32 31")
+    set_up_plot()
+    forward_every(1h, "30 27 26 32 31")
     expect send_visit("02:10", "-", "02:20", "-") == "OK - -"
     expect send_check("02:05", "27") == "OK -1.00"
     expect send_check("03:05", "31") == "OK 1.00"
@@ -724,7 +736,7 @@ test "lone checks on both sides of a cleaning with no meter show whether the sea
 
 test "lone checks bring a cleaning forward, and their rate outlasts a cleaning with no meter" {
   with_server(() => {
-    set_up_november([])
+    set_up_plot()
     expect forward(["reef 2026-11-05T00:00:00Z 31.9", "reef 2026-11-09T00:00:00Z 30"]) == "ok ok"
     for (request, reply, forecast) in [
       (
@@ -751,17 +763,13 @@ test "lone checks bring a cleaning forward, and their rate outlasts a cleaning w
 
 // ## Joined spells
 
-fn spells_with(minutes: Str) -> Text {
-  send("sari", "SPELLS north 2026-11-01T00:00:00Z 2026-11-02T00:00:00Z {minutes}")
-}
-
 const hovering = "30 27.9 28.1 27.5 28 28.2 27.8 30"
 
 test "spells are listed as one if their break is at most the minutes that were asked for" {
   with_server(() => {
-    set_up_november([])
+    set_up_plot()
     forward_every(10m, hovering)
-    for reply in [first_day_spells(), spells_with("0"), spells_with("9")] {
+    for reply in [first_day_spells(), first_day_spells("0"), first_day_spells("9")] {
       expect reply == """
         OK 5
         corrected watched 0 low 0
@@ -773,7 +781,7 @@ test "spells are listed as one if their break is at most the minutes that were a
     }
 
     for minutes in ["10", "19", "0010"] {
-      expect spells_with(minutes) == """
+      expect first_day_spells(minutes) == """
         OK 4
         corrected watched 0 low 0
         provisional watched 70 low 30
@@ -789,7 +797,7 @@ test "spells are listed as one if their break is at most the minutes that were a
 
 test "only the window's own spells are joined" {
   with_server(() => {
-    set_up_november([])
+    set_up_plot()
     forward_every(10m, hovering)
     expect send("sari", "SPELLS north 2026-11-01T00:30:00Z 2026-11-01T01:10:00Z 20") == """
       OK 3
@@ -802,10 +810,10 @@ test "only the window's own spells are joined" {
 
 test "a chain of spells is one, and is provisional until all of it is corrected" {
   with_server(() => {
-    set_up_november([])
+    set_up_plot()
     forward_every(10m, hovering)
     expect send_check("00:40", "28") == "OK 0.00"
-    expect spells_with("20") == """
+    expect first_day_spells("20") == """
       OK 3
       corrected watched 40 low 20
       provisional watched 30 low 10
@@ -813,17 +821,17 @@ test "a chain of spells is one, and is provisional until all of it is corrected"
       """
 
     expect send_check("01:10", "30") == "OK 0.00"
-    expect spells_with("20").ends_with(" 60 27.50 corrected sea sea")
+    expect first_day_spells("20").ends_with(" 60 27.50 corrected sea sea")
   })
 }
 
 test "a break isn't rounded, and a joined spell's minutes are rounded down" {
   with_server(() => {
-    set_up_november([])
+    set_up_plot()
     forward_every(10m, "27 29")
     expect forward(["reef {nov1("00:20:01")} 26"]) == "ok"
-    expect spells_with("10").starts_with("OK 4")
-    expect spells_with("11") == """
+    expect first_day_spells("10").starts_with("OK 4")
+    expect first_day_spells("11") == """
       OK 3
       corrected watched 0 low 0
       provisional watched 20 low 10
@@ -834,9 +842,9 @@ test "a break isn't rounded, and a joined spell's minutes are rounded down" {
 
 test "a break may last six hours" {
   with_server(() => {
-    set_up_november([])
-    forward_hourly("30 27 29 29 29 29 29 29 26 30")
-    expect spells_with("359") == """
+    set_up_plot()
+    forward_every(1h, "30 27 29 29 29 29 29 29 26 30")
+    expect first_day_spells("359") == """
       OK 4
       corrected watched 0 low 0
       provisional watched 540 low 120
@@ -844,7 +852,7 @@ test "a break may last six hours" {
       spell 2026-11-01T08:00:00Z 2026-11-01T09:00:00Z 60 26.00 provisional unconfirmed unconfirmed
       """
 
-    expect spells_with("360") == """
+    expect first_day_spells("360") == """
       OK 3
       corrected watched 0 low 0
       provisional watched 540 low 120
@@ -855,7 +863,7 @@ test "a break may last six hours" {
 
 test "a provisional reading in a break makes the joined spell provisional" {
   with_server(() => {
-    set_up_november([])
+    set_up_plot()
     forward_every(30m, "30 27 29 27.5 30")
     expect send_visit("00:40", "-", "00:50", "-") == "OK - -"
     for (time, sea) in [("00:30", "27"), ("01:30", "27.5"), ("02:00", "30")] {
@@ -871,7 +879,7 @@ test "a provisional reading in a break makes the joined spell provisional" {
       spell 2026-11-01T01:30:00Z 2026-11-01T02:00:00Z 30 27.50 corrected unconfirmed sea
       """
 
-    expect spells_with("30") == """
+    expect first_day_spells("30") == """
       OK 3
       corrected watched 60 low 30
       provisional watched 60 low 30
@@ -882,13 +890,13 @@ test "a provisional reading in a break makes the joined spell provisional" {
 
 test "the minutes are digits alone, up to 360, and only SPELLS takes them" {
   with_server(() => {
-    set_up_november([])
-    expect spells_with("120") == "OK 2\ncorrected watched 0 low 0\nprovisional watched 0 low 0"
+    set_up_plot()
+    expect first_day_spells("120") == "OK 2\ncorrected watched 0 low 0\nprovisional watched 0 low 0"
     for word in ["361", "-1", "+5", "1.5", "2h", "-", "-0", "1_0", "18446744073709551617"] {
-      expect spells_with(word) == "ERR bad"
+      expect first_day_spells(word) == "ERR bad"
     }
 
-    expect spells_with("120 120") == "ERR args"
+    expect first_day_spells("120 120") == "ERR args"
     expect send("sari", "SPELLS south {november} 120") == "ERR missing"
     expect send("sari", "SPELLS south {november} 361") == "ERR bad"
     expect send("sari", "SPELLS north {nov1("01:00")} {nov1("00:00")} 120") == "ERR order"
@@ -901,8 +909,8 @@ test "the minutes are digits alone, up to 360, and only SPELLS takes them" {
 
 test "a reading from the air at a visit's rounded time hides no spell and bends no reading" {
   with_server(() => {
-    set_up_november([])
-    forward_hourly("32 32 0.4 32 26 32 32")
+    set_up_plot()
+    forward_every(1h, "32 32 0.4 32 26 32 32")
     expect send_visit("01:40", "32", "02:00", "32") == "OK 0.00 -31.60"
     expect send_visit("06:10", "32", "06:20", "32") == "OK 0.00 -"
     expect salinities() == "32.00 32.00 0.40? 32.00? 26.00? 32.00? 32.00?"
@@ -927,8 +935,8 @@ test "a reading from the air at a visit's rounded time hides no spell and bends 
 
 test "a slipped decimal point makes up no spell, and leaves its reading to the next check" {
   with_server(() => {
-    set_up_november([])
-    forward_hourly("32 32 32 32 32")
+    set_up_plot()
+    forward_every(1h, "32 32 32 32 32")
     sign_in("budi", "budi")
     expect send_check("04:05", "3.2", "budi") == "OK 28.80"
     expect salinities() == "32.00? 32.00? 32.00? 32.00? 32.00?"
@@ -936,10 +944,8 @@ test "a slipped decimal point makes up no spell, and leaves its reading to the n
     expect send_check("04:10", "32") == "OK 0.00"
     expect salinities() == "32.00 32.00 32.00 32.00 32.00"
 
-    send_sigterm()
-    start([])
-    sign_in("later", "sari")
-    expect send("later", "CHECKS reef") == """
+    restart()
+    expect send("sari", "CHECKS reef") == """
       OK 2
       2026-11-01T04:05:00Z 3.20 28.80 budi
       2026-11-01T04:10:00Z 32.00 0.00 sari
@@ -949,8 +955,8 @@ test "a slipped decimal point makes up no spell, and leaves its reading to the n
 
 test "an error of 20 counts, and a larger one is only shown, even if a visit found it" {
   with_server(() => {
-    set_up_november([])
-    forward_hourly("32 22 12")
+    set_up_plot()
+    forward_every(1h, "32 22 12")
     expect send_check("02:00", "32.01") == "OK -20.01"
     expect send_visit("02:10", "90", "02:20", "-") == "OK -78.00 -"
     expect salinities() == "32.00? 22.00? 12.00?"
@@ -965,9 +971,8 @@ test "an error of 20 counts, and a larger one is only shown, even if a visit fou
 
 // The sensor loses 1 an hour, and the sea is low at 01:00. The launch's year is mistyped.
 fn set_up_early_launch() {
-  expect send("sari", "BUOY reef 2025-11-01T00:00:00Z") == "OK"
-  expect send("sari", "PLOT north reef") == "OK"
-  forward_hourly("32 25 30 29 28")
+  set_up_plot(launched: "2025-11-01T00:00:00Z")
+  forward_every(1h, "32 25 30 29 28")
   expect send_visit("04:10", "32", "04:20", "32") == "OK -4.00 -"
 }
 
@@ -991,8 +996,8 @@ test "a mistyped launch year hides no spell, and gives no rate" {
 
 test "sending BUOY again with another time hides nothing, unless its owner says mend" {
   with_server(() => {
-    set_up_november([])
-    forward_hourly("32 26 32")
+    set_up_plot()
+    forward_every(1h, "32 26 32")
     expect send_check("02:00", "32") == "OK 0.00"
     relaunch = "BUOY reef 2026-11-12T00:00:00Z"
     expect send("sari", relaunch) == "ERR conflict"
@@ -1044,7 +1049,7 @@ const unmetered_cleaning = "VISIT reef 2026-11-02T00:10:00Z - 2026-11-02T00:20:0
 
 test "one check after a cleaning with no meter makes a buoy due, until the next cleaning" {
   with_server(() => {
-    set_up_november([])
+    set_up_plot()
     expect forward(["reef 2026-11-05T00:00:00Z 28"]) == "ok"
     expect send("sari", unmetered_cleaning) == "OK - -"
     expect send("sari", "CHECK reef 2026-11-05T00:00:00Z 32") == "OK -4.00"
@@ -1065,7 +1070,7 @@ test "that check's reading has to be a day after the cleaning, and its rate has 
       ("2026-11-03T00:19:59Z", "28", "2026-11-16T00:20:00Z", "-"),
       ("2026-11-03T00:20:00Z", "31.95", "2026-11-16T00:20:00Z", "-"),
     )
-    set_up_november([])
+    set_up_plot()
     expect send("sari", unmetered_cleaning) == "OK - -"
     expect send("sari", "CHECK reef 2026-11-03T00:30:00Z 32") == "OK -"
     expect forward(["reef {read} {raw}"]) == "ok"

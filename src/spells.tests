@@ -9,9 +9,11 @@ fn with_plot(readings: Str) -> State {
   state
 }
 
-// Returns just the spells of the plot "north".
-fn spells_of(edit state: State, from: Int = 0, to: Int = 99) -> List<Text> {
-  send(edit state, "SPELLS north {at(from)} {at(to)}").lines()[3..].map(line => Text(line))
+// Returns just the spells of the plot "north". With `minutes`, they're joined.
+fn spells_of(edit state: State, from: Int = 0, to: Int = 99, minutes: Str = "") -> List<Text> {
+  send(edit state, "SPELLS north {at(from)} {at(to)} {minutes}".trim_end())
+    .lines()[3..]
+    .map(line => Text(line))
 }
 
 test "a visit clears the spell that growth made up, and keeps the one that rain caused" {
@@ -174,28 +176,24 @@ test "each plot is judged by its own buoy's readings and visits" {
 
 // ## Joined spells
 
-fn joined_spells_of(edit state: State) -> List<Text> {
-  send(edit state, "SPELLS north {at(0)} {at(99)} 360").lines()[3..].map(line => Text(line))
-}
-
 test "spells aren't joined across a gap, wherever it lies in their break" {
   var state = with_plot(each("26 - 27", "26 - 30 27", "26 30 - 27", "26 30 - 30 27"))
   apart = spells_of(edit state)
   expect apart.size == 2
-  expect joined_spells_of(edit state) == apart
+  expect spells_of(edit state, minutes: "360") == apart
 }
 
 test "readings 70 minutes apart in a break are no gap, and a second more is one" {
   var state = with_plot("26 30")
   (step, count) = each((70m, 1), (70m + 1s, 2))
   state.add_reading("reef", Reading { at: hour(1) + step, raw: 27 })
-  expect joined_spells_of(edit state).size == count
+  expect spells_of(edit state, minutes: "360").size == count
 }
 
 test "readings from out of the water fill no gap, and the spells on each side are still joined" {
   var state = with_plot("26 30 27 0.3 25 30 24")
   expect visit(edit state, 2, "-", 4, "-") == "OK - -"
-  expect joined_spells_of(edit state) == [
+  expect spells_of(edit state, minutes: "360") == [
     "spell {at(0)} {at(2)} 120 26.00 provisional open gap",
     "spell {at(4)} {at(6)} 120 24.00 provisional gap open",
   ]
@@ -204,6 +202,6 @@ test "readings from out of the water fill no gap, and the spells on each side ar
 test "the reading that shows that a joined spell is over doesn't make it provisional" {
   var state = with_plot("30 26 30 27 30")
   expect send(edit state, "CHECK reef {at(3)} 27") == "OK 0.00"
-  expect joined_spells_of(edit state)
+  expect spells_of(edit state, minutes: "360")
     == ["spell {at(1)} {at(4)} 180 26.00 corrected sea unconfirmed"]
 }
