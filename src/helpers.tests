@@ -47,3 +47,23 @@ pub fn record(edit state: State, first: Int, values: Str, buoy: Str = "reef") {
 pub fn visit(edit state: State, begun: Int, before: Str, ended: Int, after: Str) -> Text {
   send(edit state, "VISIT reef {at(begun)} {before} {at(ended)} {after}")
 }
+
+// Returns the lines of a listing, after the one that counts them.
+pub fn lines_of(reply: Str) -> List<Text> {
+  lines = reply.lines().map(line => Text(line))
+  expect lines[0] == "OK {lines.size - 1}"
+  lines[1..]
+}
+
+// Returns a word for each line of a reply to READINGS: its salinity, with a ? if it's provisional,
+// or "out".
+pub fn estimates_in(reply: Str) -> Text {
+  words: List<Text> = lines_of(reply).map(line => match line.words().list() {
+    [_, _, salinity, "corrected"] => "{salinity}"
+    [_, _, salinity, "provisional"] => "{salinity}?"
+    [_, _, "-", "out-of-water"] => "out"
+    else => panic("that isn't a reading's line")
+  })
+
+  words.join(" ")
+}

@@ -3,6 +3,7 @@ import codec
 import sha256
 import tasks
 import server/scenarios { checkpoint, move_clock, power_loss, send_sigterm, start, write_bytes }
+import ./helpers { estimates_in, lines_of }
 import ./measures
 
 with scenarios
@@ -187,9 +188,7 @@ test "a reading or a check may be ten minutes ahead of the clock, and no more" {
 
 // Returns what's stored for the buoy "reef".
 fn raw_readings(connection: Str) -> List<Text> {
-  lines = send(connection, "READINGS reef {december}").lines().map(line => Text(line))
-  expect lines[0] == "OK {lines.size - 1}"
-  lines[1..].map(line => Text(line.words().list()[1]))
+  lines_of(send(connection, "READINGS reef {december}")).map(line => Text(line.words().list()[1]))
 }
 
 test "a datagram without the gateway's signature is ignored" {
@@ -536,16 +535,7 @@ fn first_day_spells(minutes: Str = "") -> Text {
   send("sari", "SPELLS north 2026-11-01T00:00:00Z 2026-11-02T00:00:00Z {minutes}".trim_end())
 }
 
-// Returns each reading's salinity, with a ? if it's provisional.
-fn salinities(connection: Str = "sari") -> Text {
-  send(connection, "READINGS reef {november}")
-    .lines()[1..]
-    .map(line => {
-      [_, _, salinity, status] = line.words().list()[..] else panic("a reading has four words")
-      if status == "provisional" { "{salinity}?" } else { "{salinity}" }
-    })
-    .join(" ")
-}
+fn estimates() -> Text { estimates_in(send("sari", "READINGS reef {november}")) }
 
 test "a cleaning with no meter corrects nothing, and is named as the end of a spell" {
   with_server(() => {
@@ -554,7 +544,7 @@ test "a cleaning with no meter corrects nothing, and is named as the end of a sp
     expect send_visit("02:10", "-", "02:20", "-") == "OK - -"
     expect send("sari", "VISITS reef")
       == "OK 1\n2026-11-01T02:10:00Z - 2026-11-01T02:20:00Z - - - sari"
-    expect salinities() == "30.00? 27.00? 26.00? 32.00? 31.00?"
+    expect estimates() == "30.00? 27.00? 26.00? 32.00? 31.00?"
     expect first_day_spells() == """
       OK 3
       corrected watched 0 low 0
@@ -570,7 +560,7 @@ test "a side of a visit that wasn't measured starts the next period from no erro
     forward_every(1h, "30 27 26 32 31")
     expect send_visit("02:10", "32", "02:20", "-") == "OK -6.00 -"
     expect send_visit("04:05", "33", "04:20", "-") == "OK -2.00 -"
-    expect salinities() == "30.00 30.00 32.00 32.80? 33.00?"
+    expect estimates() == "30.00 30.00 32.00 32.80? 33.00?"
   })
 }
 
@@ -637,7 +627,7 @@ test "a lone check corrects the readings up to it, through a restart, until it's
     expect send_check("02:05", "31") == "OK -4.00"
 
     restart()
-    expect salinities() == "32.00 32.00 31.00 30.00? 29.00?"
+    expect estimates() == "32.00 32.00 31.00 30.00? 29.00?"
     expect send("sari", "CHECKS reef") == "OK 1\n2026-11-01T02:05:00Z 31.00 -4.00 sari"
     expect send("sari", "VISITS reef") == "OK 0"
     expect first_day_spells() == "OK 2\ncorrected watched 120 low 0\nprovisional watched 120 low 0"
@@ -645,7 +635,7 @@ test "a lone check corrects the readings up to it, through a restart, until it's
     sign_in("budi", "budi")
     replies = ["budi", "sari", "sari"].map(name => send(name, "UNCHECK reef {nov1("02:05")}"))
     expect replies == ["ERR owner", "OK", "ERR missing"]
-    expect salinities() == "32.00? 30.00? 27.00? 26.00? 25.00?"
+    expect estimates() == "32.00? 30.00? 27.00? 26.00? 25.00?"
   })
 }
 
@@ -669,11 +659,11 @@ test "a lone check uncovers a spell that one straight line hid" {
     set_up_plot()
     forward_late_growth()
     expect send_visit("04:05", "32", "04:20", "32") == "OK -7.00 0.00"
-    expect salinities().words().get(3) == "28.75"
+    expect estimates().words().get(3) == "28.75"
     expect first_day_spells().starts_with("OK 2")
 
     expect send_check("02:00", "32") == "OK -1.00"
-    expect salinities() == with_late_growth
+    expect estimates() == with_late_growth
     expect first_day_spells() == uncovered_spell
   })
 }
@@ -684,7 +674,7 @@ test "the check may come first, then the visit, and the readings last" {
     expect send_check("02:00", "32") == "OK -"
     expect send_visit("04:05", "32", "04:20", "32") == "OK - -"
     forward_late_growth()
-    expect salinities() == with_late_growth
+    expect estimates() == with_late_growth
     expect first_day_spells() == uncovered_spell
   })
 }
@@ -704,11 +694,11 @@ test "a check that loses its reading counts for nothing, until the winner is tak
       ("05:40:01", "30", "-"),
     ] {
       expect send_check(time, salinity) == "OK {error}"
-      expect salinities() == with_late_growth
+      expect estimates() == with_late_growth
     }
 
     expect send("sari", "UNCHECK reef {nov1("02:00")}") == "OK"
-    expect salinities() == "32.00 32.50 33.00 28.00 32.00 32.00?"
+    expect estimates() == "32.00 32.50 33.00 28.00 32.00 32.00?"
     expect first_day_spells().starts_with("OK 2")
   })
 }
@@ -720,7 +710,7 @@ test "lone checks on both sides of a cleaning with no meter show whether the sea
     expect send_visit("02:10", "-", "02:20", "-") == "OK - -"
     expect send_check("02:05", "27") == "OK -1.00"
     expect send_check("03:05", "31") == "OK 1.00"
-    expect salinities() == "30.00 27.50 27.00 31.00? 30.00?"
+    expect estimates() == "30.00 27.50 27.00 31.00? 30.00?"
     expect first_day_spells() == """
       OK 3
       corrected watched 120 low 60
@@ -729,7 +719,7 @@ test "lone checks on both sides of a cleaning with no meter show whether the sea
       """
 
     expect send_check("04:00", "31") == "OK 0.00"
-    expect salinities() == "30.00 27.50 27.00 31.00 31.00"
+    expect estimates() == "30.00 27.50 27.00 31.00 31.00"
     expect first_day_spells().ends_with(" 120 27.00 corrected sea sea")
   })
 }
@@ -870,7 +860,7 @@ test "a provisional reading in a break makes the joined spell provisional" {
       expect send_check(time, sea) == "OK 0.00"
     }
 
-    expect salinities() == "30.00 27.00 29.00? 27.50 30.00"
+    expect estimates() == "30.00 27.00 29.00? 27.50 30.00"
     expect first_day_spells() == """
       OK 4
       corrected watched 60 low 30
@@ -913,7 +903,7 @@ test "a reading from the air at a visit's rounded time hides no spell and bends 
     forward_every(1h, "32 32 0.4 32 26 32 32")
     expect send_visit("01:40", "32", "02:00", "32") == "OK 0.00 -31.60"
     expect send_visit("06:10", "32", "06:20", "32") == "OK 0.00 -"
-    expect salinities() == "32.00 32.00 0.40? 32.00? 26.00? 32.00? 32.00?"
+    expect estimates() == "32.00 32.00 0.40? 32.00? 26.00? 32.00? 32.00?"
     expect first_day_spells() == """
       OK 4
       corrected watched 60 low 0
@@ -939,10 +929,10 @@ test "a slipped decimal point makes up no spell, and leaves its reading to the n
     forward_every(1h, "32 32 32 32 32")
     sign_in("budi", "budi")
     expect send_check("04:05", "3.2", "budi") == "OK 28.80"
-    expect salinities() == "32.00? 32.00? 32.00? 32.00? 32.00?"
+    expect estimates() == "32.00? 32.00? 32.00? 32.00? 32.00?"
     expect first_day_spells() == "OK 2\ncorrected watched 0 low 0\nprovisional watched 240 low 0"
     expect send_check("04:10", "32") == "OK 0.00"
-    expect salinities() == "32.00 32.00 32.00 32.00 32.00"
+    expect estimates() == "32.00 32.00 32.00 32.00 32.00"
 
     restart()
     expect send("sari", "CHECKS reef") == """
@@ -959,9 +949,9 @@ test "an error of 20 counts, and a larger one is only shown, even if a visit fou
     forward_every(1h, "32 22 12")
     expect send_check("02:00", "32.01") == "OK -20.01"
     expect send_visit("02:10", "90", "02:20", "-") == "OK -78.00 -"
-    expect salinities() == "32.00? 22.00? 12.00?"
+    expect estimates() == "32.00? 22.00? 12.00?"
     expect send_check("02:05", "32") == "OK -20.00"
-    expect salinities() == "32.00 32.00 32.00"
+    expect estimates() == "32.00 32.00 32.00"
     expect send("sari", "VISITS reef")
       == "OK 1\n2026-11-01T02:10:00Z 90.00 2026-11-01T02:20:00Z - -78.00 - sari"
   })
@@ -979,7 +969,7 @@ fn set_up_early_launch() {
 test "a mistyped launch year hides no spell, and gives no rate" {
   with_server(() => {
     set_up_early_launch()
-    expect salinities() == "32.00? 26.00? 32.00? 32.00? 32.00?"
+    expect estimates() == "32.00? 26.00? 32.00? 32.00? 32.00?"
     expect send("sari", "CLEANING")
       == "OK 1\nreef due 2026-11-15T04:20:00Z 2026-11-01T04:20:00Z - 2026-11-01T04:00:00Z"
     expect first_day_spells() == """
@@ -990,7 +980,7 @@ test "a mistyped launch year hides no spell, and gives no rate" {
       """
 
     expect send_check("02:00", "32") == "OK -2.00"
-    expect salinities() == "32.00? 26.00? 32.00 32.00 32.00"
+    expect estimates() == "32.00? 26.00? 32.00 32.00 32.00"
   })
 }
 
@@ -1006,7 +996,7 @@ test "sending BUOY again with another time hides nothing, unless its owner says 
     expect send("budi", relaunch) == "ERR owner"
     expect send("budi", "{relaunch} mend") == "ERR owner"
     expect send("sari", "BUOY reef 2026-11-01T08:00:00+08:00") == "OK"
-    expect salinities() == "32.00 26.00 32.00"
+    expect estimates() == "32.00 26.00 32.00"
 
     expect send("sari", "{relaunch} again") == "ERR bad"
     expect send("sari", "{relaunch} mend mend") == "ERR args"
@@ -1033,9 +1023,9 @@ test "a launch that's mended to 14 days before the first reading counts, and not
     set_up_early_launch()
     expect send_check("02:00", "32") == "OK -2.00"
     expect send("sari", "BUOY reef 2026-10-17T23:59:59Z mend") == "OK"
-    expect salinities() == "32.00? 26.00? 32.00 32.00 32.00"
+    expect estimates() == "32.00? 26.00? 32.00 32.00 32.00"
     expect send("sari", "BUOY reef 2026-10-18T00:00:00Z mend") == "OK"
-    expect salinities() == "33.99 26.99 32.00 32.00 32.00"
+    expect estimates() == "33.99 26.99 32.00 32.00 32.00"
     expect send("sari", "CLEANING")
       == "OK 1\nreef due 2026-11-04T17:20:00Z 2026-11-01T04:20:00Z -0.28 2026-11-01T04:00:00Z"
     expect send("sari", "BUOY reef 2026-11-12T00:00:00Z") == "ERR order"
@@ -1053,7 +1043,7 @@ test "one check after a cleaning with no meter makes a buoy due, until the next 
     expect forward(["reef 2026-11-05T00:00:00Z 28"]) == "ok"
     expect send("sari", unmetered_cleaning) == "OK - -"
     expect send("sari", "CHECK reef 2026-11-05T00:00:00Z 32") == "OK -4.00"
-    expect salinities() == "32.00?"
+    expect estimates() == "32.00?"
     expect send("sari", "CLEANING")
       == "OK 1\nreef due 2026-11-02T18:15:00Z 2026-11-02T00:20:00Z -1.34 2026-11-05T00:00:00Z"
 
