@@ -1,62 +1,25 @@
 // These tests run the real main on a simulated network, disk and clock.
-import codec
-import sha256
 import tasks
 import server/scenarios { checkpoint, move_clock, power_loss, send_sigterm, start, write_bytes }
-import ./helpers { estimates_in, lines_of }
 import ./measures
+import ./scenes/steps {
+  after_visit, before_visit, december, estimates, first_day_spells, forward, forward_every,
+  gateway_key, nov1, november, raw_readings, reef_visit, restart, send, send_check, send_datagram,
+  send_visit, set_up_plot, set_up_reef, sign_in, signature_of,
+}
 
 with scenarios
 
 const tokens = "TOKENS=sari:token-of-the-sari-family,budi:token-of-the-budi-family"
-const gateway_key = "the-key-of-the-shore-gateway"
-const december = "2026-12-01T00:00:00Z 2027-01-01T00:00:00Z"
 
 // Starts the server with its clock at the start of 2027, and signs in a connection for Sari.
-fn with_server(scenario: fn()) {
+pub fn with_server(scenario: fn()) {
   settings = ["--listen", "127.0.0.1:8090", "--gateway", "127.0.0.1:8091"]
   scenarios.run(main, settings: settings + [tokens, "GATEWAY_KEY={gateway_key}"], () => {
     move_clock(measures.parse_time("2027-01-01T00:00:00Z") - Clock.now())
     sign_in("sari", "sari")
     scenario()
   })
-}
-
-fn sign_in(connection: Str, family: Str) {
-  expect send(connection, "LOGIN token-of-the-{family}-family") == "OK"
-}
-
-// Stops the server and starts it on the same disk. Sari signs in again.
-fn restart() {
-  send_sigterm()
-  start([])
-  scenarios.close("sari")
-  sign_in("sari", "sari")
-}
-
-// Sends a request on the named connection, which stays open. Returns the reply, which is empty if
-// there wasn't one.
-fn send(connection: Str, request: Str) -> Text {
-  write_bytes(connection, "{request}\n", 10s).bytes().utf8_lossy().trim_end()
-}
-
-fn signature_of(body: Str, key: Str = gateway_key) -> Text {
-  codec.hex(sha256.hmac_bytes(key, body))
-}
-
-// Returns the reply, which is empty if there wasn't one.
-fn send_datagram(gateway: Str, datagram: Str) -> Text {
-  scenarios.udp_connect_to(gateway, 8091)
-  write_bytes(gateway, datagram, 10s).bytes().utf8_lossy()
-}
-
-// Sends readings as the gateway does, and returns the words that acknowledge them.
-fn forward(lines: [Str], gateway: Str = "gateway") -> Text {
-  body = lines.join("\n")
-  reply = send_datagram(gateway, "{signature_of(body)}\n{body}")
-  if reply.is_empty() { return "" }
-  expect reply.lines()[0] == signature_of(body)
-  reply.lines()[1]
 }
 
 test "a buoy is launched at a time that has passed" {
@@ -186,11 +149,6 @@ test "a reading or a check may be ten minutes ahead of the clock, and no more" {
   })
 }
 
-// Returns what's stored for the buoy "reef".
-fn raw_readings(connection: Str) -> List<Text> {
-  lines_of(send(connection, "READINGS reef {december}")).map(line => Text(line.words().list()[1]))
-}
-
 test "a datagram without the gateway's signature is ignored" {
   with_server(() => {
     expect send("sari", "BUOY reef 2026-12-01T00:00:00Z") == "OK"
@@ -231,27 +189,6 @@ test "an acknowledged reading survives a power failure" {
 }
 
 // ## Everything together
-
-const reef_visit = "VISIT reef 2026-12-01T02:00:00Z 32 2026-12-01T02:30:00Z 32"
-
-// The sensor loses 3 an hour, so that its last reading looks low.
-fn set_up_reef() {
-  set_up_plot(launched: "2026-12-01T00:00:00Z")
-  expect forward([
-    "reef 2026-12-01T00:00:00Z 32",
-    "reef 2026-12-01T01:00:00Z 29",
-    "reef 2026-12-01T02:00:00Z 26",
-  ]) == "ok ok ok"
-}
-
-const before_visit = """
-  OK 3
-  corrected watched 0 low 0
-  provisional watched 120 low 0
-  spell 2026-12-01T02:00:00Z 2026-12-01T02:00:00Z 0 26.00 provisional unconfirmed open
-  """
-
-const after_visit = "OK 2\ncorrected watched 120 low 0\nprovisional watched 0 low 0"
 
 test "one family's visit reassesses another's plot" {
   with_server(() => {
@@ -375,14 +312,6 @@ test "the server won't start without the gateway's key" {
 }
 
 // ## Long visits
-
-const november = "2026-11-01T00:00:00Z 2026-12-01T00:00:00Z"
-
-// Launches the buoy "reef", and gives it the plot "north".
-fn set_up_plot(launched: Str = "2026-11-01T00:00:00Z") {
-  expect send("sari", "BUOY reef {launched}") == "OK"
-  expect send("sari", "PLOT north reef") == "OK"
-}
 
 // Both checks were meant to be on 3 November.
 const month_long_visit = "VISIT reef 2026-11-03T03:05:00Z 32 2026-12-03T03:20:00Z 32"
@@ -513,30 +442,6 @@ test "a cleaning between readings 65 minutes apart is watched, and shows no jump
 
 // ## Cleanings without a meter
 
-// A time on 1 November, such as "02:05" or "05:40:01".
-fn nov1(time: Str) -> Text {
-  "2026-11-01T{time}{if time.size == 5 { ":00" } else { "" }}Z"
-}
-
-// Forwards readings of "reef" that are this far apart.
-fn forward_every(interval: Duration, values: Str, from: Str = "2026-11-01T00:00:00Z") {
-  for index, raw in values.words().list() {
-    at = measures.parse_time(from) + interval * index
-    expect forward(["reef {measures.format_time(at)} {raw}"]) == "ok"
-  }
-}
-
-fn send_visit(begun: Str, before: Str, ended: Str, after: Str) -> Text {
-  send("sari", "VISIT reef {nov1(begun)} {before} {nov1(ended)} {after}")
-}
-
-// Returns the reply for "north" on 1 November. With `minutes`, its spells are joined.
-fn first_day_spells(minutes: Str = "") -> Text {
-  send("sari", "SPELLS north 2026-11-01T00:00:00Z 2026-11-02T00:00:00Z {minutes}".trim_end())
-}
-
-fn estimates() -> Text { estimates_in(send("sari", "READINGS reef {november}")) }
-
 test "a cleaning with no meter corrects nothing, and is named as the end of a spell" {
   with_server(() => {
     set_up_plot()
@@ -565,10 +470,6 @@ test "a side of a visit that wasn't measured starts the next period from no erro
 }
 
 // ## Lone checks
-
-fn send_check(time: Str, salinity: Str, connection: Str = "sari") -> Text {
-  send(connection, "CHECK reef {nov1(time)} {salinity}")
-}
 
 test "a check with no reading is kept, and only the same one can be sent again" {
   with_server(() => {
