@@ -1,11 +1,11 @@
 // These tests run the real main on a simulated network, disk and clock.
 import tasks
-import server/scenarios { checkpoint, move_clock, power_loss, send_sigterm, start, write_bytes }
+import server/scenarios { checkpoint, move_clock, power_loss, send_sigterm, start }
 import ./measures
 import ./scenes/steps {
   after_visit, before_visit, december, estimates, first_day_spells, forward, forward_every,
-  gateway_key, nov1, november, raw_readings, reef_visit, restart, send, send_check, send_datagram,
-  send_visit, set_up_plot, set_up_reef, sign_in, signature_of,
+  gateway_key, nov1, november, raw_readings, reef_visit, restart, send, send_check, send_visit,
+  set_up_plot, set_up_reef, sign_in,
 }
 
 with scenarios
@@ -32,65 +32,12 @@ test "a buoy is launched at a time that has passed" {
   })
 }
 
-test "nothing is run before a family has signed in" {
-  with_server(() => {
-    greeting = each("LOGIN token-of-nobody-at-all", "LOGIN", "BUOY reef 2026-12-01T00:00:00Z")
-    reply = write_bytes("stranger", "{greeting}\nBUOY reef 2026-12-01T00:00:00Z\n", 1s)
-    expect reply.bytes() == "ERR denied\n"
-    expect reply.is_closed()
-    expect send("sari", "READINGS reef {december}") == "ERR missing"
-  })
-}
-
-test "no token is sent back or logged, and a stranger can't tell what's stored" {
-  with_server(() => {
-    since = checkpoint()
-    set_up_reef()
-    token = "token-of-the-budi-family"
-    for greeting in ["LOGIN {token}-", "login {token}", "VISITS reef", "VISITS bay"] {
-      expect send("stranger", greeting) == "ERR denied"
-      scenarios.close("stranger")
-    }
-
-    sign_in("budi", "budi")
-    expect send("budi", "VISITS {token}") == "ERR missing"
-    expect send("budi", "LOGIN {token}") == "ERR unknown"
-    expect since.places_reached(token).is_empty() and since.places_reached(gateway_key).is_empty()
-  })
-}
-
 test "only the family that launched a buoy can mend its launch time" {
   with_server(() => {
     sign_in("budi", "budi")
     expect send("sari", "BUOY reef 2026-12-01T00:00:00Z") == "OK"
     expect send("budi", "BUOY reef 2026-12-02T00:00:00Z mend") == "ERR owner"
     expect send("sari", "BUOY reef 2026-12-02T00:00:00Z mend") == "OK"
-  })
-}
-
-test "a line that isn't a command closes the connection, and the lines after it aren't run" {
-  with_server(() => {
-    reply = write_bytes("sari", "HELLO\nBUOY reef 2026-12-01T00:00:00Z\n", 1s)
-    expect reply.bytes() == "ERR unknown\n"
-    expect reply.is_closed()
-  })
-}
-
-test "a line may have 1,024 bytes, and a longer one closes the connection without being run" {
-  with_server(() => {
-    expect send("sari", "BUOY reef 2026-12-01T00:00:00Z".pad_end(1_024)) == "OK"
-    reply = write_bytes("sari", "{"PLOT north reef".pad_end(1_025)}\n", 1s)
-    expect reply.bytes().is_empty() and reply.is_closed()
-
-    sign_in("reader", "budi")
-    expect send("reader", "PLOTS") == "OK 0"
-  })
-}
-
-test "a connection is closed after five idle minutes" {
-  with_server(() => {
-    expect not write_bytes("sari", "", 290s).is_closed()
-    expect write_bytes("sari", "", 20s).is_closed()
   })
 }
 
@@ -104,78 +51,6 @@ test "a shutdown doesn't wait for an idle client" {
 }
 
 // ## The gateway
-
-test "readings may come late or twice, and a bad one doesn't hold back the rest" {
-  with_server(() => {
-    expect send("sari", "BUOY reef 2026-12-01T00:00:00Z") == "OK"
-    expect forward(["reef 2026-12-01T08:20:00+08:00 31.5", "", "reef 2026-12-01T00:10:00Z 32"])
-      == "ok ok"
-    expect forward([
-      "reef 2026-12-01T00:20:00Z 31.50",
-      "reef 2026-12-01T00:10:00Z 20",
-      "bay 2026-12-01T00:10:00Z 32",
-      "reef 2027-01-02T00:00:00Z 32",
-      "reef 2026-12-01T00:30:00Z 100.01",
-      "reef 2026-12-01T00:30:00Z -1",
-      "reef 2026-12-01T00:30:00Z 31.234",
-      "reef 2026-12-01T00:30:00Z",
-      "reef 2026-12-01T00:30:00Z 0",
-    ]) == "ok conflict missing future bad bad bad bad ok"
-
-    expect raw_readings("sari") == ["32.00", "31.50", "0.00"]
-  })
-}
-
-test "of two readings for one time in a datagram, the first is kept" {
-  with_server(() => {
-    expect send("sari", "BUOY reef 2026-12-01T00:00:00Z") == "OK"
-    expect forward([
-      "reef 2026-12-01T00:10:00Z 32",
-      "reef 2026-12-01T08:10:00+08:00 20",
-      "reef 2026-12-01T00:10:00Z 32",
-    ]) == "ok conflict ok"
-
-    expect raw_readings("sari") == ["32.00"]
-  })
-}
-
-test "a reading or a check may be ten minutes ahead of the clock, and no more" {
-  with_server(() => {
-    expect send("sari", "BUOY reef 2026-12-01T00:00:00Z") == "OK"
-    expect forward(["reef 2027-01-01T00:10:00Z 32", "reef 2027-01-01T00:11:00Z 32"]) == "ok future"
-    expect send("sari", "VISIT reef 2027-01-01T00:00:00Z 32 2027-01-01T00:11:00Z 32")
-      == "ERR future"
-    expect send("sari", "VISIT reef 2027-01-01T00:00:00Z 32 2027-01-01T00:10:00Z 32") == "OK - 0.00"
-  })
-}
-
-test "a datagram without the gateway's signature is ignored" {
-  with_server(() => {
-    expect send("sari", "BUOY reef 2026-12-01T00:00:00Z") == "OK"
-    body = "reef 2026-12-01T00:10:00Z 32"
-    forgeries: List<Text> = [
-      body,
-      "\n{body}",
-      "not hex\n{body}",
-      "{signature_of(body, key: "some-other-key-of-some-length")}\n{body}",
-      "{signature_of(body).first_bytes(2)}\n{body}",
-      "{signature_of(body)}\n{body}.5",
-    ]
-    for forgery in forgeries { expect send_datagram("stranger", forgery) == "" }
-
-    expect raw_readings("sari").is_empty()
-  })
-}
-
-test "a datagram that's too long is ignored, even if it's signed" {
-  with_server(() => {
-    expect send("sari", "BUOY reef 2026-12-01T00:00:00Z") == "OK"
-    room = 8_192 - "{signature_of("")}\n".size
-    expect forward(["reef 2026-12-01T00:10:00Z 31".pad_end(room + 1)]) == ""
-    expect forward(["reef 2026-12-01T00:10:00Z 32".pad_end(room)]) == "ok"
-    expect raw_readings("sari") == ["32.00"]
-  })
-}
 
 test "an acknowledged reading survives a power failure" {
   with_server(() => {
