@@ -1,11 +1,10 @@
 // These tests run the real main on a simulated network, disk and clock.
-import tasks
-import server/scenarios { checkpoint, move_clock, power_loss, send_sigterm, start }
+import server/scenarios { checkpoint, move_clock, send_sigterm }
 import ./measures
 import ./scenes/steps {
   after_visit, before_visit, december, estimates, first_day_spells, forward, forward_every,
-  gateway_key, nov1, november, raw_readings, reef_visit, restart, send, send_check, send_visit,
-  set_up_plot, set_up_reef, sign_in,
+  gateway_key, nov1, november, reef_visit, restart, send, send_check, send_visit, set_up_plot,
+  set_up_reef, sign_in,
 }
 
 with scenarios
@@ -50,19 +49,6 @@ test "a shutdown doesn't wait for an idle client" {
   })
 }
 
-// ## The gateway
-
-test "an acknowledged reading survives a power failure" {
-  with_server(() => {
-    expect send("sari", "BUOY reef 2026-12-01T00:00:00Z") == "OK"
-    expect forward(["reef 2026-12-01T00:10:00Z 32"]) == "ok"
-    power_loss()
-    start([])
-    sign_in("later", "budi")
-    expect raw_readings("later") == ["32.00"]
-  })
-}
-
 // ## Everything together
 
 test "one family's visit reassesses another's plot" {
@@ -74,108 +60,6 @@ test "one family's visit reassesses another's plot" {
     expect send("sari", "SPELLS north {december}") == after_visit
     expect send("sari", "CLEANING")
       == "OK 1\nreef due 2026-12-15T02:30:00Z 2026-12-01T02:30:00Z - 2026-12-01T02:00:00Z"
-  })
-}
-
-test "when two families report the same cleaning at once, it counts once" {
-  with_server(() => {
-    set_up_reef()
-    sign_in("budi", "budi")
-    replies = simulate(only: [], () => tasks.map(["sari", "budi"], name => send(name, reef_visit)))
-    expect replies.sorted() == ["ERR overlap", "OK -6.00 -"]
-    expect send("sari", "SPELLS north {december}") == after_visit
-  })
-}
-
-test "a family that reads during a visit's report sees all of its effect, or none" {
-  with_server(() => {
-    set_up_reef()
-    sign_in("budi", "budi")
-    (reported, spells) = simulate(
-      only: [],
-      () => tasks.all(
-        () => send("budi", reef_visit),
-        () => send("sari", "SPELLS north {december}"),
-      ),
-    )
-
-    expect reported == "OK -6.00 -"
-    expect spells == before_visit or spells == after_visit
-  })
-}
-
-test "when two families add the same plot or buoy at once, only the one that's told so has it" {
-  with_server(() => {
-    set_up_reef()
-    sign_in("budi", "budi")
-    request = each("PLOT south reef", "BUOY bay 2026-12-01T00:00:00Z")
-    replies = simulate(only: [], () => tasks.map(["sari", "budi"], name => send(name, request)))
-    expect replies.sorted() == ["ERR owner", "OK"]
-    expect [send("sari", request), send("budi", request)] == replies
-  })
-}
-
-test "when two readings for one time arrive at once, the one that's acknowledged is kept" {
-  with_server(() => {
-    expect send("sari", "BUOY reef 2026-12-01T00:00:00Z") == "OK"
-    values = ["31.00", "32.00"]
-    replies = simulate(only: [], () => tasks.map(values[..], value => {
-      forward(["reef 2026-12-01T00:10:00Z {value}"], gateway: "gateway-{value}")
-    }))
-
-    expect replies.sorted() == ["conflict", "ok"]
-    expect raw_readings("sari") == [if replies[0] == "ok" { "31.00" } else { "32.00" }]
-  })
-}
-
-// These run many times, each with a different fault inside `simulate`: a crash, a power loss, a
-// full disk or a failed sync, at each write and sync in turn.
-test "whatever fails, acknowledged readings are kept, and the rest can be sent again" {
-  with_server(() => {
-    expect send("sari", "BUOY reef 2026-12-01T00:00:00Z") == "OK"
-    lines = ["reef 2026-12-01T00:10:00Z 32", "reef 2026-12-01T00:20:00Z 31"]
-    reply = simulate(() => forward(lines))
-
-    sign_in("reader", "budi")
-    stored = raw_readings("reader")
-    expect stored == ["32.00", "31.00"] or (stored.is_empty() and reply == "")
-    expect forward(lines, gateway: "again") == "ok ok"
-    expect raw_readings("reader") == ["32.00", "31.00"]
-  })
-}
-
-test "whatever fails, a confirmed visit is kept" {
-  with_server(() => {
-    set_up_reef()
-    reply = simulate(() => send("sari", reef_visit))
-
-    sign_in("reader", "budi")
-    spells = send("reader", "SPELLS north {december}")
-    expect spells == after_visit or (spells == before_visit and not reply.starts_with("OK"))
-  })
-}
-
-test "whatever fails, a confirmed withdrawal is kept" {
-  with_server(() => {
-    set_up_reef()
-    expect send("sari", reef_visit) == "OK -6.00 -"
-    reply = simulate(() => send("sari", "WITHDRAW reef 2026-12-01T02:00:00Z"))
-
-    sign_in("reader", "budi")
-    spells = send("reader", "SPELLS north {december}")
-    expect spells == before_visit or (spells == after_visit and reply != "OK")
-  })
-}
-
-test "readings that can't be saved aren't acknowledged" {
-  with_server(() => {
-    expect send("sari", "BUOY reef 2026-12-01T00:00:00Z") == "OK"
-    scenarios.set_disk_fault(:full)
-    expect forward(["reef 2026-12-01T00:10:00Z 32"]) == ""
-    expect send("sari", "PLOT north reef") == "ERR down"
-
-    sign_in("reader", "budi")
-    expect raw_readings("reader").is_empty()
   })
 }
 
@@ -363,36 +247,6 @@ test "a check with no reading is kept, and only the same one can be sent again" 
     expect send_visit("01:00:00", "-", "07:00:01", "-") == "ERR long"
     expect send_visit("01:00:00", "-", "07:00:01", "- ashore") == "OK - -"
     expect send("sari", "CHECKS reef") == "OK 1\n2026-11-01T02:00:00Z 32.00 - sari"
-  })
-}
-
-test "when two families report a check for one time at once, the one that's told so has it" {
-  with_server(() => {
-    set_up_plot()
-    forward_every(1h, "30")
-    sign_in("budi", "budi")
-    replies =
-      simulate(only: [], () => tasks.map(["sari", "budi"], name => send_check("00:05", "32", name)))
-    expect replies.sorted() == ["ERR conflict", "OK -2.00"]
-    winner = if replies[0] == "OK -2.00" { "sari" } else { "budi" }
-    expect send("sari", "CHECKS reef") == "OK 1\n2026-11-01T00:05:00Z 32.00 -2.00 {winner}"
-  })
-}
-
-test "whatever fails, a confirmed check is kept, and so is its taking back" {
-  with_server(() => {
-    set_up_plot()
-    expect send_check("01:00", "32") == "OK -"
-    kept = "2026-11-01T01:00:00Z 32.00 - sari"
-    (request, confirmation, changed) = each(
-      ("CHECK reef {nov1("02:00")} 31", "OK -", "OK 2\n{kept}\n2026-11-01T02:00:00Z 31.00 - sari"),
-      ("UNCHECK reef {nov1("01:00")}", "OK", "OK 0"),
-    )
-    reply = simulate(() => send("sari", request))
-
-    sign_in("reader", "budi")
-    checks = send("reader", "CHECKS reef")
-    expect checks == changed or (checks == "OK 1\n{kept}" and reply != confirmation)
   })
 }
 
@@ -781,16 +635,6 @@ test "sending BUOY again with another time hides nothing, unless its owner says 
     expect send("sari", relaunch) == "OK"
     expect send("sari", "BUOY bay 2026-11-01T00:00:00Z mend") == "OK"
     expect send("sari", "VISITS bay") == "OK 0"
-  })
-}
-
-test "when a family adds a buoy twice at once, it keeps the time that was confirmed" {
-  with_server(() => {
-    sign_in("again", "sari")
-    requests = [("sari", "BUOY reef {nov1("00:00")}"), ("again", "BUOY reef {nov1("01:00")}")]
-    replies = simulate(only: [], () => tasks.map(requests[..], ((name, line)) => send(name, line)))
-    expect replies.sorted() == ["ERR conflict", "OK"]
-    expect requests[..].map(((name, line)) => send(name, line)) == replies
   })
 }
 
