@@ -144,6 +144,41 @@ test "a check that loses its reading counts for nothing, until the winner is tak
   })
 }
 
+test "an error that's halfway between two hundredths is rounded to the even one" {
+  with_server(() => {
+    set_up_plot()
+    forward_every(1h, "32 32 32 32 32")
+    expect send_check("04:00", "31.98") == "OK 0.02"
+    expect estimates() == "32.00 32.00 31.99 31.98 31.98"
+  })
+}
+
+test "a check is compared with a reading that arrives late, if that's now the latest before it" {
+  with_server(() => {
+    set_up_plot()
+    forward_every(1h, "32 31 30")
+    expect send_check("02:40", "32") == "OK -2.00"
+    expect estimates() == "32.00 32.00 32.00"
+
+    expect forward(["reef {nov1("02:30")} 27"]) == "ok"
+    expect send_check("02:40", "32") == "OK -5.00"
+    expect estimates() == "32.00 33.00 34.00 32.00"
+  })
+}
+
+test "a family that measured a cleaning that another reported with no meter can send lone checks" {
+  with_server(() => {
+    set_up_plot()
+    forward_every(1h, "32 29 26 32")
+    sign_in("budi", "budi")
+    expect send("budi", "VISIT reef {nov1("02:10")} - {nov1("02:20")} -") == "OK - -"
+    expect send_visit("02:10", "32", "02:20", "32") == "ERR overlap"
+    expect send_check("02:10", "32") == "OK -6.00"
+    expect send_check("02:20", "32") == "OK -"
+    expect estimates() == "32.00 32.00 32.00 32.00?"
+  })
+}
+
 // ## Checks that are over 20 out
 
 test "a reading from the air at a visit's rounded time hides no spell and bends no reading" {

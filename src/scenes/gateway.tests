@@ -1,7 +1,7 @@
 // The gateway's datagrams: which are taken, and what each line is answered with.
 import server/scenarios
 import ../main { with_server }
-import ./steps { forward, raw_readings, send, send_datagram, signature_of }
+import ./steps { forward, raw_readings, send, send_datagram, set_up_plot, signature_of }
 
 with scenarios
 
@@ -25,6 +25,19 @@ test "readings may come late or twice, and a bad one doesn't hold back the rest"
     ]) == "ok conflict missing future bad bad bad bad ok"
 
     expect raw_readings("sari") == ["32.00", "31.50", "0.00"]
+  })
+}
+
+test "a reading for a buoy that's missing isn't kept, and can be sent again once it's there" {
+  with_server(() => {
+    set_up_plot()
+    line = "bay 2026-11-01T01:00:00Z 24"
+    request = "READINGS bay 2026-11-01T00:00:00Z 2026-11-02T00:00:00Z"
+    expect forward([line]) == "missing"
+    expect send("sari", "BUOY bay 2026-11-01T00:00:00Z") == "OK"
+    expect send("sari", request) == "OK 0"
+    expect forward([line]) == "ok"
+    expect send("sari", request) == "OK 1\n2026-11-01T01:00:00Z 24.00 24.00 provisional"
   })
 }
 

@@ -1,12 +1,26 @@
-// Which launches, visits and lone checks are accepted, and which are refused.
+// Which names, launches, visits and lone checks are accepted, and which are refused.
 import server/scenarios
 import ../main { with_server }
 import ./steps {
-  estimates, forward_every, nov1, november, restart, send, send_check, send_visit, set_up_plot,
-  sign_in,
+  estimates, first_day_spells, forward, forward_every, nov1, november, restart, send, send_check,
+  send_visit, set_up_plot, sign_in,
 }
 
 with scenarios
+
+// ## Names
+
+test "a name has up to 32 lower-case letters, digits and hyphens" {
+  with_server(() => {
+    set_up_plot()
+    (longest, too_long) = ("a".repeat(32), "a".repeat(33))
+    expect send("sari", "BUOY {longest} {nov1("00:00")}") == "OK"
+    expect send("sari", "BUOY {too_long} {nov1("00:00")}") == "ERR bad"
+    expect forward(["{longest} {nov1("00:00")} 32", "{too_long} {nov1("00:00")} 32"]) == "ok bad"
+    expect send("sari", "PLOT 2nd-row reef") == "OK"
+    expect send("sari", "PLOT 2nd_row reef") == "ERR bad"
+  })
+}
 
 // ## Launches
 
@@ -50,6 +64,29 @@ test "sending BUOY again with another time hides nothing, unless its owner says 
     expect send("sari", relaunch) == "OK"
     expect send("sari", "BUOY bay 2026-11-01T00:00:00Z mend") == "OK"
     expect send("sari", "VISITS bay") == "OK 0"
+  })
+}
+
+test "what a later launch time hides is kept through a restart, and shows once it's mended back" {
+  with_server(() => {
+    set_up_plot()
+    forward_every(1h, "32 25 30")
+    expect send_check("02:00", "32") == "OK -2.00"
+    one_spell = """
+      OK 3
+      corrected watched 120 low 60
+      provisional watched 0 low 0
+      spell 2026-11-01T01:00:00Z 2026-11-01T02:00:00Z 60 26.00 corrected sea sea
+      """
+    expect first_day_spells() == one_spell
+
+    expect send("sari", "BUOY reef 2026-11-12T00:00:00Z mend") == "OK"
+    restart()
+    expect first_day_spells() == "OK 2\ncorrected watched 0 low 0\nprovisional watched 0 low 0"
+    expect send("sari", "CHECKS reef") == "OK 1\n2026-11-01T02:00:00Z 32.00 - sari"
+
+    expect send("sari", "BUOY reef 2026-11-01T00:00:00Z mend") == "OK"
+    expect first_day_spells() == one_spell
   })
 }
 

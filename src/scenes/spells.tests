@@ -41,6 +41,25 @@ test "readings 70 minutes apart are in one spell, and a second more is a gap" {
   })
 }
 
+test "times are kept to the microsecond, so one more than 70 minutes is a gap" {
+  with_server(() => {
+    set_up_plot()
+    expect forward([
+      "reef 2026-11-01T00:00:00Z 24",
+      "reef 2026-11-01T01:10:00.000001Z 24",
+      "reef 2026-11-01T01:10:00.000002Z 25",
+    ]) == "ok ok ok"
+
+    expect first_day_spells() == """
+      OK 4
+      corrected watched 0 low 0
+      provisional watched 0 low 0
+      spell 2026-11-01T00:00:00Z 2026-11-01T00:00:00Z 0 24.00 provisional open gap
+      spell 2026-11-01T01:10:00.000001Z 2026-11-01T01:10:00.000002Z 0 24.00 provisional gap open
+      """
+  })
+}
+
 // ## Edges at a cleaning
 
 test "a cleaning with no meter corrects nothing, and is named as the end of a spell" {
@@ -204,6 +223,28 @@ test "a provisional reading in a break makes the joined spell provisional" {
       corrected watched 60 low 30
       provisional watched 60 low 30
       spell 2026-11-01T00:30:00Z 2026-11-01T02:00:00Z 90 27.00 provisional sea sea
+      """
+  })
+}
+
+test "joining drops an edge that's inside the joined spell, even one that names a cleaning" {
+  with_server(() => {
+    set_up_plot()
+    forward_every(1h, "30 27 27 32 27 30")
+    expect send_visit("02:10", "-", "02:20", "-") == "OK - -"
+    expect first_day_spells("59") == """
+      OK 4
+      corrected watched 0 low 0
+      provisional watched 300 low 180
+      spell 2026-11-01T01:00:00Z 2026-11-01T03:00:00Z 120 27.00 provisional unconfirmed cleaning
+      spell 2026-11-01T04:00:00Z 2026-11-01T05:00:00Z 60 27.00 provisional unconfirmed unconfirmed
+      """
+
+    expect first_day_spells("60") == """
+      OK 3
+      corrected watched 0 low 0
+      provisional watched 300 low 180
+      spell 2026-11-01T01:00:00Z 2026-11-01T05:00:00Z 240 27.00 provisional unconfirmed unconfirmed
       """
   })
 }
