@@ -55,6 +55,11 @@ pub fn lines_of(reply: Str) -> List<Text> {
   lines[1..]
 }
 
+// Sends a request for a listing, and returns its lines.
+pub fn ask(edit state: State, request: Str, now: Int = 10_000) -> List<Text> {
+  lines_of(send(edit state, request, now: now))
+}
+
 // Returns a word for each line of a reply to READINGS: its salinity, with a ? if it's provisional,
 // or "out".
 pub fn estimates_in(reply: Str) -> Text {

@@ -1,11 +1,14 @@
-// Compares the replies with a slow model that's written from README.md, and calls none of the
-// program's rules. Its times are in minutes, and its salinities in hundredths.
+// Compares the replies with those of the model in src/model.tests, on generated histories. As
+// there, times are in minutes, and salinities in hundredths.
 import random
-import ./helpers { at, hour, send, with_reef }
-import ./measures { Ppt, Reading, Salinity }
+import ./helpers { ask, send, with_reef }
+import ./measures { Reading, Salinity }
+import ./model { Model, ModelVisit, ppt, reading_of, threshold, time_of }
 
 const launch = 20
-const threshold = 2_800
+
+// Earlier than any launch that's drawn.
+const long_ago = -1_000_000
 
 // Slots are twenty minutes apart, so gaps fall on both sides of 70 minutes.
 type Slot = Int where 0 <= it <= 23
@@ -58,211 +61,6 @@ type Step =
   | uncheck(Slot, Lag)
 
 type Arrival = reading(Reading) | request(Text)
-
-data ModelVisit { begun: Int, before: Int?, ended: Int, after: Int? }
-data ModelPoint { minute: Int, value: Int, is_corrected: Bool }
-data ModelError { minute: Int, hundredths: Int }
-data ModelPeriod { start: Int, end: Int, previous: ModelVisit?, next: ModelVisit? }
-data ModelSpell { start: Int, end: Int, lows: List<ModelPoint>, onset: Text, ending: Text }
-
-type Model {
-  launched: Int = launch,
-  raw: Map<Int, Int> = Map(),
-  visits: List<ModelVisit> = [],
-  checks: Map<Int, Int> = Map(),
-}
-
-fn time_of(minute: Int) -> Text { format_time(hour(0) + 1m * minute) }
-fn ppt(hundredths: Int) -> Text { "{hundredths / 100}.{(hundredths % 100).zero_pad(2)}" }
-
-fn hand_word(hundredths: Int?) -> Text { hundredths.map(it => ppt(it)) else "-" }
-
-fn ModelVisit.words(self) -> Text {
-  "{time_of(@begun)} {hand_word(@before)} {time_of(@ended)} {hand_word(@after)}"
-}
-
-fn status(is_corrected: Bool) -> Text {
-  if is_corrected { "corrected" } else { "provisional" }
-}
-
-fn Model.period(self, minute: Int) -> ModelPeriod? {
-  if minute < @launched or @visits.any(v => v.begun < minute < v.ended) { return none }
-  previous = @visits.filter(v => v.ended <= minute).max_by(v => v.ended)
-  next = @visits.filter(v => v.begun >= minute).min_by(v => v.begun)
-  ModelPeriod {
-    start: previous?.ended else @launched,
-    end: next?.begun else 1_000_000,
-    previous,
-    next,
-  }
-}
-
-// The time of the reading that a lone check is compared with.
-fn Model.taken_by(self, checked: Int) -> Int? {
-  period = try @period(checked)
-  @minutes(max(period.start, checked - 70), checked + 1).last()
-}
-
-fn is_believed(error: Int) -> Bool { error.abs() <= 2_000 }
-
-// Where the period's line starts from 0.
-fn Model.origin(self, period: ModelPeriod) -> Int {
-  first = @minutes(period.start, period.end + 1).first() else return period.start
-  if period.previous is none and first - @launched > 14 * 1_440 { first } else { period.start }
-}
-
-// In order of time. Of two at one time, the later gives the reading its value.
-fn Model.measured(self, period: ModelPeriod) -> List<ModelError> {
-  var errors = List<ModelError>()
-  if period.previous is none and @origin(period) == @launched {
-    errors.push(ModelError { minute: @launched, hundredths: 0 })
-  }
-
-  times = @minutes(period.start, period.end + 1)
-  takers = @checks.keys().sorted().map(checked => (@taken_by(checked), @checks[checked]))
-  for i, minute in times {
-    var hands = List<Int>()
-    if period.previous?.after is some(sea) and i == 0 and minute - period.start <= 70 {
-      hands.push(sea)
-    }
-
-    if period.next?.before is some(sea) and i == times.size - 1 and period.end - minute <= 70 {
-      hands.push(sea)
-    }
-
-    hands.retain(sea => is_believed(@raw[minute] - sea))
-    earliest =
-      takers.first_where(((taken, sea)) => taken == minute and is_believed(@raw[minute] - sea))
-    if hands.is_empty() and earliest is some((_, sea)) { hands.push(sea) }
-    for sea in hands {
-      errors.push(ModelError { minute, hundredths: @raw[minute] - sea })
-    }
-  }
-
-  errors
-}
-
-fn Model.point(self, minute: Int) -> ModelPoint? {
-  period = try @period(minute)
-  errors = @measured(period)
-  from = errors.last_where(it => it.minute <= minute)
-    else ModelError { minute: @origin(period), hundredths: 0 }
-  var error = from.hundredths
-  if errors.first_where(it => it.minute > minute) is some(to) {
-    drift = to.hundredths - from.hundredths
-    error += nearest(drift * (minute - from.minute), to.minute - from.minute)
-  }
-
-  is_corrected = errors.size >= 2 and errors[0].minute <= minute <= errors[errors.size - 1].minute
-  ModelPoint { minute, value: max(@raw[minute] - error, 0), is_corrected }
-}
-
-fn Model.check_error(self, checked: Int) -> Text {
-  minute = @taken_by(checked) else return "-"
-  error = @raw[minute] - @checks[checked]
-  if error < 0 { "-{ppt(-error)}" } else { ppt(error) }
-}
-
-fn Model.check_lines(self) -> List<Text> {
-  @checks.keys()
-    .sorted()
-    .map(minute => "{time_of(minute)} {ppt(@checks[minute])} {@check_error(minute)} sari")
-}
-
-// Divides, and gives a tie to the even number.
-fn nearest(top: Int, bottom: Int) -> Int {
-  (down, twice_rest) = (top.floor_div(bottom), 2 * top.floor_mod(bottom))
-  if twice_rest > bottom or (twice_rest == bottom and down % 2 != 0) { down + 1 } else { down }
-}
-
-fn Model.minutes(self, from: Int, to: Int) -> List<Int> {
-  @raw.keys().filter(minute => from <= minute < to).sorted()
-}
-
-fn Model.reading_lines(self, from: Int, to: Int) -> List<Text> {
-  @minutes(from, to).map(minute => {
-    raw = "{time_of(minute)} {ppt(@raw[minute])}"
-    point = @point(minute) else return "{raw} - out-of-water"
-    "{raw} {ppt(point.value)} {status(point.is_corrected)}"
-  })
-}
-
-fn Model.has_dash(self, from: Int, to: Int) -> Bool {
-  @visits.any(v => from <= v.begun and v.ended <= to and (v.before is none or v.after is none))
-}
-
-fn Model.edge(self, low: ModelPoint, other: ModelPoint?) -> Text {
-  match other {
-    none => "open"
-    some(it) if (it.minute - low.minute).abs() > 70 => "gap"
-    some(it) if it.is_corrected and low.is_corrected => "sea"
-    some(it) if @has_dash(it.minute, low.minute) or @has_dash(low.minute, it.minute) => "cleaning"
-    else => "unconfirmed"
-  }
-}
-
-fn Model.spell_lines(self, from: Int, to: Int, max_break: Int = 0) -> List<Text> {
-  points = @minutes(from, to).filter_map(minute => @point(minute))
-  var lines = List<Text>()
-  for is_corrected in [true, false] {
-    var watched = 0, low = 0
-    for i in 1..points.size {
-      (a, b) = (points[i - 1], points[i])
-      if b.minute - a.minute > 70 or (a.is_corrected and b.is_corrected) != is_corrected {
-        continue
-      }
-
-      watched += b.minute - a.minute
-      if a.value < threshold { low += b.minute - a.minute }
-    }
-
-    lines.push("{status(is_corrected)} watched {watched} low {low}")
-  }
-
-  for ModelSpell { start, end, lows, onset, ending } in joined(@spells(points), points, max_break) {
-    own = points.filter(point => start <= point.minute <= lows[lows.size - 1].minute)
-    lowest = ppt(lows.map(low => low.value).sorted()[0])
-    words = "{lowest} {status(own.all(point => point.is_corrected))} {onset} {ending}"
-    lines.push("spell {time_of(start)} {time_of(end)} {end - start} {words}")
-  }
-
-  lines
-}
-
-fn Model.spells(self, points: [ModelPoint]) -> List<ModelSpell> {
-  var found = List<ModelSpell>(), lows = List<ModelPoint>(), onset = ""
-  for i, point in points {
-    if point.value >= threshold { continue }
-    if lows.is_empty() { onset = @edge(point, points.get(i - 1)) }
-    lows.push(point)
-    ending = @edge(point, points.get(i + 1))
-    is_cut = ending == "open" or ending == "gap"
-    if not is_cut and points[i + 1].value < threshold { continue }
-
-    (start, end) = (lows[0].minute, if is_cut { point.minute } else { points[i + 1].minute })
-    found.push(ModelSpell { start, end, lows, onset, ending })
-    lows.clear()
-  }
-
-  found
-}
-
-fn joined(parts: [ModelSpell], points: [ModelPoint], max_break: Int) -> List<ModelSpell> {
-  var found = copy parts
-  for i in reverse 1..parts.size {
-    (a, b) = (found[i - 1], found[i])
-    has_gap = points.any(point => {
-      a.end <= point.minute < b.start
-        and not points.any(next => 0 < next.minute - point.minute <= 70)
-    })
-
-    if b.start - a.end > max_break or has_gap { continue }
-    found[i - 1] = ModelSpell { ..a, end: b.end, lows: a.lows + b.lows, ending: b.ending }
-    found.remove(i)
-  }
-
-  found
-}
 
 fn take_step(edit state: State, edit model: Model, step: Step) {
   match step {
@@ -325,17 +123,7 @@ fn take_step(edit state: State, edit model: Model, step: Step) {
   }
 }
 
-fn ask(edit state: State, request: Str, from: Int, to: Int) -> List<Text> {
-  send(edit state, "{request} {time_of(from)} {time_of(to)}").lines()[1..].map(line => Text(line))
-}
-
-fn ask_joined(edit state: State, from: Int, to: Int, max_break: Int) -> List<Text> {
-  reply = send(edit state, "SPELLS north {time_of(from)} {time_of(to)} {max_break}")
-    .lines()
-    .map(line => Text(line))
-  expect reply[0] == "OK {reply.size - 1}"
-  reply[1..]
-}
+fn window(from: Int, to: Int) -> Text { "{time_of(from)} {time_of(to)}" }
 
 fn with_plot(launched: Int = launch) -> State {
   var state = with_reef()
@@ -350,16 +138,17 @@ test "readings and spells agree with the model" (
   slots: Slot,
   max_break: Break,
 ) {
-  var state = with_plot(), model = Model {}
+  var state = with_plot(), model = Model { launched: launch }
   for step in steps { take_step(edit state, edit model, step) }
 
   for (from, to) in [(0, 1_000_000), (20 * slot, 20 * (slot + slots + 1))] {
-    expect ask(edit state, "READINGS reef", from, to) == model.reading_lines(from, to)
-    expect ask(edit state, "SPELLS north", from, to) == model.spell_lines(from, to)
-    expect ask_joined(edit state, from, to, max_break) == model.spell_lines(from, to, max_break)
+    expect ask(edit state, "READINGS reef {window(from, to)}") == model.reading_lines(from, to)
+    expect ask(edit state, "SPELLS north {window(from, to)}") == model.spell_lines(from, to)
+    expect ask(edit state, "SPELLS north {window(from, to)} {max_break}")
+      == model.spell_lines(from, to, max_break)
   }
 
-  expect send(edit state, "CHECKS reef").lines()[1..].map(line => Text(line)) == model.check_lines()
+  expect ask(edit state, "CHECKS reef") == model.check_lines()
 }
 
 // A reading, whether a lone check confirms it, and whether a cleaning with no meter follows.
@@ -369,7 +158,7 @@ test "whatever the number, each low reading is in just one spell, and the totals
   hovers: List<Hover>,
   max_break: Break,
 ) {
-  var state = with_plot(), model = Model {}, minute = launch
+  var state = with_plot(), model = Model { launched: launch }, minute = launch
   for hover in hovers {
     model.raw[minute] = levels[hover.level]
     state.add_reading("reef", reading_of(minute, levels[hover.level]))
@@ -388,10 +177,10 @@ test "whatever the number, each low reading is in just one spell, and the totals
     minute += 20 * hover.slots_to_next
   }
 
-  apart = ask(edit state, "SPELLS north", 0, minute)
-  expect ask_joined(edit state, 0, minute, 0) == apart
+  apart = ask(edit state, "SPELLS north {window(0, minute)}")
+  expect ask(edit state, "SPELLS north {window(0, minute)} 0") == apart
 
-  lines = ask_joined(edit state, 0, minute, max_break)
+  lines = ask(edit state, "SPELLS north {window(0, minute)} {max_break}")
   expect lines == model.spell_lines(0, minute, max_break)
   expect lines[..2] == apart[..2]
   for taken, raw in model.raw {
@@ -404,17 +193,17 @@ test "whatever the number, each low reading is in just one spell, and the totals
 }
 
 test "a visit changes nothing beyond its neighbors" (steps: List<Step>, slot: Slot, level: Level?) {
-  var state = with_plot(), model = Model {}
+  var state = with_plot(), model = Model { launched: launch }
   for step in steps { take_step(edit state, edit model, step) }
 
   from = model.visits.map(v => v.ended).filter(ended => ended < 20 * slot).max() else model.launched
   to = model.visits.map(v => v.begun).filter(begun => begun > 20 * slot).min() else 999_000
-  earlier = ask(edit state, "READINGS reef", -1, from)
-  later = ask(edit state, "READINGS reef", to + 1, 1_000_000)
+  earlier = ask(edit state, "READINGS reef {window(long_ago, from)}")
+  later = ask(edit state, "READINGS reef {window(to + 1, 1_000_000)}")
   for step in [Step.visit(slot, :one_slot, level, level, false), Step.withdraw(slot)] {
     take_step(edit state, edit model, step)
-    expect ask(edit state, "READINGS reef", -1, from) == earlier
-    expect ask(edit state, "READINGS reef", to + 1, 1_000_000) == later
+    expect ask(edit state, "READINGS reef {window(long_ago, from)}") == earlier
+    expect ask(edit state, "READINGS reef {window(to + 1, 1_000_000)}") == later
   }
 }
 
@@ -424,7 +213,7 @@ test "a lone check changes nothing beyond the measured errors on either side of 
   lag: Lag,
   level: Level,
 ) {
-  var state = with_plot(), model = Model {}
+  var state = with_plot(), model = Model { launched: launch }
   for step in steps { take_step(edit state, edit model, step) }
 
   // With no reading, it changes nothing at all.
@@ -436,12 +225,12 @@ test "a lone check changes nothing beyond the measured errors on either side of 
     to = times.first_where(minute => minute > taken) else min(period.end, 999_000)
   }
 
-  earlier = ask(edit state, "READINGS reef", -1, from)
-  later = ask(edit state, "READINGS reef", to + 1, 1_000_000)
+  earlier = ask(edit state, "READINGS reef {window(long_ago, from)}")
+  later = ask(edit state, "READINGS reef {window(to + 1, 1_000_000)}")
   for step in [Step.check(slot, lag, level), Step.uncheck(slot, lag)] {
     take_step(edit state, edit model, step)
-    expect ask(edit state, "READINGS reef", -1, from) == earlier
-    expect ask(edit state, "READINGS reef", to + 1, 1_000_000) == later
+    expect ask(edit state, "READINGS reef {window(long_ago, from)}") == earlier
+    expect ask(edit state, "READINGS reef {window(to + 1, 1_000_000)}") == later
   }
 }
 
@@ -449,7 +238,7 @@ test "the order in which readings, visits and checks arrive changes no correctio
   steps: List<Step>,
   seed: u64,
 ) {
-  var state = with_plot(), model = Model {}
+  var state = with_plot(), model = Model { launched: launch }
   for step in steps { take_step(edit state, edit model, step) }
 
   var arrivals = model.raw.map((minute, raw) => Arrival.reading(reading_of(minute, raw)))
@@ -468,7 +257,8 @@ test "the order in which readings, visits and checks arrive changes no correctio
   }
 
   for request in ["READINGS reef", "SPELLS north"] {
-    expect ask(edit other, request, 0, 1_000_000) == ask(edit state, request, 0, 1_000_000)
+    expect ask(edit other, "{request} {window(0, 1_000_000)}")
+      == ask(edit state, "{request} {window(0, 1_000_000)}")
   }
 }
 
@@ -493,11 +283,12 @@ test "however the sensor fouls, a steady sea is reported as steady" (seasons: Li
   }
 
   state.add_reading("reef", reading_of(minute, 3_000 + error))
-  for line in ask(edit state, "READINGS reef", 0, minute + 1) {
+  for line in ask(edit state, "READINGS reef {window(0, minute + 1)}") {
     expect line.words().list()[2] is "30.00" | "-"
   }
 
-  expect ask(edit state, "SPELLS north", 0, minute + 1).all(line => line.ends_with(" low 0"))
+  expect ask(edit state, "SPELLS north {window(0, minute + 1)}")
+    .all(line => line.ends_with(" low 0"))
 }
 
 // In minutes, from just over 14 days to 20 years.
@@ -517,7 +308,7 @@ test "however far too early a launch is, a fouling sensor's readings come out as
 
   expect send(edit state, "VISIT reef {time_of(185)} {ppt(sea[3])} {time_of(195)} -")
     .starts_with("OK")
-  for step, line in ask(edit state, "READINGS reef", 0, 240) {
+  for step, line in ask(edit state, "READINGS reef {window(0, 240)}") {
     expect line.ends_with(" {ppt(sea[step])} provisional")
   }
 }
@@ -542,7 +333,7 @@ test "whichever readings are lost, all that's called corrected shows a steady se
     residue = season.residue
   }
 
-  for line in ask(edit state, "READINGS reef", 0, minute) {
+  for line in ask(edit state, "READINGS reef {window(0, minute)}") {
     expect line.ends_with(" 50.00 corrected") or line.ends_with(" provisional")
   }
 }
@@ -582,13 +373,10 @@ test "whatever is measured or lost, no cleaning's jump is called a change in the
     error = residue
   }
 
-  for line in ask(edit state, "READINGS reef", 0, minute) {
+  for line in ask(edit state, "READINGS reef {window(0, minute)}") {
     expect line.ends_with(" 28.00 corrected") or line.ends_with(" provisional")
   }
 
-  expect ask(edit state, "SPELLS north", 0, minute).all(line => not line.words().has("sea"))
-}
-
-fn reading_of(minute: Int, hundredths: Int) -> Reading {
-  Reading { at: hour(0) + 1m * minute, raw: Ppt.units(hundredths) }
+  expect ask(edit state, "SPELLS north {window(0, minute)}")
+    .all(line => not line.words().has("sea"))
 }

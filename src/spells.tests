@@ -1,4 +1,4 @@
-import ./helpers { at, hour, lines_of, record, send, visit, with_reef }
+import ./helpers { ask, at, hour, record, send, visit, with_reef }
 import ./measures { format_time, Reading }
 import ./state { State }
 
@@ -11,7 +11,7 @@ fn with_plot(readings: Str) -> State {
 
 // Returns just the spells of the plot "north". With `minutes`, they're joined.
 fn spells_of(edit state: State, from: Int = 0, to: Int = 99, minutes: Str = "") -> List<Text> {
-  lines_of(send(edit state, "SPELLS north {at(from)} {at(to)} {minutes}".trim_end()))[2..]
+  ask(edit state, "SPELLS north {at(from)} {at(to)} {minutes}".trim_end())[2..]
 }
 
 test "a visit clears the spell that growth made up, and keeps the one that rain caused" {
