@@ -1,5 +1,5 @@
-import ./helpers { at, hour, record, send, visit, with_reef }
-import ./measures { format_time, Reading }
+import ./helpers { ask, at, hour, record, send, visit, with_reef }
+import ./model { Model, ModelVisit, ppt, reading_of, time_of }
 import ./state { State }
 
 // Cleans "reef" at an hour when its sensor reads `raw` and the sea has 32.
@@ -139,10 +139,9 @@ test "a second measured error takes the place of the 0 at the cleaning" {
   expect due(edit state) == at(2 + wait)
 }
 
-// ## A plain model
+// ## Generated histories
 //
-// It's written from README.md, and calls none of the program's rules. Its times are in minutes, and
-// its salinities in hundredths.
+// As in src/model.tests, times are in minutes, and salinities in hundredths.
 
 type Site = reef | bay | shoal
 
@@ -150,11 +149,11 @@ type Site = reef | bay | shoal
 type Slot = Int where 1 <= it <= 8
 
 // How far a reading is from a hand check.
-table Lag | minutes: Int {
-  exact   | 0
-  hour    | 60
-  limit   | 70
-  too_far | 71
+table Distance | minutes: Int {
+  exact        | 0
+  hour         | 60
+  limit        | 70
+  too_far      | 71
 }
 
 table Level | hundredths: Int {
@@ -165,131 +164,31 @@ table Level | hundredths: Int {
   high      | 3_300
 }
 
-data Check { hand: Level?, raw: Level, lag: Lag }
+data Check { hand: Level?, raw: Level, distance: Distance }
 
 // A lone check is taken this long before its slot's visit would begin.
-table Lead  | minutes: Int {
-  same_time | 0
-  early     | 300
+table HeadStart | minutes: Int {
+  same_time     | 0
+  early         | 300
 }
 
 // How long before a slot a launch is said to be. A first reading falls on both sides of 14 days.
-table Wait    | minutes: Int {
-  two_weeks   | 20_160
-  minute_more | 20_161
-  a_year      | 525_600
+table EarlyLaunch | minutes: Int {
+  two_weeks       | 20_160
+  minute_more     | 20_161
+  a_year          | 525_600
 }
 
 type Step =
-  | launch(Site, Slot, Wait)
+  | launch(Site, Slot, EarlyLaunch)
   | visit(Site, Slot, Check, Check)
   | withdraw(Site, Slot)
-  | check(Site, Slot, Lead, hand: Level, raw: Level, Lag)
+  | check(Site, Slot, HeadStart, hand: Level, raw: Level, Distance)
 
-data ModelVisit { begun: Int, before: Int?, ended: Int, after: Int? }
-
-data ModelBuoy {
-  launched: Int = 0,
-  raw: Map<Int, Int> = Map(),
-  visits: List<ModelVisit> = [],
-  checks: Map<Int, Int> = Map(),
-}
-
-data ModelError { minute: Int, hundredths: Int }
-
-fn ModelError.is_believed(self) -> Bool { @hundredths.abs() <= 2_000 }
-
-fn time_of(minute: Int) -> Text { format_time(hour(0) + 1m * minute) }
-
-fn ppt(hundredths: Int) -> Text {
-  "{if hundredths < 0 { "-" } else { "" }}{hundredths.abs() / 100}.{(hundredths.abs() % 100).zero_pad(2)}"
-}
-
-fn ppt_or_dash(hundredths: Int?) -> Text { hundredths.map(it => ppt(it)) else "-" }
-
-// The errors at the two ends of the period that follows this many visits.
-fn ModelBuoy.errors(self, count: Int) -> (ModelError?, ModelError?) {
-  (previous, next) = (@visits.get(count - 1), @visits.get(count))
-  (start, end) = (previous?.ended else @launched, next?.begun else 1_000_000)
-  times = @raw.keys().filter(minute => start <= minute <= end)
-  var opening: ModelError? = none, closing: ModelError? = none
-  if previous?.after is some(sea) and times.min() is some(first) and first - start <= 70 {
-    opening = ModelError { minute: first, hundredths: @raw[first] - sea }
-  }
-
-  if next?.before is some(sea) and times.max() is some(last) and end - last <= 70 {
-    closing = ModelError { minute: last, hundredths: @raw[last] - sea }
-  }
-
-  (opening, closing)
-}
-
-// That period's measured errors, in order of time.
-fn ModelBuoy.measured(self, count: Int) -> List<ModelError> {
-  start = @visits.get(count - 1)?.ended else @launched
-  end = @visits.get(count)?.begun else 1_000_000
-  (opening, closing) = @errors(count)
-  var errors = [opening, closing].filter_map(error => error).filter(error => error.is_believed())
-  for checked in @checks.keys().filter(minute => start <= minute <= end).sorted() {
-    minute = @raw.keys().filter(it => max(start, checked - 70) <= it <= checked).max() else continue
-    if errors.any(error => error.minute == minute) { continue }
-    found = ModelError { minute, hundredths: @raw[minute] - @checks[checked] }
-    if found.is_believed() { errors.push(found) }
-  }
-
-  first = @raw.keys().filter(minute => start <= minute <= end).min() else start
-  if count == 0 and first - start <= 14 * 1_440 {
-    errors.insert(0, ModelError { minute: start, hundredths: 0 })
-  }
-
-  errors.sorted_by(error => error.minute)
-}
-
-// Returns when it's due, and its line of the reply.
-fn ModelBuoy.line(self, name: Str, now: Int) -> (Int, Text) {
-  var wait = 14 * 1_440, per_day = "-"
-  for count in 0..=@visits.size {
-    var errors = @measured(count)
-    if errors.is_empty() { continue }
-    if errors.size == 1 and count == @visits.size and @visits.last() is some(last_visit) {
-      errors.insert(0, ModelError { minute: last_visit.ended, hundredths: 0 })
-    }
-
-    (first, last) = (errors[0], errors[errors.size - 1])
-    (minutes, drift) = (last.minute - first.minute, last.hundredths - first.hundredths)
-    if minutes < 1_440 { continue }
-    own_wait = if drift == 0 { 30 * 1_440 } else { min(100 * minutes / drift.abs(), 30 * 1_440) }
-    if count == @visits.size and own_wait >= wait { continue }
-    wait = own_wait
-    per_day = ppt(drift.mul_div(1_440, minutes, :half_even) else panic("it's a small number"))
-  }
-
-  cleaned = @visits.last()?.ended else @launched
-  urgency = if cleaned + wait <= now { "due" } else { "later" }
-  heard = @raw.keys().max().map(minute => time_of(minute)) else "-"
-  (
-    cleaned + wait,
-    "{name} {urgency} {time_of(cleaned + wait)} {time_of(cleaned)} {per_day} {heard}",
-  )
-}
-
-fn ModelBuoy.visit_lines(self) -> List<Text> {
-  List.filled_by(@visits.size, index => {
-    v = @visits[index]
-    errors = [@errors(index).1, @errors(index + 1).0]
-    words = errors.map(error => ppt_or_dash(error?.hundredths))
-    "{v.words()} {words.join(" ")} sari"
-  })
-}
-
-fn ModelVisit.words(self) -> Text {
-  "{time_of(@begun)} {ppt_or_dash(@before)} {time_of(@ended)} {ppt_or_dash(@after)}"
-}
-
-fn take_step(edit state: State, edit model: List<ModelBuoy>, step: Step) {
+fn take_step(edit state: State, edit model: List<Model>, step: Step) {
   match step {
-    :launch(site, slot, wait) => {
-      launched = 720 * slot - wait.minutes
+    :launch(site, slot, early) => {
+      launched = 720 * slot - early.minutes
       model[Int(site)].launched = launched
       expect send(edit state, "BUOY {site.name} {time_of(launched)} mend") == "OK"
     }
@@ -297,11 +196,11 @@ fn take_step(edit state: State, edit model: List<ModelBuoy>, step: Step) {
       edit buoy = model[Int(site)]
       (begun, ended) = (720 * slot, 720 * slot + 30)
       for (minute, level) in [
-        (begun - before.lag.minutes, before.raw),
-        (ended + after.lag.minutes, after.raw),
+        (begun - before.distance.minutes, before.raw),
+        (ended + after.distance.minutes, after.raw),
       ] {
-        raw = Ppt.units(buoy.raw.get_or_insert(minute, level.hundredths))
-        state.add_reading(site.name, Reading { at: hour(0) + 1m * minute, raw })
+        raw = buoy.raw.get_or_insert(minute, level.hundredths)
+        state.add_reading(site.name, reading_of(minute, raw))
       }
 
       if buoy.visits.any(v => v.begun == begun) { return }
@@ -314,7 +213,6 @@ fn take_step(edit state: State, edit model: List<ModelBuoy>, step: Step) {
 
       expect send(edit state, "VISIT {site.name} {v.words()}").starts_with("OK")
       buoy.visits.push(v)
-      buoy.visits.sort_by(other => other.begun)
     }
     :withdraw(site, slot) => {
       edit buoy = model[Int(site)]
@@ -322,30 +220,27 @@ fn take_step(edit state: State, edit model: List<ModelBuoy>, step: Step) {
       expect (send(edit state, "WITHDRAW {site.name} {time_of(720 * slot)}") == "OK") == exists
       buoy.visits.retain(v => v.begun != 720 * slot)
     }
-    :check(site, slot, lead, hand, level, lag) => {
+    :check(site, slot, head_start, hand, level, distance) => {
       edit buoy = model[Int(site)]
-      checked = 720 * slot - lead.minutes
-      raw = Ppt.units(buoy.raw.get_or_insert(checked - lag.minutes, level.hundredths))
-      state.add_reading(site.name, Reading { at: hour(0) + 1m * (checked - lag.minutes), raw })
+      checked = 720 * slot - head_start.minutes
+      minute = checked - distance.minutes
+      raw = buoy.raw.get_or_insert(minute, level.hundredths)
+      state.add_reading(site.name, reading_of(minute, raw))
       sea = ppt(buoy.checks.get_or_insert(checked, hand.hundredths))
       expect send(edit state, "CHECK {site.name} {time_of(checked)} {sea}").starts_with("OK")
     }
   }
 }
 
-fn ask(edit state: State, request: Str, now: Int) -> List<Text> {
-  send(edit state, request, now: now).lines()[1..].map(line => Text(line))
-}
-
 type Hours = Int where 0 <= it <= 900
 
 test "the cleaning order and the visits agree with the model" (steps: List<Step>, now: Hours) {
-  var state = State.new(), model = List.filled(Site.all.size, ModelBuoy {})
+  var state = State.new(), model = List.filled(Site.all.size, Model {})
   for site in Site.all { expect send(edit state, "BUOY {site.name} {at(0)}") == "OK" }
   for step in steps { take_step(edit state, edit model, step) }
 
   // A line starts with its buoy's name, so that breaks a tie.
-  lines = Site.all.map(site => model[Int(site)].line(site.name, 60 * now)).sorted()
+  lines = Site.all.map(site => model[Int(site)].cleaning_line(site.name, 60 * now)).sorted()
   expect ask(edit state, "CLEANING", now) == lines.map(line => line.1)
   for site in Site.all {
     expect ask(edit state, "VISITS {site.name}", now) == model[Int(site)].visit_lines()
@@ -356,7 +251,7 @@ test "no check since the last cleaning puts off the next, or counts as one" (
   steps: List<Step>,
   checks: List<(Slot, Level)>,
 ) {
-  var state = State.new(), model = List.filled(Site.all.size, ModelBuoy {})
+  var state = State.new(), model = List.filled(Site.all.size, Model {})
   for site in Site.all { expect send(edit state, "BUOY {site.name} {at(0)}") == "OK" }
   for step in steps { take_step(edit state, edit model, step) }
   expect visit(edit state, 100, "-", 101, "-") == "OK - -"
@@ -374,14 +269,14 @@ test "no check since the last cleaning puts off the next, or counts as one" (
 }
 
 // Two days in which the sensor reads the same, and how far its readings are from the two visits.
-data Stretch { raw: Level, first: Lag, last: Lag }
+data Stretch { raw: Level, first: Distance, last: Distance }
 
 test "a sensor that only changes when it's cleaned never shows growth" (stretches: List<Stretch>) {
   var state = with_reef(), hours = 2
   expect visit(edit state, 1, "32", hours, "32").starts_with("OK")
   for Stretch { raw, first, last } in stretches {
-    for moment in [hour(hours) + 1m * first.minutes, hour(hours + 48) - 1m * last.minutes] {
-      state.add_reading("reef", Reading { at: moment, raw: Ppt.units(raw.hundredths) })
+    for minute in [60 * hours + first.minutes, 60 * (hours + 48) - last.minutes] {
+      state.add_reading("reef", reading_of(minute, raw.hundredths))
     }
 
     hours += 49

@@ -52,6 +52,11 @@ pub fn Model.period(self, minute: Int) -> ModelPeriod? {
   }
 }
 
+// In order of time.
+fn Model.periods(self) -> List<ModelPeriod> {
+  ([@launched] + @visits.map(v => v.ended).sorted()).filter_map(start => @period(start))
+}
+
 // The times of the readings from `from` on, and before `to`, in order.
 fn Model.minutes(self, from: Int, to: Int) -> List<Int> {
   @raw.keys().filter(minute => from <= minute < to).sorted()
@@ -108,7 +113,16 @@ pub fn Model.measured(self, period: ModelPeriod) -> List<ModelError> {
   errors.sorted_by(error => error.minute)
 }
 
-// ## CHECKS
+// ## VISITS and CHECKS
+
+pub fn Model.visit_lines(self) -> List<Text> {
+  periods = @periods()
+  visits = @visits.sorted_by(v => v.begun)
+  List.filled_by(visits.size, i => {
+    (before, after) = (@closing_error(periods[i]), @opening_error(periods[i + 1]))
+    "{visits[i].words()} {ppt_or_dash(before?.hundredths)} {ppt_or_dash(after?.hundredths)} sari"
+  })
+}
 
 pub fn Model.check_error(self, checked: Int) -> Text {
   ppt_or_dash(@lone_error(checked)?.hundredths)
@@ -236,4 +250,33 @@ fn Model.edge(self, low: ModelPoint, other: ModelPoint?) -> Text {
     some(it) if @has_dash(it.minute, low.minute) or @has_dash(low.minute, it.minute) => "cleaning"
     else => "unconfirmed"
   }
+}
+
+// ## CLEANING
+
+// Returns when the buoy is due, and its line of the reply.
+pub fn Model.cleaning_line(self, name: Str, now: Int) -> (Int, Text) {
+  var wait = 14 * 1_440, per_day = "-"
+  for period in @periods() {
+    is_current = period.next is none
+    var errors = @measured(period)
+    if errors.is_empty() { continue }
+    if errors.size == 1 and is_current and period.previous is not none {
+      errors.insert(0, ModelError { minute: period.start, hundredths: 0 })
+    }
+
+    (first, last) = (errors[0], errors[errors.size - 1])
+    (minutes, drift) = (last.minute - first.minute, last.hundredths - first.hundredths)
+    if minutes < 1_440 { continue }
+    own_wait = if drift == 0 { 30 * 1_440 } else { min(100 * minutes / drift.abs(), 30 * 1_440) }
+    if is_current and own_wait >= wait { continue }
+    wait = own_wait
+    per_day = ppt(nearest(drift * 1_440, minutes))
+  }
+
+  cleaned = @visits.map(v => v.ended).max() else @launched
+  due = cleaned + wait
+  urgency = if due <= now { "due" } else { "later" }
+  heard = @raw.keys().max().map(minute => time_of(minute)) else "-"
+  (due, "{name} {urgency} {time_of(due)} {time_of(cleaned)} {per_day} {heard}")
 }

@@ -37,28 +37,28 @@ table Stay    | minutes: Int {
 }
 
 // How long after the start of its slot a lone check is taken.
-table Lag  | minutes: Int {
-  no_lag   | 0
-  short    | 5
-  limit    | 10
-  too_late | 11
+table CheckLag | minutes: Int {
+  no_lag       | 0
+  short        | 5
+  limit        | 10
+  too_late     | 11
 }
 
 // How long before a slot a launch is said to be. A first reading falls on both sides of 14 days.
-table Lead    | minutes: Int {
-  no_lead     | 0
-  two_weeks   | 20_160
-  minute_more | 20_161
-  a_year      | 525_600
+table LaunchLead | minutes: Int {
+  no_lead        | 0
+  two_weeks      | 20_160
+  minute_more    | 20_161
+  a_year         | 525_600
 }
 
 type Step =
-  | launch(Slot, Lead, may_mend: Bool)
+  | launch(Slot, LaunchLead, may_mend: Bool)
   | readings(Slot, Pace, List<Level>)
   | visit(Slot, Stay, Level?, Level?, is_ashore: Bool)
   | withdraw(Slot)
-  | check(Slot, Lag, Level)
-  | uncheck(Slot, Lag)
+  | check(Slot, CheckLag, Level)
+  | uncheck(Slot, CheckLag)
 
 type Arrival = reading(Reading) | request(Text)
 
@@ -210,7 +210,7 @@ test "a visit changes nothing beyond its neighbors" (steps: List<Step>, slot: Sl
 test "a lone check changes nothing beyond the measured errors on either side of its reading" (
   steps: List<Step>,
   slot: Slot,
-  lag: Lag,
+  lag: CheckLag,
   level: Level,
 ) {
   var state = with_plot(), model = Model { launched: launch }
