@@ -27,6 +27,9 @@ pub data Span {
   closing: HandCheck?,  // The hand check before the next cleaning, once that's reported.
 }
 
+// Whether the launch opens it, and not a cleaning.
+pub fn Span.is_first(self) -> Bool { @opening is none }
+
 pub fn Span.contains(self, at: Moment) -> Bool {
   @start <= at and if @closing is some(check) { at <= check.at } else { true }
 }
@@ -232,6 +235,7 @@ fn Buoy.visits_begun_before(self, at: Moment) -> Int {
 pub fn Buoy.span(self, index: Int) -> Span {
   require 0 <= index <= @visits.size
 
+  claim result.is_first() == (index == 0)
   claim result.closing == if index < @visits.size { some(@visits[index].before) } else { none }
   claim if index == 0 {
     result.start == @launched and result.opening is none

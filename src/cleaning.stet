@@ -1,6 +1,6 @@
 // Works out when a buoy should next be cleaned, from how fast its sensor has drifted before.
 import ./buoys { Buoy, Span }
-import ./drift { Anchor, Period }
+import ./drift { MeasuredError, Period }
 import ./measures { Name, Ppt }
 import ./periods { is_period, period_of }
 import ./state { State }
@@ -82,7 +82,7 @@ fn forecast(state: State, name: Name, buoy: Buoy) -> Forecast {
 }
 
 fn forecast_from(finished: Rate?, current: Period) -> Forecast {
-  claim current.span.opening is none or is_due_once_far_out(result, current.measured())
+  claim current.span.is_first() or is_due_once_far_out(result, current.measured())
 
   cleaned = current.span.start
   rate = deciding_rate(finished, rate_so_far(current))
@@ -116,7 +116,7 @@ spec fn is_forecast(found: Forecast, state: State, name: Name, buoy: Buoy) -> Bo
 
 // If all that's known since a cleaning is that the sensor was 1 or more out, a day or more later,
 // then the buoy was due by then.
-spec fn is_due_once_far_out(found: Forecast, measured: [Anchor]) -> Bool {
+spec fn is_due_once_far_out(found: Forecast, measured: [MeasuredError]) -> Bool {
   [only] = measured else return true
   only.at - found.cleaned < 24h or -1 < only.error < 1 or found.due <= only.at
 }
@@ -167,15 +167,15 @@ fn rate_of(period: Period) -> Rate? {
       and rate.over == measured[measured.size - 1].at - measured[0].at
   }
 
-  (first, last) = try period.extremes()
-  rate_between(first, last)
+  :several(first, last) = period.tally() else return none
+  rate_over(last.at - first.at, last.error - first.error)
 }
 
 // The current period's rate. One measured error is enough after a cleaning, which is taken to have
 // left the sensor right. It may not have, but this rate can only bring the next cleaning forward.
 fn rate_so_far(period: Period) -> Rate? {
   spec measured = period.measured()
-  spec has_just_one = period.span.opening is not none and measured.size == 1
+  spec has_just_one = not period.span.is_first() and measured.size == 1
 
   claim has_just_one or result == rate_of(period)
   claim if has_just_one {
@@ -186,14 +186,15 @@ fn rate_so_far(period: Period) -> Rate? {
     rate.drift == measured[0].error and rate.over == measured[0].at - period.span.start
   }
 
-  only = period.only_error_since_cleaning() else return rate_of(period)
-  rate_between(Anchor { at: period.span.start, error: 0 }, only)
+  if period.tally() is :one(only) and not period.span.is_first() {
+    return rate_over(only.at - period.span.start, only.error)
+  }
+
+  rate_of(period)
 }
 
-fn rate_between(first: Anchor, last: Anchor) -> Rate? {
-  over = last.at - first.at
-  if over < day { return none }
-  Rate { drift: last.error - first.error, over }
+fn rate_over(over: Duration, drift: Ppt) -> Rate? {
+  if over < day { none } else { Rate { drift, over } }
 }
 
 fn interval(measured: Rate?) -> Duration {

@@ -19,8 +19,9 @@ pub type SensorError = Ppt where -20 <= it <= 20
 // How much more one reading shows than a hand check. It's listed, whether or not it's believed.
 pub data Finding { at: Moment, error: Ppt }
 
-// The sensor's error at the time of one reading. Corrections and rates are made from these alone.
-pub data Anchor { at: Moment, error: SensorError }
+// The error that a winning check found, at its reading's time, or the 0 of a launch that's
+// believed. A 0 that's only assumed is never one of these.
+pub data MeasuredError { at: Moment, error: SensorError }
 
 pub type Status = corrected | provisional
 
@@ -33,39 +34,70 @@ pub data Sample { reading: Reading, estimate: Estimate? }
 // A span's first and last readings.
 pub data Ends { first: Reading, last: Reading }
 
+// Where a period's line starts.
+pub type Origin =
+  | launch(Moment)          // A launch that's believed, which is a measured error of 0.
+  | checked(MeasuredError)  // What the check after a cleaning measured.
+  | assumed(Moment)         // Nothing was measured, so the sensor is taken to be right then.
+
 // A span, and the errors that its hand checks found. A check with no salinity, or no reading near
 // it, finds none, and one that isn't believed is left out.
 pub data Period {
   span: Span,
-  first_read: Moment?,  // The time of its first reading.
-  opening: Anchor?,
-  closing: Anchor?,
-  lone: List<Anchor> = [],  // Those of the lone checks that won their readings, in order of time.
+  origin: Origin,
+  lone: List<MeasuredError> = [],  // Those of the lone checks that won, in order of time.
+  closing: MeasuredError?,         // What the check before the next cleaning measured.
 }
 
 // Compares just the visits' checks.
 pub fn Period.new(span: Span, ends: Ends?) -> Period {
-  claim result.span == span and result.first_read == ends?.first.at and result.lone.is_empty()
-  claim is_measurement(result.opening, ends?.first, span.opening)
+  claim result.span == span and result.lone.is_empty()
+  claim is_origin(result.origin, span, ends?.first)
   claim is_measurement(result.closing, ends?.last, span.closing)
 
   Period {
     span,
-    first_read: ends?.first.at,
-    opening: believe(compare(ends?.first, span.opening)),
+    origin: origin_of(span, ends?.first),
     closing: believe(compare(ends?.last, span.closing)),
+  }
+}
+
+fn origin_of(span: Span, first: Reading?) -> Origin {
+  if span.is_first() {
+    // A line from a mistyped launch would spread the growth over too long a time.
+    if first is some(reading) and reading.at - span.start > max_launch_lead {
+      return :assumed(reading.at)
+    }
+
+    return :launch(span.start)
+  }
+
+  measured = believe(compare(first, span.opening)) else return :assumed(span.start)
+  :checked(measured)
+}
+
+// The launch is believed unless the first reading is over 14 days later, and then 0 is assumed at
+// that reading. After a cleaning, 0 is assumed at the visit's end unless its check measures an
+// error.
+spec fn is_origin(origin: Origin, span: Span, first: Reading?) -> Bool {
+  is_too_early = first is some(reading) and reading.at - span.start > 14 * 24h
+  match origin {
+    :launch(at) => span.is_first() and not is_too_early and at == span.start
+    :checked(measured) => is_measurement(measured, first, span.opening)
+    :assumed(at) if span.is_first() => is_too_early and at == first?.at
+    :assumed(at) => is_measurement(none, first, span.opening) and at == span.start
   }
 }
 
 // A check measures an error just when it has a salinity, and there's a reading within 70 minutes of
 // it that differs by at most 20. The error is how much more that reading shows.
-spec fn is_measurement(found: Anchor?, near: Reading?, check: HandCheck?) -> Bool {
+spec fn is_measurement(found: MeasuredError?, near: Reading?, check: HandCheck?) -> Bool {
   if near is some(reading)
       and check is some(hand)
       and hand.salinity is some(sea)
       and -70m <= reading.at - hand.at <= 70m
       and not is_far_out(reading.raw, sea) {
-    found is some(anchor) and anchor.at == reading.at and sea + anchor.error == reading.raw
+    found is some(measured) and measured.at == reading.at and sea + measured.error == reading.raw
   } else {
     found is none
   }
@@ -84,80 +116,95 @@ pub fn compare(near: Reading?, check: HandCheck?) -> Finding? {
 }
 
 // Returns none if the error is too large to be the sensor's.
-pub fn believe(found: Finding?) -> Anchor? {
+pub fn believe(found: Finding?) -> MeasuredError? {
   Finding { at, error } = try found
-  Anchor { at, error: try SensorError.of(error) }
+  MeasuredError { at, error: try SensorError.of(error) }
 }
 
-// When the sensor is taken to have been clean. That's the period's start, unless that's a launch
-// that's too early to be believed.
-fn Period.clean_at(self) -> Moment {
-  claim if @has_early_launch() { result == @first_read } else { result == @span.start }
+// ## A period's measured errors
 
-  first = @first_read else return @span.start
-  if @span.opening is none and first - @span.start > max_launch_lead { first } else { @span.start }
+// All of them, in order of time.
+pub spec fn Period.measured(self) -> [MeasuredError] {
+  opening: MeasuredError? = match @origin {
+    :launch(at) => MeasuredError { at, error: 0 }
+    :checked(measured) => measured
+    :assumed(_) => none
+  }
+
+  listed(opening) + @lone + listed(@closing)
 }
 
-spec fn Period.has_early_launch(self) -> Bool {
-  @span.opening is none and @first_read is some(at) and at - @span.start > 14 * 24h
+spec fn listed(measured: MeasuredError?) -> [MeasuredError] {
+  if measured is some(it) { [it] } else { [] }
 }
 
-// A clean sensor is taken to be right, unless a hand check showed otherwise.
-pub fn Period.baseline(self) -> Anchor {
-  claim result.error == (@opening?.error else 0) and result.at == (@opening?.at else @clean_at())
-
-  @opening else Anchor { at: @clean_at(), error: 0 }
+// Whether a visit's check measured the error of a reading at this time.
+pub spec fn Period.is_visit_checked_at(self, at: Moment) -> Bool {
+  (@origin is :checked(opening) and opening.at == at) or @closing?.at == at
 }
 
-// The errors that are known in the period. The launch counts as one, unless it's too early.
-pub spec fn Period.measured(self) -> [Anchor] {
-  counts = @span.opening is none and not @has_early_launch()
-  launch: Anchor? = if counts { Anchor { at: @span.start, error: 0 } } else { none }
-  listed(@opening else launch) + @lone + listed(@closing)
-}
-
-spec fn listed(anchor: Anchor?) -> [Anchor] {
-  if anchor is some(it) { [it] } else { [] }
-}
-
-// Whether a hand check measured the error of a reading at this time.
+// Whether any hand check did.
 pub spec fn Period.is_checked_at(self, at: Moment) -> Bool {
-  @opening?.at == at or @closing?.at == at or any anchor in @lone { anchor.at == at }
+  @is_visit_checked_at(at) or any measured in @lone { measured.at == at }
 }
 
 pub spec fn Period.is_in_order(self) -> Bool {
-  (@span.opening is not none or @opening is none)
-    and (@closing is none or @closing is some(last) and @baseline().at <= last.at)
-    and every i, anchor in @lone {
-      @baseline().at <= anchor.at
-        and @opening?.at != anchor.at
-        and (@closing is none or @closing is some(last) and anchor.at < last.at)
-        and every j in 0..i { @lone[j].at < anchor.at }
-    }
+  start = @origin.anchor().at
+  (@closing is none or @closing is some(last) and start <= last.at) and every i, measured in @lone {
+    start <= measured.at
+      and not @is_visit_checked_at(measured.at)
+      and (@closing is none or @closing is some(last) and measured.at < last.at)
+      and every j in 0..i { @lone[j].at < measured.at }
+  }
 }
 
-// Returns the first and the last measured errors, if there are two or more. A cleaning may shift
-// the sensor, so the 0 that's assumed after one isn't among them, and nor is an early launch's.
-pub fn Period.extremes(self) -> (Anchor, Anchor)? {
-  claim (result is not none) == (@measured().size >= 2)
-  claim if result is some((first, last)) {
-    @measured().first() == first and @measured().last() == last
+// How many measured errors a period has, which decides what's corrected and what gives a rate.
+pub type Tally = nothing | one(MeasuredError) | several(first: MeasuredError, last: MeasuredError)
+
+pub fn Period.tally(self) -> Tally {
+  spec measured = @measured()
+
+  claim match result {
+    :nothing => measured.size == 0
+    :one(only) => measured.size == 1 and measured.first() == only
+    :several(first, last) =>
+      measured.size >= 2 and measured.first() == first and measured.last() == last
   }
 
-  last = try (@closing else @lone.last())
-  has_launch = @span.opening is none and @clean_at() == @span.start
-  if has_launch or @opening is not none { return (@baseline(), last) }
-  first = try @lone.first()
-  if @closing is none and @lone.size == 1 { none } else { (first, last) }
+  opening = @origin.measured()
+  last = (@closing else @lone.last() else opening) else return :nothing
+  first = opening else @lone.first() else last
+  count = @lone.size + [opening, @closing].count(end => end is not none)
+  if count == 1 { :one(last) } else { :several(first, last) }
 }
 
-// Returns the error that a hand check measured after a cleaning, if there's just the one.
-pub fn Period.only_error_since_cleaning(self) -> Anchor? {
-  claim (result is not none) == (@span.opening is not none and @measured().size == 1)
-  claim if result is some(only) { @measured().first() == only }
+fn Origin.measured(self) -> MeasuredError? {
+  match self {
+    :launch(at) => MeasuredError { at, error: 0 }
+    :checked(measured) => measured
+    :assumed(_) => none
+  }
+}
 
-  if @span.opening is none or @extremes() is not none { return none }
-  @opening else @lone.first() else @closing
+// ## The line of the sensor's error
+
+// A point that the line runs from. Its error may be measured, or an assumed 0.
+data Anchor { at: Moment, error: SensorError }
+
+fn MeasuredError.anchor(self) -> Anchor {
+  claim result.at == @at and result.error == @error
+
+  Anchor { at: @at, error: @error }
+}
+
+fn Origin.anchor(self) -> Anchor {
+  claim if self is :checked(measured) { result == measured.anchor() } else { result.error == 0 }
+  claim if self is :launch(at) | :assumed(at) { result.at == at }
+
+  match self {
+    :checked(measured) => measured.anchor()
+    :launch(at) | :assumed(at) => Anchor { at, error: 0 }
+  }
 }
 
 pub fn Period.estimate(self, reading: Reading) -> Estimate {
@@ -167,7 +214,7 @@ pub fn Period.estimate(self, reading: Reading) -> Estimate {
       and @measured()[0].at <= reading.at <= @measured()[@measured().size - 1].at)
 
   // The error runs from each point of this line to the next.
-  spec line = [@baseline()] + @lone + listed(@closing)
+  spec line = [@origin.anchor()] + (@lone + listed(@closing)).map(measured => measured.anchor())
 
   claim every i in 1..line.size {
     if @is_in_order() and line[i - 1].at <= reading.at < line[i].at {
@@ -180,7 +227,7 @@ pub fn Period.estimate(self, reading: Reading) -> Estimate {
     result.salinity == max(reading.raw - line[line.size - 1].error, 0)
   }
 
-  is_corrected = @extremes() is some((first, last)) and first.at <= reading.at <= last.at
+  is_corrected = @tally() is :several(first, last) and first.at <= reading.at <= last.at
   Estimate {
     // No water is fresher than fresh water, whatever the error was at the checks.
     salinity: max(reading.raw - @error_at(reading.at), 0),
@@ -189,10 +236,10 @@ pub fn Period.estimate(self, reading: Reading) -> Estimate {
 }
 
 fn Period.error_at(self, at: Moment) -> SensorError {
-  passed = @lone.partition_point(anchor => anchor.at <= at)
-  previous = @lone.get(passed - 1) else @baseline()
+  passed = @lone.partition_point(measured => measured.at <= at)
+  previous = @lone.get(passed - 1)?.anchor() else @origin.anchor()
   next = (@lone.get(passed) else @closing) else return previous.error
-  error_between(previous, next, at)
+  error_between(previous, next.anchor(), at)
 }
 
 fn error_between(first: Anchor, last: Anchor, at: Moment) -> SensorError {

@@ -2,7 +2,7 @@
 part proofs/periods
 
 import ./buoys { Buoy, Span }
-import ./drift { Anchor, believe, Ends, is_far_out, Period }
+import ./drift { MeasuredError, believe, Ends, is_far_out, Period }
 import ./measures { Name }
 import ./state { State }
 
@@ -14,35 +14,39 @@ pub fn period_of(state: State, name: Name, buoy: Buoy, span: Span) -> Period {
   checks = buoy.checks_during(span)
   for done, check in checks {
     invariant period.is_in_order()
-    invariant every anchor in period.lone {
-      done > 0 and anchor.at <= checks[done - 1].at and state.raw_at(name, anchor.at) is not none
+    invariant every measured in period.lone {
+      done > 0
+        and measured.at <= checks[done - 1].at
+        and state.raw_at(name, measured.at) is not none
     }
 
     // Each error so far is a winner's, and each reading that's been measured has one.
-    invariant every anchor in period.lone { is_found_first(anchor, state, name, buoy, span) }
+    invariant every measured in period.lone { is_found_first(measured, state, name, buoy, span) }
     invariant every i in 0..done {
       every at: Moment {
         if state.measures(name, span, checks[i], at) { period.is_checked_at(at) }
       }
     }
 
-    anchor = believe(state.error_found(name, span, check)) else continue
+    measured = believe(state.error_found(name, span, check)) else continue
 
     // Of those that are believed, a visit's check wins its reading, and else the earliest does.
-    is_taken = period.opening?.at == anchor.at
-      or period.closing?.at == anchor.at
-      or period.lone.last()?.at == anchor.at
-    prove is_taken == period.is_checked_at(anchor.at)
+    is_taken = (period.origin is :checked(opening) and opening.at == measured.at)
+      or period.closing?.at == measured.at
+      or period.lone.last()?.at == measured.at
+    prove is_taken == period.is_checked_at(measured.at)
     if not is_taken {
       prove every other in buoy.checks {
-        if anchor.at <= other.at < check.at {
-          is_far_out(state.raw_at(name, anchor.at), other.salinity)
+        if measured.at <= other.at < check.at {
+          is_far_out(state.raw_at(name, measured.at), other.salinity)
         }
       } by {
-        prove if anchor.at <= other.at < check.at { state.takes(name, span, other.at, anchor.at) }
+        prove if measured.at <= other.at < check.at {
+          state.takes(name, span, other.at, measured.at)
+        }
       }
 
-      period.lone.push(anchor)
+      period.lone.push(measured)
     }
   }
 
@@ -55,30 +59,28 @@ pub spec fn is_period(period: Period, state: State, name: Name, buoy: Buoy) -> B
   period.is_in_order()
     and (any ends: Ends? {
       state.are_ends(name, period.span, ends)
-        and period.first_read == ends?.first.at
-        and period.opening == Period(period.span, ends).opening
+        and period.origin == Period(period.span, ends).origin
         and period.closing == Period(period.span, ends).closing
     })
-    and every anchor: Anchor {
-      period.lone.has(anchor)
-        == (is_found_first(anchor, state, name, buoy, period.span)
-          and period.opening?.at != anchor.at
-          and period.closing?.at != anchor.at)
+    and every measured: MeasuredError {
+      period.lone.has(measured)
+        == (is_found_first(measured, state, name, buoy, period.span)
+          and not period.is_visit_checked_at(measured.at))
     }
 }
 
 // Whether a lone check finds this error, and any earlier one that takes its reading is over 20 out.
 pub spec fn is_found_first(
-  anchor: Anchor,
+  measured: MeasuredError,
   state: State,
   name: Name,
   buoy: Buoy,
   span: Span,
 ) -> Bool {
   any check in buoy.checks {
-    state.finds(name, span, check, anchor) and every other in buoy.checks {
-      if anchor.at <= other.at < check.at {
-        is_far_out(state.raw_at(name, anchor.at), other.salinity)
+    state.finds(name, span, check, measured) and every other in buoy.checks {
+      if measured.at <= other.at < check.at {
+        is_far_out(state.raw_at(name, measured.at), other.salinity)
       }
     }
   }

@@ -2,7 +2,7 @@
 import server/saved_state
 import server/store
 import ./buoys { Buoy, HandCheck, LoneCheck, Span }
-import ./drift { Anchor, Ends, Finding, is_far_out }
+import ./drift { MeasuredError, Ends, Finding, is_far_out }
 import ./measures { Family, Name, Reading, Salinity, Window }
 import ./plots { Plot }
 import ./rejection { Rejection }
@@ -231,10 +231,16 @@ pub spec fn State.measures(self, buoy: Name, span: Span, check: LoneCheck, at: M
   @takes(buoy, span, check.at, at) and not is_far_out(@raw_at(buoy, at), check.salinity)
 }
 
-pub spec fn State.finds(self, buoy: Name, span: Span, check: LoneCheck, anchor: Anchor) -> Bool {
-  @takes(buoy, span, check.at, anchor.at)
-    and @raw_at(buoy, anchor.at) is some(raw)
-    and check.salinity + anchor.error == raw
+pub spec fn State.finds(
+  self,
+  buoy: Name,
+  span: Span,
+  check: LoneCheck,
+  measured: MeasuredError,
+) -> Bool {
+  @takes(buoy, span, check.at, measured.at)
+    and @raw_at(buoy, measured.at) is some(raw)
+    and check.salinity + measured.error == raw
 }
 
 // A lone check is compared as if it closed its span.

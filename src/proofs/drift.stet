@@ -6,24 +6,24 @@ pub proof fn takes_own_error(period: Period, reading: Reading) {
   require period.is_in_order() and period.is_checked_at(reading.at)
 
   spec salinity = period.estimate(reading).salinity
-  spec of_visit = if period.closing?.at == reading.at { period.closing } else { period.opening }
 
-  claim if of_visit is some(anchor) and anchor.at == reading.at {
-    salinity == max(reading.raw - anchor.error, 0)
+  claim if period.closing is some(measured) and measured.at == reading.at {
+    salinity == max(reading.raw - measured.error, 0)
+  } else if period.origin is :checked(measured) and measured.at == reading.at {
+    salinity == max(reading.raw - measured.error, 0)
   }
 
-  claim every anchor in period.lone {
-    if anchor.at == reading.at { salinity == max(reading.raw - anchor.error, 0) }
+  claim every measured in period.lone {
+    if measured.at == reading.at { salinity == max(reading.raw - measured.error, 0) }
   }
 }
 
 // A measured error shields the readings beyond it from any change to the one at the time `moved`.
-pub proof fn shields(fence: Anchor, a: Period, b: Period, moved: Moment, reading: Reading) {
+pub proof fn shields(fence: MeasuredError, a: Period, b: Period, moved: Moment, reading: Reading) {
   require a.is_in_order() and b.is_in_order()
-  require a.span == b.span and a.first_read == b.first_read
-  require a.opening == b.opening and a.closing == b.closing
-  require every anchor: Anchor {
-    anchor.at == moved or a.lone.has(anchor) == b.lone.has(anchor)
+  require a.span == b.span and a.origin == b.origin and a.closing == b.closing
+  require every measured: MeasuredError {
+    measured.at == moved or a.lone.has(measured) == b.lone.has(measured)
   }
 
   require a.lone.has(fence) and a.span.contains(reading.at)
@@ -33,8 +33,8 @@ pub proof fn shields(fence: Anchor, a: Period, b: Period, moved: Moment, reading
 
   prove b.lone.has(fence)
 
-  i = a.lone.partition_point(anchor => anchor.at <= reading.at)
-  j = b.lone.partition_point(anchor => anchor.at <= reading.at)
+  i = a.lone.partition_point(measured => measured.at <= reading.at)
+  j = b.lone.partition_point(measured => measured.at <= reading.at)
 
   // Both periods have the same measured error before the reading, and the same one after it.
   prove if i > 0 { b.lone.has(a.lone[i - 1]) }

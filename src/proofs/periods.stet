@@ -4,18 +4,17 @@ part of periods
 // Only one check is the first to measure a reading, so a period that has an error at each reading
 // that's measured has every winner's.
 proof fn has_winners(period: Period, state: State, name: Name, buoy: Buoy) {
-  require every anchor in period.lone { is_found_first(anchor, state, name, buoy, period.span) }
+  require every measured in period.lone { is_found_first(measured, state, name, buoy, period.span) }
   require every check in buoy.checks {
     every at: Moment {
       if state.measures(name, period.span, check, at) { period.is_checked_at(at) }
     }
   }
 
-  claim every anchor: Anchor {
-    if is_found_first(anchor, state, name, buoy, period.span)
-        and period.opening?.at != anchor.at
-        and period.closing?.at != anchor.at {
-      period.lone.has(anchor)
+  claim every measured: MeasuredError {
+    if is_found_first(measured, state, name, buoy, period.span)
+        and not period.is_visit_checked_at(measured.at) {
+      period.lone.has(measured)
     }
   }
 }
@@ -44,8 +43,8 @@ pub proof fn period_is_unique(
 
   claim a == b
 
-  prove every anchor: Anchor { a.lone.has(anchor) == b.lone.has(anchor) } by {
-    has_same_winner(anchor, state, other, name, a.span, buoy, other_buoy)
+  prove every measured: MeasuredError { a.lone.has(measured) == b.lone.has(measured) } by {
+    has_same_winner(measured, state, other, name, a.span, buoy, other_buoy)
   }
 
   same_members_sorted(a.lone, b.lone, (x, y) => x.at < y.at)
@@ -57,7 +56,7 @@ spec fn finds_nothing(checked: Moment, state: State, name: Name, span: Span) -> 
 
 // Only the checks that take a reading have any say in its error.
 pub proof fn has_same_winner(
-  anchor: Anchor,
+  measured: MeasuredError,
   state: State,
   other: State,
   name: Name,
@@ -67,13 +66,13 @@ pub proof fn has_same_winner(
 ) {
   require every at: Moment { state.raw_at(name, at) == other.raw_at(name, at) }
   require every check in buoy.checks {
-    other_buoy.checks.has(check) or not state.takes(name, span, check.at, anchor.at)
+    other_buoy.checks.has(check) or not state.takes(name, span, check.at, measured.at)
   }
 
   require every check in other_buoy.checks {
-    buoy.checks.has(check) or not state.takes(name, span, check.at, anchor.at)
+    buoy.checks.has(check) or not state.takes(name, span, check.at, measured.at)
   }
 
-  claim is_found_first(anchor, state, name, buoy, span)
-    == is_found_first(anchor, other, name, other_buoy, span)
+  claim is_found_first(measured, state, name, buoy, span)
+    == is_found_first(measured, other, name, other_buoy, span)
 }

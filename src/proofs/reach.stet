@@ -85,7 +85,7 @@ proof fn keeps_sample(
       period_is_unique(a, b, state, changed, name, buoy, changed_buoy)
     } else {
       prove every own: Moment {
-        every fence: Anchor {
+        every fence: MeasuredError {
           if state.takes(name, span, checked, own)
               and is_found_first(fence, state, name, buoy, span)
               and (was.reading.at < fence.at < own or own < fence.at < was.reading.at) {
@@ -93,12 +93,12 @@ proof fn keeps_sample(
           }
         }
       } by {
-        prove a.first_read == b.first_read and a.opening == b.opening and a.closing == b.closing
+        prove a.origin == b.origin and a.closing == b.closing
         prove a.lone.has(fence)
-        prove every anchor: Anchor {
-          if anchor.at != own { a.lone.has(anchor) == b.lone.has(anchor) }
+        prove every measured: MeasuredError {
+          if measured.at != own { a.lone.has(measured) == b.lone.has(measured) }
         } by {
-          has_same_winner(anchor, state, changed, name, span, buoy, changed_buoy)
+          has_same_winner(measured, state, changed, name, span, buoy, changed_buoy)
         }
 
         shields(fence, a, b, own, was.reading)
