@@ -1,6 +1,6 @@
 // One buoy, its cleaning visits, which cut its time in the sea into spans, and its lone checks.
 import server/store
-import ./measures { Family, Salinity, Window }
+import ./measures { Family, Reading, Salinity, Window }
 import ./rejection { Rejection }
 
 const max_visits = 10_000
@@ -33,6 +33,9 @@ pub fn Span.is_first(self) -> Bool { @opening is none }
 pub fn Span.contains(self, at: Moment) -> Bool {
   @start <= at and if @closing is some(check) { at <= check.at } else { true }
 }
+
+// A span's first and last readings.
+pub data Ends { first: Reading, last: Reading }
 
 pub type Buoy {
   pub readonly owner: Family,

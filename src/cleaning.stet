@@ -1,6 +1,7 @@
 // Works out when a buoy should next be cleaned, from how fast its sensor has drifted before.
 import ./buoys { Buoy, Span }
-import ./drift { MeasuredError, Period }
+import ./drift { Period }
+import ./findings { MeasuredError }
 import ./measures { Name, Ppt }
 import ./periods { is_period, period_of }
 import ./state { State }

@@ -1,9 +1,10 @@
 // The requests that write. Each edits a draft of the State, which is discarded if it's rejected.
 import ./buoys { LoneCheck, Visit }
+import ./findings { compare_lone, compare_visit }
 import ./measures { check_not_future, Family, Name }
 import ./plots { Plot }
 import ./protocol { Command }
-import ./queries
+import ./queries { error_word }
 import ./rejection { Rejection }
 import ./rights {
   adds_long_visit_only_ashore, changes_only_named, changes_only_own, leaves_room,
@@ -84,10 +85,11 @@ fn report_visit(edit state: State, name: Name, visit: Visit) -> Text {
   state.edit_buoy(name, buoy => buoy.add_visit(visit))
   buoy = state.buoy(name)
   index = buoy.visits.find(visit) else panic("the visit was just added")
-  "OK {queries.errors_found(state, name, buoy, index)}"
+  (before, after) = compare_visit(state, name, buoy, index)
+  "OK {error_word(before)} {error_word(after)}"
 }
 
 fn report_check(edit state: State, name: Name, check: LoneCheck) -> Text {
   state.edit_buoy(name, buoy => buoy.add_check(check))
-  "OK {queries.check_error(state, name, state.buoy(name), check)}"
+  "OK {error_word(compare_lone(state, name, state.buoy(name), check))}"
 }

@@ -1,27 +1,15 @@
-// Corrects readings for drift. The sensor's error is measured by comparing a hand check with a
-// reading, and is taken to change evenly from one such measurement to the next.
+// Corrects readings for drift. The sensor's error is taken to change evenly from one measured error
+// to the next.
 part proofs/drift
 
-import ./buoys { Buoy, HandCheck, Span }
-import ./measures { Ppt, Reading, Salinity }
-
-// Measurements that are further apart than this say nothing about each other. It leaves room for
-// an hourly reading to be late.
-pub const max_gap = 70m
+import ./buoys { Buoy, Ends, Span }
+import ./findings {
+  believe, compare_closing, compare_opening, is_far_out, is_measurement, MeasuredError, SensorError,
+}
+import ./measures { max_gap, Ppt, Reading }
 
 // A launch that's longer than this before the first reading was probably mistyped.
 const max_launch_lead = 14 * 24h
-
-// How much more the sensor reads than the sea has. Growth usually makes it negative. A check that
-// finds more than this was probably mistyped, or compared with a reading from the air.
-pub type SensorError = Ppt where -20 <= it <= 20
-
-// How much more one reading shows than a hand check. It's listed, whether or not it's believed.
-pub data Finding { at: Moment, error: Ppt }
-
-// The error that a winning check found, at its reading's time, or the 0 of a launch that's
-// believed. A 0 that's only assumed is never one of these.
-pub data MeasuredError { at: Moment, error: SensorError }
 
 pub type Status = corrected | provisional
 
@@ -30,9 +18,6 @@ pub data Estimate { salinity: Ppt, status: Status }
 
 // There's no estimate if the sensor was out of the water.
 pub data Sample { reading: Reading, estimate: Estimate? }
-
-// A span's first and last readings.
-pub data Ends { first: Reading, last: Reading }
 
 // Where a period's line starts.
 pub type Origin =
@@ -55,24 +40,20 @@ pub fn Period.new(span: Span, ends: Ends?) -> Period {
   claim is_origin(result.origin, span, ends?.first)
   claim is_measurement(result.closing, ends?.last, span.closing)
 
-  Period {
-    span,
-    origin: origin_of(span, ends?.first),
-    closing: believe(compare(ends?.last, span.closing)),
-  }
+  Period { span, origin: origin_of(span, ends), closing: believe(compare_closing(span, ends)) }
 }
 
-fn origin_of(span: Span, first: Reading?) -> Origin {
+fn origin_of(span: Span, ends: Ends?) -> Origin {
   if span.is_first() {
     // A line from a mistyped launch would spread the growth over too long a time.
-    if first is some(reading) and reading.at - span.start > max_launch_lead {
-      return :assumed(reading.at)
+    if ends?.first is some(first) and first.at - span.start > max_launch_lead {
+      return :assumed(first.at)
     }
 
     return :launch(span.start)
   }
 
-  measured = believe(compare(first, span.opening)) else return :assumed(span.start)
+  measured = believe(compare_opening(span, ends)) else return :assumed(span.start)
   :checked(measured)
 }
 
@@ -87,38 +68,6 @@ spec fn is_origin(origin: Origin, span: Span, first: Reading?) -> Bool {
     :assumed(at) if span.is_first() => is_too_early and at == first?.at
     :assumed(at) => is_measurement(none, first, span.opening) and at == span.start
   }
-}
-
-// A check measures an error just when it has a salinity, and there's a reading within 70 minutes of
-// it that differs by at most 20. The error is how much more that reading shows.
-spec fn is_measurement(found: MeasuredError?, near: Reading?, check: HandCheck?) -> Bool {
-  if near is some(reading)
-      and check is some(hand)
-      and hand.salinity is some(sea)
-      and -70m <= reading.at - hand.at <= 70m
-      and not is_far_out(reading.raw, sea) {
-    found is some(measured) and measured.at == reading.at and sea + measured.error == reading.raw
-  } else {
-    found is none
-  }
-}
-
-// Whether there's both a reading and a hand measurement, and they differ by more than 20.
-pub spec fn is_far_out(reading: Salinity?, hand: Salinity?) -> Bool {
-  reading is some(raw) and hand is some(sea) and (raw > sea + 20 or sea > raw + 20)
-}
-
-pub fn compare(near: Reading?, check: HandCheck?) -> Finding? {
-  (reading, hand) = (try near, try check)
-  sea = try hand.salinity
-  if (reading.at - hand.at).abs() > max_gap { return none }
-  Finding { at: reading.at, error: reading.raw - sea }
-}
-
-// Returns none if the error is too large to be the sensor's.
-pub fn believe(found: Finding?) -> MeasuredError? {
-  Finding { at, error } = try found
-  MeasuredError { at, error: try SensorError.of(error) }
 }
 
 // ## A period's measured errors
@@ -191,18 +140,18 @@ fn Origin.measured(self) -> MeasuredError? {
 // A point that the line runs from. Its error may be measured, or an assumed 0.
 data Anchor { at: Moment, error: SensorError }
 
-fn MeasuredError.anchor(self) -> Anchor {
-  claim result.at == @at and result.error == @error
+fn anchor_of(measured: MeasuredError) -> Anchor {
+  claim result.at == measured.at and result.error == measured.error
 
-  Anchor { at: @at, error: @error }
+  Anchor { at: measured.at, error: measured.error }
 }
 
 fn Origin.anchor(self) -> Anchor {
-  claim if self is :checked(measured) { result == measured.anchor() } else { result.error == 0 }
+  claim if self is :checked(measured) { result == anchor_of(measured) } else { result.error == 0 }
   claim if self is :launch(at) | :assumed(at) { result.at == at }
 
   match self {
-    :checked(measured) => measured.anchor()
+    :checked(measured) => anchor_of(measured)
     :launch(at) | :assumed(at) => Anchor { at, error: 0 }
   }
 }
@@ -214,7 +163,7 @@ pub fn Period.estimate(self, reading: Reading) -> Estimate {
       and @measured()[0].at <= reading.at <= @measured()[@measured().size - 1].at)
 
   // The error runs from each point of this line to the next.
-  spec line = [@origin.anchor()] + (@lone + listed(@closing)).map(measured => measured.anchor())
+  spec line = [@origin.anchor()] + (@lone + listed(@closing)).map(measured => anchor_of(measured))
 
   claim every i in 1..line.size {
     if @is_in_order() and line[i - 1].at <= reading.at < line[i].at {
@@ -237,9 +186,9 @@ pub fn Period.estimate(self, reading: Reading) -> Estimate {
 
 fn Period.error_at(self, at: Moment) -> SensorError {
   passed = @lone.partition_point(measured => measured.at <= at)
-  previous = @lone.get(passed - 1)?.anchor() else @origin.anchor()
+  previous = @lone.get(passed - 1).map(measured => anchor_of(measured)) else @origin.anchor()
   next = (@lone.get(passed) else @closing) else return previous.error
-  error_between(previous, next.anchor(), at)
+  error_between(previous, anchor_of(next), at)
 }
 
 fn error_between(first: Anchor, last: Anchor, at: Moment) -> SensorError {

@@ -6,6 +6,10 @@ import ./rejection { Rejection }
 // How far ahead of the server's clock a reported time may be, since no two clocks agree.
 const clock_tolerance = 10m
 
+// Measurements that are further apart than this say nothing about each other. It leaves room for
+// an hourly reading to be late.
+pub const max_gap = 70m
+
 // The name of a buoy or a plot.
 pub type Name = Text where is_name(it)
 

@@ -1,8 +1,12 @@
-// Compares a span's hand checks with its stored readings, and decides which of the checks count.
+// Works out a span's period from the store, and decides which check wins each reading.
 part proofs/periods
 
-import ./buoys { Buoy, Span }
-import ./drift { MeasuredError, believe, Ends, is_far_out, Period }
+import ./buoys { Buoy, Ends, Span }
+import ./drift { Period }
+import ./findings {
+  believe, compare_lone_in, is_far_out, is_paired, is_paired_and_believed, is_paired_with_error,
+  MeasuredError,
+}
 import ./measures { Name }
 import ./state { State }
 
@@ -24,11 +28,11 @@ pub fn period_of(state: State, name: Name, buoy: Buoy, span: Span) -> Period {
     invariant every measured in period.lone { is_found_first(measured, state, name, buoy, span) }
     invariant every i in 0..done {
       every at: Moment {
-        if state.measures(name, span, checks[i], at) { period.is_checked_at(at) }
+        if is_paired_and_believed(state, name, span, checks[i], at) { period.is_checked_at(at) }
       }
     }
 
-    measured = believe(state.error_found(name, span, check)) else continue
+    measured = believe(compare_lone_in(state, name, span, check)) else continue
 
     // Of those that are believed, a visit's check wins its reading, and else the earliest does.
     is_taken = (period.origin is :checked(opening) and opening.at == measured.at)
@@ -42,7 +46,7 @@ pub fn period_of(state: State, name: Name, buoy: Buoy, span: Span) -> Period {
         }
       } by {
         prove if measured.at <= other.at < check.at {
-          state.takes(name, span, other.at, measured.at)
+          is_paired(state, name, span, other.at, measured.at)
         }
       }
 
@@ -78,7 +82,7 @@ pub spec fn is_found_first(
   span: Span,
 ) -> Bool {
   any check in buoy.checks {
-    state.finds(name, span, check, measured) and every other in buoy.checks {
+    is_paired_with_error(state, name, span, check, measured) and every other in buoy.checks {
       if measured.at <= other.at < check.at {
         is_far_out(state.raw_at(name, measured.at), other.salinity)
       }

@@ -1,7 +1,8 @@
 // The requests that only read.
-import ./buoys { Buoy, HandCheck, LoneCheck }
+import ./buoys { HandCheck }
 import ./cleaning { Forecast }
-import ./drift { compare, Finding, Sample, Status }
+import ./drift { Sample, Status }
+import ./findings { compare_lone, compare_visit, Finding }
 import ./measures { format_time, Name, Window }
 import ./protocol { Query }
 import ./samples { samples_in }
@@ -37,17 +38,26 @@ fn sample_line(sample: Sample) -> Text {
   }
 }
 
-// ## Visits
+// ## Visits and lone checks
 
 fn visit_lines(state: State, name: Name) -> List<Text> {
   buoy = state.buoy(name)
   var lines = List<Text>()
   for index, visit in buoy.visits {
     checks = "{check_words(visit.before)} {check_words(visit.after)}"
-    lines.push("{checks} {errors_found(state, name, buoy, index)} {visit.reporter}")
+    (before, after) = compare_visit(state, name, buoy, index)
+    lines.push("{checks} {error_word(before)} {error_word(after)} {visit.reporter}")
   }
 
   lines
+}
+
+fn check_lines(state: State, name: Name) -> List<Text> {
+  buoy = state.buoy(name)
+  buoy.checks.map(check => {
+    error = error_word(compare_lone(state, name, buoy, check))
+    "{format_time(check.at)} {check.salinity} {error} {check.reporter}"
+  })
 }
 
 fn check_words(check: HandCheck) -> Text {
@@ -55,32 +65,8 @@ fn check_words(check: HandCheck) -> Text {
   "{format_time(check.at)} {salinity}"
 }
 
-// Returns the errors that are found before and after one of the buoy's cleanings, however large.
-pub fn errors_found(state: State, name: Name, buoy: Buoy, visit_index: Int) -> Text {
-  (closed, opened) = (buoy.span(visit_index), buoy.span(visit_index + 1))
-  before = compare(state.ends_of(name, closed)?.last, closed.closing)
-  after = compare(state.ends_of(name, opened)?.first, opened.opening)
-  "{error_word(before)} {error_word(after)}"
-}
-
-fn error_word(found: Finding?) -> Text {
+pub fn error_word(found: Finding?) -> Text {
   if found is some(it) { "{it.error}" } else { "-" }
-}
-
-// ## Lone checks
-
-fn check_lines(state: State, name: Name) -> List<Text> {
-  buoy = state.buoy(name)
-  buoy.checks.map(check => {
-    error = check_error(state, name, buoy, check)
-    "{format_time(check.at)} {check.salinity} {error} {check.reporter}"
-  })
-}
-
-// Returns the error that the check finds, even if it counts for nothing.
-pub fn check_error(state: State, name: Name, buoy: Buoy, check: LoneCheck) -> Text {
-  span = buoy.span_at(check.at) else return "-"
-  error_word(state.error_found(name, span, check))
 }
 
 // ## Plots

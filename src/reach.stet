@@ -4,7 +4,8 @@ part proofs/reach
 
 import ./buoys { Buoy, reports_decide_buoy }
 import ./commands
-import ./drift { MeasuredError, Period, Sample, shields }
+import ./drift { Period, Sample, shields }
+import ./findings { is_paired, MeasuredError }
 import ./measures { Family, Name, Window }
 import ./periods { has_same_winner, is_found_first, is_period, period_is_unique }
 import ./protocol { Command }
@@ -116,7 +117,7 @@ pub fn check_stays_between_its_neighbors(
 spec fn is_within_reach(at: Moment, checked: Moment, state: State, name: Name, buoy: Buoy) -> Bool {
   span = buoy.span_at(at) else return false
   any own: Moment {
-    state.takes(name, span, checked, own) and every other: MeasuredError {
+    is_paired(state, name, span, checked, own) and every other: MeasuredError {
       if is_found_first(other, state, name, buoy, span) {
         not (at < other.at < own or own < other.at < at)
       }

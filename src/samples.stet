@@ -3,7 +3,8 @@
 part proofs/samples
 
 import ./buoys { Buoy, HandCheck }
-import ./drift { is_far_out, Period, Sample, Status, takes_own_error }
+import ./drift { Period, Sample, Status, takes_own_error }
+import ./findings { is_far_out }
 import ./measures { Name, Reading, Window }
 import ./periods { is_period, period_of }
 import ./state { State }

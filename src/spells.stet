@@ -2,8 +2,8 @@
 part joining, spell_rules
 
 import ./buoys { Buoy }
-import ./drift { max_gap, Sample, Status }
-import ./measures { Ppt }
+import ./drift { Sample, Status }
+import ./measures { max_gap, Ppt }
 
 // What's known of the sea at one time.
 pub data Point { at: Moment, salinity: Ppt, status: Status }

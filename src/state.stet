@@ -1,8 +1,7 @@
 // The stored data, and the rules that every change to it has to follow.
 import server/saved_state
 import server/store
-import ./buoys { Buoy, HandCheck, LoneCheck, Span }
-import ./drift { MeasuredError, Ends, Finding, is_far_out }
+import ./buoys { Buoy, Ends, Span }
 import ./measures { Family, Name, Reading, Salinity, Window }
 import ./plots { Plot }
 import ./rejection { Rejection }
@@ -210,51 +209,19 @@ pub fn State.ends_of(self, buoy: Name, span: Span) -> Ends? {
   claim @are_ends(buoy, span, result)
 
   first = try first_reading(@readings_during(buoy, span))
-  last = try first_reading(@readings_during(buoy, span).reversed())
+  last = try @last_reading_in(buoy, span)
   Ends { first, last }
 }
 
-// Whether a lone check at the time `checked` is compared with a reading at the time `at`. That's
-// the span's latest one at or before the check, if it's within 70 minutes.
-pub spec fn State.takes(self, buoy: Name, span: Span, checked: Moment, at: Moment) -> Bool {
-  span.contains(checked)
-    and span.start <= at <= checked
-    and checked - at <= 70m
-    and @raw_at(buoy, at) is not none
-    and every later: Moment {
-      if at < later <= checked { @raw_at(buoy, later) is none }
+pub fn State.last_reading_in(self, buoy: Name, span: Span) -> Reading? {
+  claim if result is some(last) { span.contains(last.at) and @has_reading(buoy, last) }
+  claim every at: Moment {
+    if span.contains(at) and @raw_at(buoy, at) is not none {
+      result is some(last) and at <= last.at
     }
-}
-
-// Whether the check takes that reading, and is near enough to it to be believed.
-pub spec fn State.measures(self, buoy: Name, span: Span, check: LoneCheck, at: Moment) -> Bool {
-  @takes(buoy, span, check.at, at) and not is_far_out(@raw_at(buoy, at), check.salinity)
-}
-
-pub spec fn State.finds(
-  self,
-  buoy: Name,
-  span: Span,
-  check: LoneCheck,
-  measured: MeasuredError,
-) -> Bool {
-  @takes(buoy, span, check.at, measured.at)
-    and @raw_at(buoy, measured.at) is some(raw)
-    and check.salinity + measured.error == raw
-}
-
-// A lone check is compared as if it closed its span.
-pub fn State.error_found(self, buoy: Name, span: Span, check: LoneCheck) -> Finding? {
-  proved require span.contains(check.at)
-
-  claim every at: Moment { @takes(buoy, span, check.at, at) == (result?.at == at) }
-  claim if result is some(found) {
-    @raw_at(buoy, found.at) is some(raw) and check.salinity + found.error == raw
   }
 
-  hand = HandCheck { at: check.at, salinity: check.salinity }
-  latest = first_reading(@readings_during(buoy, Span { ..span, closing: hand }).reversed())
-  drift.compare(latest, hand)
+  first_reading(@readings_during(buoy, span).reversed())
 }
 
 fn State.readings_during(self, buoy: Name, span: Span) -> ReadingWalk {

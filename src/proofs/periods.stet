@@ -7,7 +7,7 @@ proof fn has_winners(period: Period, state: State, name: Name, buoy: Buoy) {
   require every measured in period.lone { is_found_first(measured, state, name, buoy, period.span) }
   require every check in buoy.checks {
     every at: Moment {
-      if state.measures(name, period.span, check, at) { period.is_checked_at(at) }
+      if is_paired_and_believed(state, name, period.span, check, at) { period.is_checked_at(at) }
     }
   }
 
@@ -51,7 +51,7 @@ pub proof fn period_is_unique(
 }
 
 spec fn finds_nothing(checked: Moment, state: State, name: Name, span: Span) -> Bool {
-  every at: Moment { not state.takes(name, span, checked, at) }
+  every at: Moment { not is_paired(state, name, span, checked, at) }
 }
 
 // Only the checks that take a reading have any say in its error.
@@ -66,11 +66,11 @@ pub proof fn has_same_winner(
 ) {
   require every at: Moment { state.raw_at(name, at) == other.raw_at(name, at) }
   require every check in buoy.checks {
-    other_buoy.checks.has(check) or not state.takes(name, span, check.at, measured.at)
+    other_buoy.checks.has(check) or not is_paired(state, name, span, check.at, measured.at)
   }
 
   require every check in other_buoy.checks {
-    buoy.checks.has(check) or not state.takes(name, span, check.at, measured.at)
+    buoy.checks.has(check) or not is_paired(state, name, span, check.at, measured.at)
   }
 
   claim is_found_first(measured, state, name, buoy, span)

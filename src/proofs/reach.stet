@@ -81,12 +81,12 @@ proof fn keeps_sample(
       }
     }
   } by {
-    if every own: Moment { not state.takes(name, span, checked, own) } {
+    if every own: Moment { not is_paired(state, name, span, checked, own) } {
       period_is_unique(a, b, state, changed, name, buoy, changed_buoy)
     } else {
       prove every own: Moment {
         every fence: MeasuredError {
-          if state.takes(name, span, checked, own)
+          if is_paired(state, name, span, checked, own)
               and is_found_first(fence, state, name, buoy, span)
               and (was.reading.at < fence.at < own or own < fence.at < was.reading.at) {
             a.estimate(was.reading) == b.estimate(was.reading)
