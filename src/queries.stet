@@ -6,7 +6,7 @@ import ./findings { compare_lone, compare_visit, Finding }
 import ./measures { format_time, Name, Window }
 import ./protocol { Query }
 import ./samples { samples_in }
-import ./spells { Spell }
+import ./spells { Exposure, Spell }
 import ./state { State }
 
 // Returns the reply.
@@ -18,7 +18,7 @@ pub fn run(state: State, query: Query, now: Moment) -> Text {
     :checks(buoy) => listing(check_lines(state, buoy))
     :readings(buoy, window) =>
       listing(samples_in(state, buoy, window).map(sample => sample_line(sample)))
-    :spells(plot, window, max_break) => listing(exposure_lines(state, plot, window, max_break))
+    :spells(plot, window, max_break) => listing(totals_and_spells(state, plot, window, max_break))
   }
 }
 
@@ -77,16 +77,20 @@ fn plot_lines(state: State) -> List<Text> {
     .map(((name, plot)) => "{name} {plot.buoy} {plot.threshold} {plot.owner}")
 }
 
-fn exposure_lines(state: State, name: Name, window: Window, max_break: Duration) -> List<Text> {
+// ## Spells
+
+// Returns the two lines of totals, and then a line for each spell.
+fn totals_and_spells(state: State, name: Name, window: Window, max_break: Duration) -> List<Text> {
   plot = state.plot(name)
   points = spells.points_of(samples_in(state, plot.buoy, window))
-  totals: List<Text> = Status.all.map(status => {
-    exposure = spells.exposure(points, plot.threshold, status)
-    "{status.name} watched {exposure.watched / 1m} low {exposure.low / 1m}"
-  })
-
+  totals: List<Text> =
+    Status.all.map(status => total_line(status, spells.exposure(points, plot.threshold, status)))
   found = spells.find_joined(points, plot.threshold, state.buoy(plot.buoy), max_break)
   totals + found.map(spell => spell_line(spell))
+}
+
+fn total_line(status: Status, exposure: Exposure) -> Text {
+  "{status.name} watched {exposure.watched / 1m} low {exposure.low / 1m}"
 }
 
 fn spell_line(spell: Spell) -> Text {
