@@ -2,7 +2,7 @@
 // so the rules for what a family is sent are claimed here.
 part proofs/samples
 
-import ./buoys { Buoy, HandCheck }
+import ./buoys { Buoy, HandCheck, Span }
 import ./drift { Period, Sample, Status, takes_own_error }
 import ./findings { is_far_out }
 import ./measures { Name, Reading, Window }
@@ -50,6 +50,11 @@ pub fn samples_in(state: State, name: Name, window: Window) -> List<Sample> {
     }
   }
 
+  // On each side of a cleaning, a reading shows what was measured by hand, or it's provisional.
+  claim if succeeds and state.buoys.row(name) is some(buoy) {
+    every sample in result { hides_jump(state, name, buoy, sample) }
+  }
+
   // Across a cleaning, salinity moves only as the hand checks did.
   claim if succeeds and state.buoys.row(name) is some(buoy) { hides_jumps(result, buoy) }
 
@@ -57,6 +62,10 @@ pub fn samples_in(state: State, name: Name, window: Window) -> List<Sample> {
   periods = periods_during(state, name, buoy, window)
   samples = state.readings_in(name, window, max_readings)
     .map(reading => drift.correct(buoy, periods, reading))
+  prove every sample in samples { hides_jump(state, name, buoy, sample) } by {
+    own_span_hides_jump(state, name, buoy, sample)
+  }
+
   proof jumps_are_hidden(state, name, buoy, window, samples)
   samples
 }
@@ -97,6 +106,55 @@ fn periods_during(state: State, name: Name, buoy: Buoy, window: Window) -> Map<M
 }
 
 // ## A cleaning's jump
+
+// The last reading before a cleaning and the first after it each show the visit's check beside
+// them, whatever the sensor read. Where that check measures no error, the reading shows a lone
+// check, or else it's provisional. So two corrected readings on the two sides of a cleaning differ
+// only as the hand checks did.
+spec fn hides_jump(state: State, name: Name, buoy: Buoy, sample: Sample) -> Bool {
+  Sample { reading, estimate } = sample
+  span = buoy.span_at(reading.at) else return true
+  is_before_cleaning = span.closing is not none and is_last_in(state, name, span, reading)
+  is_after_cleaning = not span.is_first() and is_first_in(state, name, span, reading)
+
+  // A period's only reading is both, and then the check that closes the period comes first.
+  if is_before_cleaning and measures_error(span.closing, reading) {
+    estimate?.salinity == span.closing?.salinity
+  } else if is_after_cleaning and measures_error(span.opening, reading) {
+    estimate?.salinity == span.opening?.salinity
+  } else if is_before_cleaning or is_after_cleaning {
+    estimate?.status == Status.provisional or shows_lone_check(sample, buoy)
+  } else {
+    true
+  }
+}
+
+spec fn is_first_in(state: State, name: Name, span: Span, reading: Reading) -> Bool {
+  every at: Moment {
+    if span.contains(at) and state.raw_at(name, at) is not none { reading.at <= at }
+  }
+}
+
+spec fn is_last_in(state: State, name: Name, span: Span, reading: Reading) -> Bool {
+  every at: Moment {
+    if span.contains(at) and state.raw_at(name, at) is not none { at <= reading.at }
+  }
+}
+
+// Whether the check has a salinity, within 70 minutes of the reading and within 20 of it.
+spec fn measures_error(check: HandCheck?, reading: Reading) -> Bool {
+  check is some(hand)
+    and hand.salinity is not none
+    and -70m <= reading.at - hand.at <= 70m
+    and not is_far_out(reading.raw, hand.salinity)
+}
+
+// Whether its salinity is that of a lone check from the 70 minutes after it.
+spec fn shows_lone_check(sample: Sample, buoy: Buoy) -> Bool {
+  any check in buoy.checks {
+    sample.estimate?.salinity == check.salinity and 0s <= check.at - sample.reading.at <= 70m
+  }
+}
 
 spec fn hides_jumps(samples: [Sample], buoy: Buoy) -> Bool {
   every earlier in samples {

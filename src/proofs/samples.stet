@@ -3,7 +3,10 @@ part of samples
 
 proof fn jumps_are_hidden(state: State, name: Name, buoy: Buoy, window: Window, samples: [Sample]) {
   require state.lists_readings(name, window, samples.map(sample => sample.reading))
-  require every sample in samples { is_from_own_span(state, name, buoy, sample) }
+  require every sample in samples {
+    hides_jump(state, name, buoy, sample)
+      and (sample.estimate is none) == (buoy.span_at(sample.reading.at) is none)
+  }
 
   claim hides_jumps(samples, buoy)
 
@@ -19,9 +22,10 @@ proof fn jumps_are_hidden(state: State, name: Name, buoy: Buoy, window: Window, 
 }
 
 proof fn jump_is_hidden(state: State, name: Name, buoy: Buoy, earlier: Sample, later: Sample) {
-  require is_from_own_span(state, name, buoy, earlier) and state.has_reading(name, earlier.reading)
-  require is_from_own_span(state, name, buoy, later) and state.has_reading(name, later.reading)
-  require earlier.estimate is not none and later.estimate is not none
+  require hides_jump(state, name, buoy, earlier) and state.has_reading(name, earlier.reading)
+  require hides_jump(state, name, buoy, later) and state.has_reading(name, later.reading)
+  require buoy.span_at(earlier.reading.at) is not none
+    and buoy.span_at(later.reading.at) is not none
   require any visit in buoy.visits {
     earlier.reading.at <= visit.before.at and visit.after.at <= later.reading.at
   }
@@ -38,20 +42,23 @@ proof fn jump_is_hidden(state: State, name: Name, buoy: Buoy, earlier: Sample, l
   claim shows_hand_check(earlier, buoy) and shows_hand_check(later, buoy)
 
   (from, to) = (earlier.reading.at, later.reading.at)
-  prove every period: Period {
-    if corrects(period, state, name, buoy, earlier) { shows_hand_check(earlier, buoy) }
-  } by {
-    prove period.span.closing is some(hand) and from <= hand.at < to
-    last_is_checked(period, state, name, buoy, earlier)
-    checked_shows_hand_check(period, state, name, buoy, earlier)
-  }
+  closed = buoy.span_at(from) else return
+  opened = buoy.span_at(to) else return
+  prove closed.closing is some(hand) and from <= hand.at < to
+  prove opened.opening is some(hand) and from < hand.at <= to
+  prove is_last_in(state, name, closed, earlier.reading)
+  prove is_first_in(state, name, opened, later.reading)
+}
+
+proof fn own_span_hides_jump(state: State, name: Name, buoy: Buoy, sample: Sample) {
+  require is_from_own_span(state, name, buoy, sample) and state.has_reading(name, sample.reading)
+
+  claim hides_jump(state, name, buoy, sample)
 
   prove every period: Period {
-    if corrects(period, state, name, buoy, later) { shows_hand_check(later, buoy) }
+    if corrects(period, state, name, buoy, sample) { hides_jump(state, name, buoy, sample) }
   } by {
-    prove period.span.opening is some(hand) and from < hand.at <= to
-    first_is_checked(period, state, name, buoy, later)
-    checked_shows_hand_check(period, state, name, buoy, later)  // As on the earlier side.
+    period_hides_jump(period, state, name, buoy, sample)
   }
 }
 
@@ -62,48 +69,17 @@ spec fn corrects(period: Period, state: State, name: Name, buoy: Buoy, sample: S
     and sample.estimate == period.estimate(sample.reading)
 }
 
-// A period's last reading is corrected only if a check took it.
-proof fn last_is_checked(period: Period, state: State, name: Name, buoy: Buoy, sample: Sample) {
+proof fn period_hides_jump(period: Period, state: State, name: Name, buoy: Buoy, sample: Sample) {
   require corrects(period, state, name, buoy, sample)
-  require every at: Moment {
-    if period.span.contains(at) and state.raw_at(name, at) is not none { at <= sample.reading.at }
+
+  claim hides_jump(state, name, buoy, sample)
+
+  // A reading beside a cleaning is corrected only if a check took it.
+  prove if sample.estimate?.status == Status.corrected
+      and (is_last_in(state, name, period.span, sample.reading)
+        or (not period.span.is_first() and is_first_in(state, name, period.span, sample.reading))) {
+    period.is_checked_at(sample.reading.at)
   }
 
-  require sample.estimate?.status == Status.corrected
-    or (period.span.closing is some(hand)
-      and hand.salinity is not none
-      and not is_far_out(sample.reading.raw, hand.salinity)
-      and hand.at - sample.reading.at <= 70m)
-
-  claim period.is_checked_at(sample.reading.at)
-}
-
-// So is its first, unless the launch opens it.
-proof fn first_is_checked(period: Period, state: State, name: Name, buoy: Buoy, sample: Sample) {
-  require corrects(period, state, name, buoy, sample)
-  require every at: Moment {
-    if period.span.contains(at) and state.raw_at(name, at) is not none { sample.reading.at <= at }
-  }
-
-  require period.span.opening is some(hand)
-    and (sample.estimate?.status == Status.corrected
-      or (hand.salinity is not none
-        and not is_far_out(sample.reading.raw, hand.salinity)
-        and sample.reading.at - hand.at <= 70m))
-
-  claim period.is_checked_at(sample.reading.at)
-}
-
-proof fn checked_shows_hand_check(
-  period: Period,
-  state: State,
-  name: Name,
-  buoy: Buoy,
-  sample: Sample,
-) {
-  require corrects(period, state, name, buoy, sample) and period.is_checked_at(sample.reading.at)
-
-  claim shows_hand_check(sample, buoy)
-
-  takes_own_error(period, sample.reading)
+  if period.is_checked_at(sample.reading.at) { takes_own_error(period, sample.reading) }
 }
