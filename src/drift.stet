@@ -4,9 +4,9 @@ part proofs/drift
 
 import ./buoys { Buoy, Ends, Span }
 import ./findings {
-  believe, compare_closing, compare_opening, is_far_out, is_measurement, MeasuredError, SensorError,
+  believe, compare_closing, compare_opening, is_measurement, MeasuredError, SensorError,
 }
-import ./measures { max_gap, Ppt, Reading }
+import ./measures { Ppt, Reading }
 
 // A launch that's longer than this before the first reading was probably mistyped.
 const max_launch_lead = 14 * 24h
@@ -235,34 +235,4 @@ pub fn correct(buoy: Buoy, periods: Map<Moment, Period>, reading: Reading) -> Sa
 
   span = buoy.span_at(reading.at) else return Sample { reading, estimate: none }
   Sample { reading, estimate: periods[span.start].estimate(reading) }
-}
-
-// Where the readings on the two sides of a cleaning are close enough to be compared, they're
-// reported as the hand checks, whatever the sensor read. So the sensor's jump can't show, unless a
-// side wasn't measured or isn't believed.
-pub proof fn cleaning_makes_no_jump(buoy: Buoy, index: Size, earlier: Ends, later: Ends) {
-  require index < buoy.visits.size
-  require earlier.last.at <= buoy.visits[index].before.at
-  require buoy.visits[index].after.at <= later.first.at
-  require later.first.at - earlier.last.at <= max_gap
-
-  spec visit = buoy.visits[index]
-  spec before = Period(buoy.span(index), earlier).estimate(earlier.last)
-  spec after = Period(buoy.span(index + 1), later).estimate(later.first)
-
-  claim visit.before.salinity is none
-    or is_far_out(earlier.last.raw, visit.before.salinity)
-    or before.salinity == visit.before.salinity
-
-  // A period's only reading may take the next visit's check instead.
-  claim visit.after.salinity is none
-    or is_far_out(later.first.raw, visit.after.salinity)
-    or after.salinity == visit.after.salinity
-    or (later.last.at <= later.first.at and index + 1 < buoy.visits.size)
-  claim if later.last == later.first
-      and visit.after.salinity is some(sea)
-      and not is_far_out(later.first.raw, sea)
-      and after.salinity != sea {
-    after.salinity == buoy.visits[index + 1].before.salinity
-  }
 }

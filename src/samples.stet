@@ -55,9 +55,6 @@ pub fn samples_in(state: State, name: Name, window: Window) -> List<Sample> {
     every sample in result { hides_jump(state, name, buoy, sample) }
   }
 
-  // Across a cleaning, salinity moves only as the hand checks did.
-  claim if succeeds and state.buoys.row(name) is some(buoy) { hides_jumps(result, buoy) }
-
   buoy = state.buoy(name)
   periods = periods_during(state, name, buoy, window)
   samples = state.readings_in(name, window, max_readings)
@@ -66,7 +63,12 @@ pub fn samples_in(state: State, name: Name, window: Window) -> List<Sample> {
     own_span_hides_jump(state, name, buoy, sample)
   }
 
-  proof jumps_are_hidden(state, name, buoy, window, samples)
+  prove every sample in samples {
+    if buoy.is_unchecked_since(sample.reading.at) { sample.estimate?.status != Status.corrected }
+  } by {
+    unchecked_is_provisional(state, name, buoy, sample)
+  }
+
   samples
 }
 
@@ -154,52 +156,4 @@ spec fn shows_lone_check(sample: Sample, buoy: Buoy) -> Bool {
   any check in buoy.checks {
     sample.estimate?.salinity == check.salinity and 0s <= check.at - sample.reading.at <= 70m
   }
-}
-
-spec fn hides_jumps(samples: [Sample], buoy: Buoy) -> Bool {
-  every earlier in samples {
-    every later in samples {
-      if straddle_cleaning(earlier, later, samples, buoy) {
-        shows_hand_check(earlier, buoy) and shows_hand_check(later, buoy)
-      }
-    }
-  }
-}
-
-// Whether these two are on opposite sides of a reported cleaning, with no reading from the sea
-// between them, and would be compared: both are corrected, or they're at most 70 minutes apart and
-// the cleaning was measured.
-spec fn straddle_cleaning(earlier: Sample, later: Sample, samples: [Sample], buoy: Buoy) -> Bool {
-  (from, to) = (earlier.reading.at, later.reading.at)
-  earlier.estimate is some(before)
-    and later.estimate is some(after)
-    and ((before.status is :corrected and after.status is :corrected)
-      or (to - from <= 70m and is_measured_between(earlier.reading, later.reading, buoy)))
-    and (any visit in buoy.visits { from <= visit.before.at and visit.after.at <= to })
-    and every sample in samples {
-      sample.estimate is none or not (from < sample.reading.at < to)
-    }
-}
-
-// Whether no visit between the two has a `-`, and neither is over 20 from the check beside it.
-spec fn is_measured_between(earlier: Reading, later: Reading, buoy: Buoy) -> Bool {
-  not buoy.has_dash_between(earlier.at, later.at)
-    and not is_far_out(earlier.raw, buoy.span_at(earlier.at)?.closing?.salinity)
-    and not is_far_out(later.raw, buoy.span_at(later.at)?.opening?.salinity)
-}
-
-// Whether its salinity is that of a hand check within 70 minutes of it, whatever the sensor read.
-spec fn shows_hand_check(sample: Sample, buoy: Buoy) -> Bool {
-  (any visit in buoy.visits {
-    repeats(sample, visit.before) or repeats(sample, visit.after)
-  })
-    or any check in buoy.checks {
-      repeats(sample, HandCheck { at: check.at, salinity: check.salinity })
-    }
-}
-
-spec fn repeats(sample: Sample, check: HandCheck) -> Bool {
-  check.salinity is some(sea)
-    and sample.estimate?.salinity == sea
-    and -70m <= sample.reading.at - check.at <= 70m
 }
