@@ -49,6 +49,12 @@ test "conflict comes after a launch's other refusals, and mend lifts nothing els
     == if word == "" { "ERR conflict" } else { "OK" }
 }
 
+test "a word too many is refused as args, whatever else is wrong with the line" {
+  var state = with_reef()
+  expect send(edit state, "BUOY Reef noon mend mend") == "ERR args"
+  expect send(edit state, "VISIT Reef noon 320 noon 320 ashore ashore") == "ERR args"
+}
+
 test "any family may report a visit, and only that family may withdraw it" {
   var state = with_reef()
   expect send(edit state, "VISIT reef {at(10)} 32 {at(11)} 32", "budi").starts_with("OK")

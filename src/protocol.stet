@@ -40,17 +40,18 @@ pub fn parse(line: [u8]) -> Request {
   }
 
   text = line.utf8() else fail Rejection.unknown
-  match text.words().list() {
-    ["BUOY", buoy, at] => :command(:launch(parse_name(buoy), parse_time(at), false))
-    ["BUOY", buoy, at, "mend"] => :command(:launch(parse_name(buoy), parse_time(at), true))
-    ["BUOY", _, _, _] => fail Rejection.bad
-    ["VISIT", buoy, begun, before, ended, after] => :command(
-      :visit(parse_name(buoy), parse_check(begun, before), parse_check(ended, after), false)
-    )
-    ["VISIT", buoy, begun, before, ended, after, "ashore"] => :command(
-      :visit(parse_name(buoy), parse_check(begun, before), parse_check(ended, after), true)
-    )
-    ["VISIT", _, _, _, _, _, _] => fail Rejection.bad
+  words = text.words().list()
+  match words {
+    ["BUOY", buoy, at, ..] => {
+      may_mend = parse_flag(words[3..], "mend")
+      :command(:launch(parse_name(buoy), parse_time(at), may_mend))
+    }
+    ["VISIT", buoy, begun, before, ended, after, ..] => {
+      is_ashore = parse_flag(words[6..], "ashore")
+      :command(
+        :visit(parse_name(buoy), parse_check(begun, before), parse_check(ended, after), is_ashore)
+      )
+    }
     ["WITHDRAW", buoy, begun] => :command(:withdraw(parse_name(buoy), parse_time(begun)))
     ["CHECK", buoy, at, salinity] =>
       :command(:check(parse_name(buoy), parse_time(at), parse_salinity(salinity)))
@@ -76,6 +77,15 @@ pub fn parse(line: [u8]) -> Request {
 fn is_command(word: Str) -> Bool {
   word is "BUOY" | "VISIT" | "WITHDRAW" | "PLOT" | "PLOTS" | "VISITS" | "READINGS" | "SPELLS"
     | "CLEANING" | "CHECK" | "UNCHECK" | "CHECKS"
+}
+
+// Returns whether the words after a command's arguments are its one optional word. Call it before
+// parsing those arguments, so that `args` wins over `bad`.
+fn parse_flag(rest: [Str], flag: Str) -> Bool {
+  if rest.size > 1 { fail Rejection.args }
+  word = rest.first() else return false
+  if word != flag { fail Rejection.bad }
+  true
 }
 
 fn parse_window(from_word: Str, to_word: Str) -> Window {

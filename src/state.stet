@@ -55,13 +55,7 @@ pub State is saved_state.Stored {
 
 pub fn State.buoy(self, name: Name) -> Buoy { @buoys.get(name) else fail Rejection.missing }
 
-pub fn State.launch_buoy(
-  edit self,
-  family: Family,
-  name: Name,
-  launched: Moment,
-  may_mend: Bool = false,
-) {
+pub fn State.launch_buoy(edit self, family: Family, name: Name, launched: Moment, may_mend: Bool) {
   if @buoys.update(name, buoy => buoy.set_launch(family, launched, may_mend)) { return }
   owned = @buoys.count_by(it => it.owner, Text(family))
   if @buoys.size() >= max_buoys or owned >= max_buoys_per_family { fail Rejection.full }

@@ -29,7 +29,7 @@ test "a window with too many readings is refused, and not cut short" {
 test "a buoy's readings aren't mixed with those of one whose name begins the same" {
   var state = with_reef()
   for name in ["ree", "reef-2"] {
-    state.launch_buoy(Family("sari"), name, hour(0))
+    state.launch_buoy(Family("sari"), name, hour(0), may_mend: false)
     record(edit state, 0, "9 9 9", buoy: name)
   }
 
@@ -42,11 +42,17 @@ test "a buoy's readings aren't mixed with those of one whose name begins the sam
 
 test "there's room for 500 buoys a family and 1,000 in all, and a launch can still be mended then" {
   var state = State.new()
-  for number in 0..500 { state.launch_buoy(Family("sari"), "buoy-{number}", hour(0)) }
+  for number in 0..500 {
+    state.launch_buoy(Family("sari"), "buoy-{number}", hour(0), may_mend: false)
+  }
+
   expect send(edit state, "BUOY another {at(0)}") == "ERR full"
   expect send(edit state, "BUOY another {at(0)} mend") == "ERR full"
 
-  for number in 500..1_000 { state.launch_buoy(Family("budi"), "buoy-{number}", hour(0)) }
+  for number in 500..1_000 {
+    state.launch_buoy(Family("budi"), "buoy-{number}", hour(0), may_mend: false)
+  }
+
   expect send(edit state, "BUOY another {at(0)}", "wayan") == "ERR full"
   expect send(edit state, "BUOY buoy-0 {at(1)} mend") == "OK"
 }
