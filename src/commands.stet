@@ -6,10 +6,7 @@ import ./plots { Plot }
 import ./protocol { Command }
 import ./queries { error_word }
 import ./rejection { Rejection }
-import ./rights {
-  adds_long_visit_only_ashore, changes_only_named, changes_only_own, leaves_room,
-  moves_launch_only_mending,
-}
+import ./rights { is_within_rights }
 import ./state { State }
 
 // Checks that are further apart usually have a mistyped date, which would hide all the readings
@@ -18,16 +15,13 @@ const longest_visit = 6h
 
 // Returns the reply.
 pub fn run(edit state: State, family: Family, command: Command, now: Moment) -> Text {
-  claim changes_only_own(family, old state, state)
-  claim changes_only_named(command, old state, state)
-  claim leaves_room(family, old state, state)
-  claim adds_long_visit_only_ashore(command, old state, state)
-  claim moves_launch_only_mending(command, old state, state)
+  claim is_within_rights(family, command, old state, state)
   claim if succeeds { is_carried_out(command, family, state) }
 
   // Whatever is stored, `long` is for just the visits that need `ashore` and aren't in the future.
   claim (fails Rejection.long)
-    == (command is :visit(_, before, after, false)
+    == (command is :visit(_, before, after, is_ashore)
+      and not is_ashore
       and after.at - before.at > 6h
       and after.at <= now + 10m)
   claim if fails Rejection.long { identical(state, old state) }

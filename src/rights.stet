@@ -6,8 +6,22 @@ import ./plots { Plot }
 import ./protocol { Command }
 import ./state { State }
 
+// Whether a family's command kept every rule below. A new rule goes in this list.
+pub spec fn is_within_rights(
+  family: Family,
+  command: Command,
+  before: State,
+  after: State,
+) -> Bool {
+  changes_only_own(family, before, after)
+    and changes_only_named(command, before, after)
+    and adds_long_visit_only_ashore(command, before, after)
+    and moves_launch_only_mending(command, before, after)
+    and leaves_room(family, before, after)
+}
+
 // Whether everything that differs between two states is this family's own. No reading is.
-pub spec fn changes_only_own(family: Family, before: State, after: State) -> Bool {
+spec fn changes_only_own(family: Family, before: State, after: State) -> Bool {
   after.has_same_readings(before) and every name: Name {
     may_change_buoy(family, before.buoys.row(name), after.buoys.row(name))
       and may_change_plot(family, before.plots.row(name), after.plots.row(name))
@@ -30,7 +44,7 @@ spec fn may_change_plot(family: Family, before: Plot?, after: Plot?) -> Bool {
 }
 
 // Whether all that the command doesn't name is as it was, even if it's the family's own.
-pub spec fn changes_only_named(command: Command, before: State, after: State) -> Bool {
+spec fn changes_only_named(command: Command, before: State, after: State) -> Bool {
   every name: Name {
     (after.plots.row(name) == before.plots.row(name)
         or (command is :plot(named, _, _) and named == name))
@@ -66,30 +80,30 @@ pub spec fn differ_by_check(buoy: Buoy, other: Buoy, at: Moment) -> Bool {
 }
 
 // Whether every visit of over six hours was stored before, or is the one that's reported as ashore.
-pub spec fn adds_long_visit_only_ashore(command: Command, before: State, after: State) -> Bool {
+spec fn adds_long_visit_only_ashore(command: Command, before: State, after: State) -> Bool {
   every name: Name {
     if after.buoys.row(name) is some(now) {
       every visit in now.visits {
         visit.after.at - visit.before.at <= 6h
           or (before.buoys.row(name) is some(was) and was.visits.has(visit))
-          or command == :visit(name, visit.before, visit.after, true)
+          or command == :visit(name, visit.before, visit.after, is_ashore: true)
       }
     }
   }
 }
 
 // Whether every buoy has the launch time that it had, or the one that's sent for it with `mend`.
-pub spec fn moves_launch_only_mending(command: Command, before: State, after: State) -> Bool {
+spec fn moves_launch_only_mending(command: Command, before: State, after: State) -> Bool {
   every name: Name {
     if before.buoys.row(name) is some(was) and after.buoys.row(name) is some(now) {
-      now.launched == was.launched or command == :launch(name, now.launched, true)
+      now.launched == was.launched or command == :launch(name, now.launched, may_mend: true)
     }
   }
 }
 
 // Whether the family took no more than half of the room for buoys, plots, or any buoy's visits
 // or lone checks.
-pub spec fn leaves_room(family: Family, before: State, after: State) -> Bool {
+spec fn leaves_room(family: Family, before: State, after: State) -> Bool {
   buoys_of(family, after) <= max(buoys_of(family, before), 500)
     and plots_of(family, after) <= max(plots_of(family, before), 25_000)
     and every name: Name {

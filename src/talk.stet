@@ -12,7 +12,7 @@ import ./measures { Family }
 import ./protocol { Command }
 import ./queries
 import ./rejection { Rejection }
-import ./rights { adds_long_visit_only_ashore, changes_only_own, moves_launch_only_mending }
+import ./rights { is_within_rights }
 import ./samples
 import ./state { database }
 
@@ -93,9 +93,9 @@ fn save_command(family: Family, command: Command) -> Text {
   claim saved_state.Database.change.calls.size <= 1
 
   database.change(rules.no_caller(), (state, tx) => {
-    claim changes_only_own(family, old state, state)
-    claim adds_long_visit_only_ashore(command, old state, state)
-    claim moves_launch_only_mending(command, old state, state)
+    // `commands.run` claims the same of itself. These cover the whole change that's saved, so they
+    // also hold for any code that's added beside that call.
+    claim is_within_rights(family, command, old state, state)
     claim if succeeds { commands.is_carried_out(command, family, state) }
 
     commands.run(edit state, family, command, tx.now)
