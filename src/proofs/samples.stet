@@ -40,12 +40,12 @@ proof fn unchecked_is_provisional(state: State, name: Name, buoy: Buoy, sample: 
 
   claim sample.estimate?.status != Status.corrected
 
-  // All of its period's measured errors are from before it.
   prove every period: Period {
     if buoy.span_at(sample.reading.at) == period.span and is_period(period, state, name, buoy) {
       period.estimate(sample.reading).status is :provisional
     }
   } by {
+    // No visit's check has closed its period, and the lone checks' errors are from before it.
     prove period.closing is none
     prove every measured in period.lone { measured.at < sample.reading.at }
   }
