@@ -11,8 +11,8 @@ pub data Finding { at: Moment, error: Ppt }
 // finds more than this was probably mistyped, or compared with a reading from the air.
 pub type SensorError = Ppt where -20 <= it <= 20
 
-// The error that a winning check found, at its reading's time, or the 0 of a launch that's
-// believed. A 0 that's only assumed is never one of these.
+// What a believed check found, at its reading's time, or the 0 of a believed launch. A period has
+// those of the checks that won their readings. A 0 that's only assumed is never one of these.
 pub data MeasuredError { at: Moment, error: SensorError }
 
 // Returns none if either is missing, or they're too far apart.
