@@ -47,7 +47,7 @@ To stop the server, run `kill $!`.
 
 ### Keeping it running
 
-- **Back up the data folder, and set `DATA_THERE=1` once it exists.** It has the only copy of the readings. You can copy the folder while the server is stopped, and `stet deploy backup` writes a tool that copies it while it runs. Without that setting, a server whose folder is missing starts again with no data. With it, the server refuses to start.
+- **Back up the data folder, and set `DATA_THERE=1` once it exists.** It has the only copy of the readings. Copy the folder while the server is stopped, and keep the copy on another machine. Without `DATA_THERE=1`, a server whose folder is missing starts again with no data. With it, the server refuses to start.
 - **Keep each family's name in `TOKENS` the same.** What a family reported is stored under its name. If that changes, even from `budi` to `Budi`, the family loses its hold on its buoys, plots, visits and checks, and can't change them or take them back. Its token may change.
 - **Have the gateway keep the lines that get `missing` or `future`, and send them later.** The server doesn't store them, so otherwise they're lost.
 - **Have each buoy read the sea at least every 70 minutes.** That lets an hourly reading be ten minutes late. Every few minutes is much better.
